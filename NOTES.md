@@ -1,0 +1,43 @@
+# Notes
+
+## Open questions
+The brief is silent on these. Each says what the app does until the owner decides.
+
+- **What if a count finds more than the opening stock plus purchases?** The brief's formula would pay people for drinking. The count is refused, and the keeper is told to look for a missing purchase or to correct the last count.
+- **What is the first period's opening stock?** Nothing. Whoever paid for what's already in the cupboard records it as a purchase, and so gets credit for it.
+- **Does "everyone sees their balance" mean each other's too?** No. Members see their own, and keepers see everyone's. The office's totals are public, so in a fund of two, each can work out the other's.
+- **Can a mistake be mended after a count?** A keeper can correct the latest counted period. Older ones are final.
+
+## Rules that always hold
+
+### Who may see and do what
+| Who | May |
+|-|-|
+| A visitor | Sign in, or create an account |
+| Someone who is waiting to be let in | Change their own name and password. They see nothing of the fund |
+| A member | Record their own cups and purchases, and money that they were paid. Use the shopping list. See their own cups and balance, everyone's purchases, each period's totals and price, and who shops next |
+| A keeper | Also count the cupboard, correct anyone's purchase, record a repayment between any two people, see everyone's balance and number of cups, and let in, invite or disable members |
+| An admin | Also give out roles |
+
+### The money
+1. A period's charges equal its opening stock, plus purchases, minus closing stock, plus any cost that was passed forward to it. That's exact to the cent.
+2. A period without cups charges nobody, and passes its whole cost forward.
+3. A period opens with the stock that the one before it closed with.
+4. You pay for your share of the cups, to within a cent. Nobody is paid for drinking, charged without drinking, or charged twice for a period.
+5. No money is made or lost. All the balances add up to the last count, plus what's been bought since, plus any cost that was passed forward.
+
+### The record
+6. Every cup lands in exactly one period, even if it's recorded while the keeper saves a count. It never moves to another.
+7. Nobody can record or take back a cup for you, or record a purchase in your name.
+8. Only a keeper can save or correct a count.
+9. Once a period is counted, its cups and repayments are final. Its purchases, count and charges are final once the next one is counted.
+
+## Other rules
+- A cup, a purchase or a repayment belongs to the period that's open when the server saves it. Nothing can be backdated.
+- A purchase raises your balance at once. Cups lower it at the next count, and until then are shown as an estimate at the latest price.
+- Spare cents go to the shares that lost most by rounding down, and in a tie to whoever drank first in that period. The price that's shown is rounded to a cent, and charges aren't worked out from it.
+- A count is refused if the purchases or the last count have changed since the keeper saw them. New cups never hold it up.
+- The next shopper has the lowest balance, even if that's above zero. A tie goes to whoever has more cups waiting to be charged, and then to whoever joined first. People who have never recorded a cup and owe nothing aren't asked, and nor is anyone who can't use the fund any more.
+- A repayment is recorded by the person who got the money, since it lowers their balance, or by a keeper.
+- A purchase or a repayment is from $0.01 to $10,000.00.
+- Someone who is disabled keeps their balance, and is still charged for the cups that they recorded.
