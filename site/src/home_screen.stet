@@ -1,0 +1,10 @@
+// The screen that people open at the coffee machine.
+import ../../src/cups
+import ./layout { Shell }
+
+view Home() at "/" in Shell {
+  live cup_count = await Server.cups.mine()
+
+  <button class="primary" on.click={_ = await Server.cups.add()}>"I had a cup"</button>
+  <p class="cup-count">{@cup_count.with_noun("cup", "cups")}</p>
+}
