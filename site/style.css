@@ -7,7 +7,13 @@
   --font-heading: "Iowan Old Style", Charter, Georgia, serif;
 }
 
+.form-dialog { width: 28rem }
+
+/* Signing in */
 .sign-in { width: 100%; max-width: 24rem; margin-inline: auto }
+main > .sign-in { margin-top: 8vh }
+.masthead { display: grid; justify-items: center; text-align: center }
+.masthead svg { width: 3rem; height: 3rem; color: var(--primary-text) }
 .signed-out { visibility: hidden }
 .sign-in-again { width: 26rem; border: 0; background: none; box-shadow: none }
 .sign-in-again[open] { display: grid; gap: 1rem }

@@ -2,7 +2,8 @@
 part of state
 
 pub fn State.add_cup(edit self, edit tx: saved_state.Tx) -> Text {
+  drinker = actor(tx)
   id = tx.new_id()
-  @cups.insert(id, Cup { drinker_id: tx.user_id, at: tx.now })
+  @cups.insert(id, Cup { drinker_id: drinker.id, at: tx.now })
   id
 }

@@ -1,8 +1,8 @@
 // The cups that a member has drunk.
 import server/backend { Tx, User }
-import ./state { State }
+import ./state { State, viewer }
 
-export query mine(user: User, db: State) -> Int { db.own_cups(user).size }
+export query mine(user: User, db: State) -> Int { db.own_cups(viewer(user)).size }
 
 // Returns the new cup's id.
 export mutation add(edit db: State, edit tx: Tx) -> Text { db.add_cup(edit tx) }

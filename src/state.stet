@@ -3,6 +3,7 @@
 part access
 part changes
 
+import calls
 import server/backend { User }
 import server/members
 import server/saved_state
@@ -47,7 +48,7 @@ pub const store_options: saved_state.Options = saved_state.Options {
 pub State is saved_state.Stored {
   keeps_members = true
   keeps_jobs = true
-  staff_role = Role.staff.rank()  // The lowest rank for an export that takes `Staff`.
+  staff_role = Role.keeper.rank()  // The lowest rank for an export that takes `Staff`.
 
   // This runs after every change, whichever mutation, job or sign-up made it. If a rule is broken,
   // nothing is saved. To add a rule, copy one of these, and test it in state.tests.
@@ -57,9 +58,16 @@ pub State is saved_state.Stored {
 
     only_own_name = names.all_changes(before.names, (member_id, _, _) => member_id == tx.user_id)
     tx.guard_rule(
-      "only staff can set someone else's name",
-      only_own_name or tx.role >= Role.staff.rank(),
+      "only a keeper can set someone else's name",
+      only_own_name or tx.role >= Role.keeper.rank(),
     )
+
+    is_member = tx.role >= Role.member.rank()
+    kept_members_only = tx.keeps_rule(
+      "only members use the fund",
+      cups.all_changes(before.cups, (_, _, _) => is_member),
+    )
+    proved require kept_members_only
 
     only_own_cups = cups.all_old_rows(before.cups, cup => cup.drinker_id == tx.user_id)
       and cups.all_new_values(before.cups, cup => cup.drinker_id, id => id == tx.user_id)

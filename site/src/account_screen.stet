@@ -1,17 +1,44 @@
 // A user's own account.
+import editing { Draft }
 import ../../src/account
 import ./layout { Field, Shell }
 
 view AccountScreen() at "/account" in Shell {
-  live is_staff = await Server.account.is_staff()
-  var is_changed = false
+  live me = await Server.account.me()
 
   <title>"Your account"</title>
-  <nav class="row">
-    <a href="/">"Back"</a>
-    if @is_staff { <a href="/people">"People"</a> }
-  </nav>
   <h1>"Your account"</h1>
+  <div class="columns">
+    <NameForm name={@me.name}/>
+    <PasswordForm/>
+  </div>
+}
+
+view NameForm(name: account.UserName) {
+  var draft = Draft.of(name)
+  var is_changed = false
+
+  <form
+    class="card"
+    edits={edit @draft}
+    key="name"
+    on.submit={
+      @is_changed = false
+      await Server.account.rename(form)
+      @is_changed = true
+    }
+  >
+    <Field label="The name that coworkers see" value={edit @draft} required autocomplete="name"/>
+    <button>"Change name"</button>
+    <p role="status">
+      if @is_changed { "Your name has been changed." }
+    </p>
+  </form>
+}
+
+view PasswordForm() {
+  var is_changed = false
+
   <form
     class="card"
     on.submit={
@@ -35,7 +62,7 @@ view AccountScreen() at "/account" in Shell {
       required
       autocomplete="new-password"
     />
-    <button class="primary">"Change password"</button>
+    <button>"Change password"</button>
     <p role="status">
       if @is_changed { "Your password has been changed." }
     </p>

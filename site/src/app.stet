@@ -7,7 +7,7 @@ import ./account_screen
 import ./home_screen
 import ./people_screen
 import ./reset_screens
-import ./sign_in { SignInForm }
+import ./sign_in { SignInForm, WaitingRoom }
 
 // The page's settings, which an ordinary app leaves as they are.
 const config = site.Config {}
@@ -18,6 +18,8 @@ view ErrorPage(error: CallError) at else in VisitorLayout {
   // If a session has just ended, the layout is already offering a sign-in.
   if error.kind is :signed_out and not Server.session_ended {
     <SignInForm/>
+  } else if error.code == "waiting" {
+    <WaitingRoom/>
   } else {
     <h1>{error.message}</h1>
     <a href="/">"Back to the coffee"</a>

@@ -1,6 +1,7 @@
 // What the screens share.
 import avatar { Avatar }
 import icons { Icon }
+import router
 import widgets/menus
 import ../../src/account
 import ./sign_in { SignInAgain }
@@ -22,18 +23,34 @@ pub view VisitorLayout(children: view()) in Layout { <main class="flow narrow">c
 
 // Goes around the screens that need an account.
 pub view Shell(children: view()) in Layout {
-  live name = await Server.account.my_name()
+  live me = await Server.account.me()
 
   // Shows what the rest of the office does meanwhile.
   task live { await Server.follow_changes() }
 
   <div class="shell">
     <header>
-      <a class="brand" href="/"><Icon name={icons.coffee}/>"Coffee Tally"</a>
-      <AccountMenu name={@name}/>
+      <a class="brand" href="/"><Icon name={icons.tally_5}/>"Coffee Tally"</a>
+      <nav aria-label="Main">
+        if @me.is_member {
+          <NavLink section="" icon={icons.coffee}>"Coffee"</NavLink>
+        }
+        if @me.is_keeper {
+          <NavLink section="people" icon={icons.users}>"People"</NavLink>
+        }
+      </nav>
+      <AccountMenu name={@me.name}/>
     </header>
     <main class="flow">children()</main>
   </div>
+}
+
+view NavLink(section: Str, icon: icons.Drawing, children: view()) {
+  live is_current = (router.segments().first() else "") == section
+
+  <a href="/{section}" aria-current={if @is_current { "page" }}>
+    <Icon name={icon}/>children()
+  </a>
 }
 
 view AccountMenu(name: Str) {

@@ -1,0 +1,18 @@
+// The frame and the buttons of a form that opens over a screen.
+import widgets/dialog
+
+pub view FormDialog(title: Str, on.close, children: view()) {
+  <dialog.Dialog class="form-dialog" aria-label={title} on.close={on.close()}>
+    <div class="stack">
+      <h2>{title}</h2>
+      children()
+    </div>
+  </dialog.Dialog>
+}
+
+pub view FormButtons(label: Str, on.cancel) {
+  <footer>
+    <button type="button" on.click={on.cancel()}>"Cancel"</button>
+    <button class="primary">{label}</button>
+  </footer>
+}
