@@ -1,0 +1,25 @@
+// What a period cost. The page uses this too, to show the keeper a count before it's saved.
+import ./money { Money, Value }
+
+// `carried_in` was passed forward by earlier periods that had no cups.
+pub data Costs { opening: Value, bought: Value, closing: Value, carried_in: Value }
+  where closing - bought <= opening
+
+// Returns none if the count has found more than could be there.
+pub fn from_count(opening: Value, bought: Value, closing: Value, carried_in: Value) -> Costs? {
+  claim (result is none) == (closing > opening + bought)
+
+  if closing - bought > opening { return none }
+  Costs { opening, bought, closing, carried_in }
+}
+
+pub fn Costs.used(self) -> Value { @opening + @bought - @closing }
+
+// What's divided among the cups, or passed forward if there are none.
+pub fn Costs.total(self) -> Value { @used() + @carried_in }
+
+// The price is only for showing. Charges come from the total, so that rounding loses nothing.
+pub fn Costs.cup_price(self, cups: Int) -> Money? {
+  if cups < 1 { return none }
+  Money(@total()).div(cups, :half_up)
+}
