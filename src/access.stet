@@ -26,3 +26,23 @@ fn admit(id: Str, rank: Int) -> Member {
 pub fn State.own_cups(self, member: Member) -> List<Cup> {
   @cups.all_with_key(it => it.drinker, member.id).values()
 }
+
+// ## Purchases
+
+// Every member pays for every purchase, so they all may read them. The newest comes first.
+pub fn State.all_purchases(self, _member: Member) -> List<(Text, Purchase)> {
+  @purchases.all().reversed().to_list()
+}
+
+// Returns why a member may not correct or remove a purchase, or none if they may. The list asks
+// this too, so the page offers only what the server would allow.
+pub fn purchase_refusal(member: Member, purchase: Purchase) -> Str? {
+  if member.is_keeper or purchase.buyer_id == member.id { return none }
+  "Only its buyer or a keeper can change a purchase."
+}
+
+pub fn State.purchase_to_change(self, member: Member, id: Str) -> Purchase {
+  purchase = @purchases.get(id) else fail calls.not_found("That purchase has been removed.")
+  if purchase_refusal(member, purchase) is some(reason) { fail calls.forbidden(reason) }
+  purchase
+}

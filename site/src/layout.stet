@@ -2,7 +2,9 @@
 import avatar { Avatar }
 import icons { Icon }
 import router
+import widgets/dialog
 import widgets/menus
+import widgets/toasts
 import ../../src/account
 import ./sign_in { SignInAgain }
 
@@ -34,6 +36,7 @@ pub view Shell(children: view()) in Layout {
       <nav aria-label="Main">
         if @me.is_member {
           <NavLink section="" icon={icons.coffee}>"Coffee"</NavLink>
+          <NavLink section="supplies" icon={icons.shopping_basket}>"Supplies"</NavLink>
         }
         if @me.is_keeper {
           <NavLink section="people" icon={icons.users}>"People"</NavLink>
@@ -43,6 +46,8 @@ pub view Shell(children: view()) in Layout {
     </header>
     <main class="flow">children()</main>
   </div>
+  <dialog.ConfirmDialog/>
+  <toasts.ToastList/>
 }
 
 view NavLink(section: Str, icon: icons.Drawing, children: view()) {

@@ -1,0 +1,22 @@
+// How money is shown and entered.
+import locale
+import ../../share/money { Money }
+
+// An office that uses another currency changes these two.
+const currency = "USD"
+const currency_sign = "$"
+
+pub fn money_text(amount: Money) -> Text { locale.money(amount, currency) }
+
+// An input for an amount, with its label.
+pub view MoneyField(label: Str, ...input) {
+  <div>
+    <label>
+      {label}
+      <span class="input">
+        <span class="muted" aria-hidden="true">{currency_sign}</span>
+        <input inputmode="decimal" placeholder="0.00" autocomplete="off" required .../>
+      </span>
+    </label>
+  </div>
+}

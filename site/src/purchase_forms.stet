@@ -1,0 +1,96 @@
+// Recording a purchase, and correcting or removing one.
+import calls
+import editing { Draft }
+import icons { Icon }
+import widgets/dialog
+import widgets/toasts
+import ../../src/purchases { Details, ListedPurchase }
+import ./amounts { MoneyField, money_text }
+import ./form_dialog { FormButtons, FormDialog }
+import ./layout { Field }
+
+pub view NewPurchaseButton(...button) {
+  var is_open = false
+
+  <button on.click={@is_open = true} ...><Icon name={icons.receipt}/>"Record a purchase"</button>
+  if @is_open { <NewPurchaseDialog on.close={@is_open = false}/> }
+}
+
+view NewPurchaseDialog(on.close) {
+  var draft = Draft<Details>.blank()
+
+  <FormDialog title="What did you bring in?" on.close={on.close()}>
+    <form
+      edits={edit @draft}
+      key="new-purchase"
+      on.submit={
+        await Server.purchases.add(form)
+        form.reset()
+        toasts.show("Thank you! That's been added to your balance.", kind: :success)
+        on.close()
+      }
+    >
+      <PurchaseFields details={edit @draft}/>
+      <FormButtons label="Save purchase" on.cancel={on.close()}/>
+    </form>
+  </FormDialog>
+}
+
+pub view PurchaseButtons(purchase: ListedPurchase) {
+  live decision = calls.deciding_on(purchase.details)
+  live description = purchase.details.description
+  var is_correcting = false
+
+  fn remove() {
+    is_sure = await dialog.confirm(
+      "Remove “{@description}”?",
+      detail: "{purchase.buyer} will no longer be credited with {money_text(purchase.details.amount)}.",
+      accept: "Remove",
+      is_destructive: true,
+    )
+    if is_sure { await Server.purchases.remove(purchase.id, @decision.seen) }
+  }
+
+  <button
+    class="ghost icon small"
+    aria-label="Correct {@description}"
+    on.click={@is_correcting = true}
+  >
+    <Icon name={icons.pencil}/>
+  </button>
+  <button class="ghost icon small" aria-label="Remove {@description}" on.click={await remove()}>
+    <Icon name={icons.trash_2}/>
+  </button>
+  if @is_correcting {
+    <CorrectionDialog purchase={purchase} on.close={@is_correcting = false}/>
+  }
+}
+
+view CorrectionDialog(purchase: ListedPurchase, on.close) {
+  var draft = Draft.of(purchase.details)
+
+  <FormDialog title="Correct a purchase" on.close={on.close()}>
+    <form
+      edits={edit @draft}
+      key={purchase.id}
+      on.submit={
+        await Server.purchases.correct(purchase.id, form)
+        on.close()
+      }
+    >
+      <PurchaseFields details={edit @draft}/>
+      <FormButtons label="Save correction" on.cancel={on.close()}/>
+    </form>
+  </FormDialog>
+}
+
+view PurchaseFields(edit details: Draft<Details>) {
+  <Field
+    label="What it is"
+    placeholder="Beans, 1 kg"
+    value={edit @details.description}
+    required
+    autofocus
+  />
+  <MoneyField label="Amount paid" value={edit @details.amount}/>
+}

@@ -1,0 +1,69 @@
+// Everything that has been bought for the cupboard.
+import locale
+import extra/data_table { Query }
+import ../../src/purchases { ListedPurchase }
+import ./amounts { money_text }
+import ./layout { Shell }
+import ./purchase_forms { NewPurchaseButton, PurchaseButtons }
+
+view SuppliesScreen(
+  edit search: Text = "",
+  edit sort: Text = "",
+  edit page: Int = 1,
+  edit page_size: Int = 10,
+) at "/supplies" in Shell {
+  live query = Query { search: @search, sort: @sort, page: @page, page_size: @page_size }
+  live found = await Server.purchases.list(Query {
+    search: @search,
+    sort: @sort,
+    page: @page,
+    page_size: @page_size,
+  })
+
+  live columns = [
+    data_table.column("details.description", "Supplies", sortable: false, cell_class: "wrap"),
+    data_table.column("buyer", "Bought by", sortable: false),
+    data_table.column("at", "Recorded"),
+    data_table.column("details.amount", "Amount"),
+    data_table.actions_column("Change", width: 96),
+  ]
+  live table = data_table.table(
+    @found.rows,
+    purchase => purchase.id,
+    @columns,
+    @query,
+    default_sort: "-at",
+    server_total: @found.total,
+    is_loading: @found.query != @query,
+    on.query: (@search, _, @sort, @page, @page_size) = value.parts(),
+  )
+
+  <title>"Supplies"</title>
+  <header>
+    <hgroup>
+      <h1>"Supplies"</h1>
+      <p>"Whatever you buy for the cupboard is added to your balance."</p>
+    </hgroup>
+    <NewPurchaseButton class="primary"/>
+  </header>
+  <div class="stack">
+    <data_table.Search table={@table} label="Search purchases"/>
+    <data_table.Table
+      table={@table}
+      label="Purchases"
+      cell={PurchaseCell}
+      empty="Nothing has been bought yet. If you paid for what's in the cupboard, record that first."
+    />
+    <data_table.Footer table={@table}/>
+  </div>
+}
+
+view PurchaseCell(purchase: ListedPurchase, field: Text) {
+  match field {
+    "details.description" => "{purchase.details.description}"
+    "buyer" => "{purchase.buyer}"
+    "at" => "{locale.moment_date(purchase.at)}"
+    "details.amount" => "{money_text(purchase.details.amount)}"
+    else => if purchase.may_change { <PurchaseButtons purchase={purchase}/> }
+  }
+}

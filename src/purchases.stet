@@ -1,0 +1,77 @@
+// The supplies that members have bought for the cupboard.
+import calls { Edit, Seen }
+import fields
+import text_search
+import extra/data_table { Query, ServerPage }
+import server/backend { Tx, User }
+import ../share/money { Payment }
+import ./account { name_of }
+import ./state { Member, Purchase, State, viewer }
+
+pub type Description = state.Description
+
+// What a buyer enters.
+pub data Details { description: Description, amount: Payment }
+
+pub Details is fields.Fields
+
+fn Details.new(purchase: Purchase) -> Details {
+  Details { description: purchase.description, amount: purchase.amount }
+}
+
+pub data ListedPurchase {
+  key id: Text,
+  details: Details,
+  buyer: Text,
+  at: Moment,
+  may_change: Bool,
+}
+
+pub ListedPurchase is fields.Fields
+
+fn listed(db: State, member: Member, id: Str, purchase: Purchase) -> ListedPurchase {
+  ListedPurchase {
+    id,
+    details: Details(purchase),
+    buyer: name_of(db, purchase.buyer_id),
+    at: purchase.at,
+    may_change: state.purchase_refusal(member, purchase) is none,
+  }
+}
+
+// Gives one page of the purchases that match a search. The newest come first, unless the query asks
+// for another order.
+export query list(user: User, db: State, query: Query) -> ServerPage<ListedPurchase> {
+  member = viewer(user)
+  words = query.search_words()
+  var found = db.all_purchases(member).map(((id, purchase)) => listed(db, member, id, purchase))
+  found.retain(
+    row => words.all(word => text_search.contains("{row.details.description} {row.buyer}", word))
+  )
+
+  order = query.order("-at")
+  if order.field == "details.amount" { found.sort_by(row => -row.details.amount.units) }
+  if not order.is_descending { found.reverse() }
+  query.page_of(found)
+}
+
+export mutation add(edit db: State, edit tx: Tx, details: Details) {
+  db.add_purchase(edit tx, details.description, details.amount)
+}
+
+export mutation correct(
+  user: User,
+  edit db: State,
+  edit tx: Tx,
+  id: Text,
+  change: Edit<Details>,
+) -> Details {
+  details = change.over(Details(db.purchase_to_change(viewer(user), id)))
+  db.correct_purchase(tx, id, details.description, details.amount)
+  details
+}
+
+export mutation remove(user: User, edit db: State, edit tx: Tx, id: Text, seen: Seen<Details>) {
+  seen.check_unchanged(Details(db.purchase_to_change(viewer(user), id)))
+  db.remove_purchase(tx, id)
+}

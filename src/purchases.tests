@@ -1,0 +1,87 @@
+import test_tabs { BrowserTab, css }
+import server/scenarios { TestClient, wait }
+import ./main { play }
+import ./people { keeper, member }
+
+with scenarios
+
+pub fn buy(buyer: TestClient, amount: Payment, description: Description = "Beans") {
+  buyer.send(Server.purchases.add(Details { description, amount }))
+}
+
+pub fn newest_purchase(reader: TestClient) -> ListedPurchase {
+  copy reader.send(Server.purchases.list(Query {})).rows[0]
+}
+
+// The texts in one column of the screen's table, counting from 1.
+pub fn column(tab: BrowserTab, number: Int) -> List<Text> {
+  tab.texts(css("tbody tr > :nth-child({number})"))
+}
+
+test "a member records a purchase, corrects it, and removes it" with test_tabs {
+  play(() => {
+    tab = member("ann").open_tab("/supplies")
+    tab.click("Record a purchase")
+    tab.type("What it is", "Oat milk")
+    tab.type("Amount paid", "0")
+    tab.click("Save purchase")
+    expect tab.is_visible("Enter an amount from 0.01 to 10,000.")
+    tab.type("Amount paid", "45")
+    tab.click("Save purchase")
+    expect tab.texts(css("tbody tr > *")) == ["Oat milk", "ann", "Mar 1, 2027", "$45.00", ""]
+
+    tab.click("Correct Oat milk")
+    tab.type("Amount paid", "4.5")
+    tab.click("Save correction")
+    expect column(tab, 4) == ["$4.50"]
+
+    tab.click("Remove Oat milk")
+    tab.click("Remove")
+    expect tab.has_text(css("main"), "Nothing has been bought yet.")
+  })
+}
+
+test "purchases are listed newest first, and can be sorted and searched" with test_tabs {
+  play(() => {
+    (ann, bo) = (member("ann"), member("bo"))
+    buy(ann, 9, "Tea")
+    buy(bo, 18, "Beans")
+    buy(ann, 2.25, "Milk")
+    tab = ann.open_tab("/supplies")
+    expect column(tab, 1) == ["Milk", "Beans", "Tea"]
+    expect tab.is_visible("Remove Tea") and not tab.is_visible("Remove Beans")
+    tab.click("Amount")
+    expect column(tab, 4) == ["$2.25", "$9.00", "$18.00"]
+    tab.type("Search purchases", "ann")
+    wait(1s)
+    expect column(tab, 1) == ["Milk", "Tea"]
+  })
+}
+
+test "only its buyer or a keeper can change a purchase" {
+  play(() => {
+    (ann, bo) = (member("ann"), member("bo"))
+    buy(ann, 18)
+    ListedPurchase { id, details, .. } = newest_purchase(bo)
+    correcting = Server.purchases.correct(id, Edit.of(details, Details { ..details, amount: 8 }))
+    expect bo.send(correcting) fails e and e.message.contains("Only its buyer or a keeper")
+    expect bo.send(Server.purchases.remove(id, Seen.of(details))) fails e and e.kind is :forbidden
+
+    _ = keeper("kim").send(correcting)
+    expect newest_purchase(bo).details.amount == 8 and newest_purchase(bo).buyer == "ann"
+  })
+}
+
+test "a purchase can't be changed from a screen that's out of date" {
+  play(() => {
+    ann = member("ann")
+    buy(ann, 18)
+    ListedPurchase { id, details, .. } = newest_purchase(ann)
+    _ = ann.send(Server.purchases.correct(id, Edit.of(details, Details { ..details, amount: 8 })))
+
+    late = Edit.of(details, Details { ..details, amount: 9 })
+    expect ann.send(Server.purchases.correct(id, late)) fails e and e.code == "changed_elsewhere"
+    expect ann.send(Server.purchases.remove(id, Seen.of(details))) fails e
+      and e.code == "changed_elsewhere"
+  })
+}
