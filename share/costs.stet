@@ -1,16 +1,20 @@
 // What a period cost. The page uses this too, to show the keeper a count before it's saved.
 import ./money { Money, Value }
 
-// `carried_in` was passed forward by earlier periods that had no cups.
+// What a period has to account for, before the cupboard is counted. `carried_in` was passed forward
+// by earlier periods that had no cups.
+pub data Books { number: Int, opening: Value, bought: Value, carried_in: Value }
+
+// The same, once it has been counted.
 pub data Costs { opening: Value, bought: Value, closing: Value, carried_in: Value }
   where closing - bought <= opening
 
 // Returns none if the count has found more than could be there.
-pub fn from_count(opening: Value, bought: Value, closing: Value, carried_in: Value) -> Costs? {
-  claim (result is none) == (closing > opening + bought)
+pub fn Books.close(self, closing: Value) -> Costs? {
+  claim (result is none) == (closing > @opening + @bought)
 
-  if closing - bought > opening { return none }
-  Costs { opening, bought, closing, carried_in }
+  if closing - @bought > @opening { return none }
+  Costs { opening: @opening, bought: @bought, closing, carried_in: @carried_in }
 }
 
 pub fn Costs.used(self) -> Value { @opening + @bought - @closing }

@@ -20,11 +20,21 @@ fn admit(id: Str, rank: Int) -> Member {
   Member { id, is_keeper: rank >= Role.keeper.rank() }
 }
 
+pub fn Member.check_may_count(self) {
+  if not @is_keeper {
+    fail calls.forbidden("Only a keeper can count the cupboard.")
+  }
+}
+
 // ## Cups
 
-// Only its drinker learns when a cup was recorded.
-pub fn State.own_cups(self, member: Member) -> List<Cup> {
-  @cups.all_with_key(it => it.drinker, member.id).values()
+// A member's cups in the open period, oldest first. Nobody else is shown when a cup was recorded.
+pub fn State.own_open_cups(self, member: Member) -> List<(Text, Cup)> {
+  @cups.all_with_key(it => it.drinker, (@open_period(), member.id)).to_list()
+}
+
+pub fn State.office_open_cups(self, _member: Member) -> Int {
+  @cups.count_by(it => it.period, @open_period())
 }
 
 // ## Purchases
@@ -36,13 +46,19 @@ pub fn State.all_purchases(self, _member: Member) -> List<(Text, Purchase)> {
 
 // Returns why a member may not correct or remove a purchase, or none if they may. The list asks
 // this too, so the page offers only what the server would allow.
-pub fn purchase_refusal(member: Member, purchase: Purchase) -> Str? {
+pub fn State.purchase_refusal(self, member: Member, purchase: Purchase) -> Literal? {
+  if purchase.period != @open_period() { return "That purchase has been counted, so it's final." }
   if member.is_keeper or purchase.buyer_id == member.id { return none }
   "Only its buyer or a keeper can change a purchase."
 }
 
 pub fn State.purchase_to_change(self, member: Member, id: Str) -> Purchase {
   purchase = @purchases.get(id) else fail calls.not_found("That purchase has been removed.")
-  if purchase_refusal(member, purchase) is some(reason) { fail calls.forbidden(reason) }
+  if @purchase_refusal(member, purchase) is some(reason) { fail calls.forbidden(reason) }
   purchase
 }
+
+// ## Periods
+
+// What the open period has to account for so far.
+pub fn State.open_books(self, _member: Member) -> Books { @books_of(@open_period()) }

@@ -51,7 +51,7 @@ fn set_up_users(name: Str) -> Customer {
   Customer {
     people: [user],
     staff: [copy admin, copy keeper],  // They may see every user's data.
-    staff_only: ["/_calls/people/*"],
+    staff_only: ["/_calls/people/*", "/_calls/counts/*"],
     refused: [
       (signed_out, "/_calls/account/me"),
       (keeper, only_for_admins),

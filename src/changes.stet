@@ -4,7 +4,7 @@ part of state
 pub fn State.add_cup(edit self, edit tx: saved_state.Tx) -> Text {
   drinker = actor(tx)
   id = tx.new_id()
-  @cups.insert(id, Cup { drinker_id: drinker.id, at: tx.now })
+  @cups.insert(id, Cup { drinker_id: drinker.id, period: @open_period(), at: tx.now })
   id
 }
 
@@ -15,7 +15,14 @@ pub fn State.add_purchase(
   amount: Payment,
 ) {
   buyer = actor(tx)
-  purchase = Purchase { buyer_id: buyer.id, description, amount, at: tx.now }
+  purchase = Purchase {
+    buyer_id: buyer.id,
+    description,
+    amount,
+    period: @open_period(),
+    at: tx.now,
+  }
+
   @purchases.insert(tx.new_id(), purchase)
 }
 
@@ -33,4 +40,19 @@ pub fn State.correct_purchase(
 pub fn State.remove_purchase(edit self, tx: saved_state.Tx, id: Str) {
   _ = @purchase_to_change(actor(tx), id)
   @purchases.remove(id)
+}
+
+// Closes the open period, and so opens the next. The store makes one change at a time, so a cup
+// that's recorded meanwhile is either among these, or is saved afterward with the next number.
+pub fn State.save_count(edit self, tx: saved_state.Tx, closing: Value) {
+  actor(tx).check_may_count()
+  number = @open_period()
+  counted = Signature { keeper_id: tx.user_id, at: tx.now }
+  @periods.insert(number, period.settle(@costs_of(number, closing), @drinkers_in(number), counted))
+}
+
+fn State.costs_of(self, number: Int, closing: Value) -> Costs {
+  @books_of(number).close(closing) else fail calls.invalid(
+    "The cupboard can't hold more than the previous count plus the purchases since. Look for a missing purchase, or a mistake in a count."
+  )
 }

@@ -35,7 +35,7 @@ fn listed(db: State, member: Member, id: Str, purchase: Purchase) -> ListedPurch
     details: Details(purchase),
     buyer: name_of(db, purchase.buyer_id),
     at: purchase.at,
-    may_change: state.purchase_refusal(member, purchase) is none,
+    may_change: db.purchase_refusal(member, purchase) is none,
   }
 }
 

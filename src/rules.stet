@@ -9,7 +9,7 @@ pub State is saved_state.Stored {
 
   fn rules(before: State, after: State, edit tx: saved_state.Tx) {
     // A new table won't compile until it's listed here. Give it a rule below.
-    State { names: _, cups: _, purchases: _ } = after
+    State { names: _, cups: _, purchases: _, periods: _ } = after
 
     tx.guard_rule("only a keeper sets someone else's name", names_are_own(before, after, tx))
 
@@ -23,6 +23,30 @@ pub State is saved_state.Stored {
     kept_own_purchases =
       tx.keeps_rule("a purchase is its buyer's", purchases_are_own(before, after, tx))
     proved require kept_own_purchases
+
+    kept_counts = tx.keeps_rule("only a keeper counts", counts_are_by_keeper(before, after, tx))
+    proved require kept_counts
+
+    kept_cups =
+      tx.keeps_rule("a cup lands in the open period, and stays there", cups_are_open(before, after))
+    proved require kept_cups
+
+    kept_history = tx.keeps_rule("what's final doesn't change", history_is_final(before, after))
+    proved require kept_history
+  }
+
+  // A new release also tests these on all the rows that it starts with. That a period's charges add
+  // up is a rule of its type, in period.stet.
+  fn invariants(before: State, after: State, edit checks: saved_state.Checks) {
+    kept_books = checks.keeps_rule(
+      "a period follows from the last, and from its purchases",
+      books_are_right(before, after),
+    )
+    proved require kept_books
+
+    kept_shares =
+      checks.keeps_rule("a period charges for exactly its cups", shares_match_cups(before, after))
+    proved require kept_shares
   }
 }
 
@@ -51,5 +75,52 @@ fn purchases_are_own(before: State, after: State, tx: saved_state.Tx) -> Bool {
     buyer_id = old_row?.buyer_id else tx.user_id
     (buyer_id == tx.user_id or is_by_keeper(tx))
       and (new_row is none or new_row?.buyer_id == buyer_id)
+  })
+}
+
+fn counts_are_by_keeper(before: State, after: State, tx: saved_state.Tx) -> Bool {
+  after.periods.all_changes(before.periods, (_, _, _) => is_by_keeper(tx))
+}
+
+// ## When something may change
+
+// A cup can only be added to the open period, or taken out of it.
+fn cups_are_open(before: State, after: State) -> Bool {
+  open = after.open_period()
+  after.cups.all_old_rows(before.cups, cup => cup.period == open)
+    and after.cups.all_new_values(before.cups, cup => cup.period, number => number == open)
+}
+
+fn history_is_final(before: State, after: State) -> Bool {
+  open = after.open_period()
+  after.periods.all_old_rows(before.periods, _ => false)
+    and after.purchases.all_old_rows(before.purchases, purchase => purchase.period == open)
+    and after.purchases.all_new_values(
+      before.purchases,
+      purchase => purchase.period,
+      number => number == open,
+    )
+}
+
+// ## How a period agrees with the other rows
+
+fn books_are_right(before: State, after: State) -> Bool {
+  after.periods.all_changes(before.periods, (number, _, new_row) => {
+    Costs { opening, bought, carried_in, .. } = new_row?.costs else return false
+    follows_last = match after.periods.get(number - 1) {
+      some(last) => opening == last.costs.closing and carried_in == last.carried_out()
+      none => opening == 0 and carried_in == 0
+    }
+
+    follows_last and bought == after.bought_in(number)
+  })
+}
+
+fn shares_match_cups(before: State, after: State) -> Bool {
+  after.periods.all_changes(before.periods, (number, _, new_row) => {
+    counted = new_row else return false
+    drinkers = after.drinkers_in(number)
+    counted.cups() == drinkers.size
+      and counted.shares.all(share => share.cups == drinkers.count(id => id == share.member_id))
   })
 }

@@ -9,25 +9,46 @@ import server/backend { User }
 import server/members
 import server/saved_state
 import server/store
-import ../share/money { Payment }
+import ../share/costs { Books, Costs }
+import ../share/money { Money, Payment, Value }
+import ./period { Period, Signature }
 import ./roles { Role }
 
 // A form shows the message that follows each `where`.
 pub type UserName = Text
   where not it.is_blank() and it.char_count() <= 100, "Enter a name of up to 100 characters."
 
-pub data Cup { drinker_id: Text, at: Moment }
+// A cup or a purchase has the number of the period that was open when it was saved.
+pub data Cup { drinker_id: Text, period: Int, at: Moment }
 
-pub data CupIndexes { drinker: store.Index<Text> }
+pub data CupIndexes { period: store.Index<Int>, drinker: store.Index<(Int, Text)> }
 
 pub CupIndexes is store.Indexes<Text, Cup> {
-  fn add_keys(edit self, _id: Text, cup: Cup) { @drinker.add(cup.drinker_id) }
+  fn add_keys(edit self, _id: Text, cup: Cup) {
+    @period.add(cup.period)
+    @drinker.add((cup.period, cup.drinker_id))
+  }
 }
 
 pub type Description = Text
   where not it.is_blank() and it.char_count() <= 80, "Say what it is, in up to 80 characters."
 
-pub data Purchase { buyer_id: Text, description: Description, amount: Payment, at: Moment }
+pub data Purchase {
+  buyer_id: Text,
+  description: Description,
+  amount: Payment,
+  period: Int,
+  at: Moment,
+}
+
+// This also keeps each period's total, in cents.
+pub data PurchaseIndexes { period: store.Index<Int> }
+
+pub PurchaseIndexes is store.Indexes<Text, Purchase> {
+  fn add_keys(edit self, _id: Text, purchase: Purchase) {
+    @period.add_amount(purchase.period, purchase.amount.units)
+  }
+}
 
 // A table without `pub` is private, so a query can only get its rows from access.stet. A table of
 // `Private` rows wouldn't do, since anyone can count an owner's rows, and that count is the secret.
@@ -35,10 +56,42 @@ pub type State {
   // By user id. Show these to others, and not email addresses.
   pub names: store.Table<Text, UserName> = store.Table(),
   cups: store.Table<Text, Cup, store.InMemory, CupIndexes> = store.Table(),
-  purchases: store.Table<Text, Purchase> = store.Table(),
+  purchases: store.Table<Text, Purchase, store.InMemory, PurchaseIndexes> = store.Table(),
+
+  // The periods that have been counted, by their numbers, which start at 1.
+  periods: store.Table<Int, Period> = store.Table(),
 }
 
 pub State is store.Tables
+
+// The number of the period that hasn't been counted yet.
+pub fn State.open_period(self) -> Int { @periods.size() + 1 }
+
+fn State.books_of(self, number: Int) -> Books {
+  previous = @periods.get(number - 1)
+  Books {
+    number,
+    opening: previous?.costs.closing else 0,
+    bought: @bought_in(number),
+    carried_in: previous?.carried_out() else 0,
+  }
+}
+
+fn State.bought_in(self, number: Int) -> Value {
+  Money.units(@purchases.sum_by(it => it.period, number))
+}
+
+// A member's id for each of a period's cups, oldest first.
+fn State.drinkers_in(self, number: Int) -> List<Text> {
+  // The rules and the count both call this, so only these claims would notice a mistake in it.
+  spec rows = @cups.rows_with(it => it.period, number)
+  claim result.size == rows.size()
+  claim every id: Text {
+    if @cups.row(id) is some(cup) and cup.period == number { result.has(cup.drinker_id) }
+  }
+
+  @cups.all_with_key(it => it.period, number).values().map(cup => cup.drinker_id)
+}
 
 pub const database = saved_state.Database<State>.new()
 

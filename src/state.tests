@@ -1,50 +1,106 @@
-// These tests break each rule in `State.rules` on purpose. The mutations never do, so nothing else
+// These tests break each rule in rules.stet on purpose. The mutations never do, so nothing else
 // would notice if a rule were weakened or removed.
 
-// Returns whether the rules let `user_id` make this edit, starting from a State in which Ann has
-// one cup and one purchase.
-fn is_allowed(user_id: Str, role: Role = :member, make_edit: fn(edit State)) -> Bool {
-  var before = State {}
-  before.cups.insert("1", cup_of("ann"))
-  before.purchases.insert("1", beans_for("ann"))
-  var after = copy before, tx = saved_state.fake_tx(user_id, Moment.epoch(), role.rank())
-  make_edit(edit after)
-  saved_state.run_rules(before, after, edit tx)
-  tx.broken_rule is none  // It's an Error, whose text() is the rule's message, or else its name.
+// Ann has had one cup and bought 20.00 of beans in each of three periods, and the third is open.
+fn sample_state() -> State {
+  var sample = State {}
+  for number in 1..=3 {
+    sample.cups.insert("{number}", cup_of("ann", number))
+    sample.purchases.insert("{number}", beans_for("ann", number))
+  }
+
+  sample.periods.insert(1, period_with(Costs { ..usual_costs, opening: 0 }))
+  sample.periods.insert(2, period_with(usual_costs))
+  sample
 }
 
-test "only a keeper can set someone else's name" {
-  expect is_allowed("ann", current => current.names.put("ann", "Ann"))
-  expect not is_allowed("bo", current => current.names.put("ann", "Ann"))
-  expect is_allowed("bo", :keeper, current => current.names.put("ann", "Ann"))
+const usual_costs = Costs { opening: 5, bought: 20, closing: 5, carried_in: 0 }
+
+fn cup_of(drinker_id: Str, number: Int) -> Cup {
+  Cup { drinker_id, period: number, at: Moment.epoch() }
+}
+
+fn beans_for(buyer_id: Str, number: Int) -> Purchase {
+  Purchase { buyer_id, description: "Beans", amount: 20, period: number, at: Moment.epoch() }
+}
+
+fn period_with(figures: Costs, drinkers: List<Text> = ["ann"]) -> Period {
+  period.settle(figures, drinkers, Signature { keeper_id: "kim", at: Moment.epoch() })
+}
+
+table role_of(user_id: Str) -> Role {
+  "kim" => :keeper
+  "new" => :waiting
+  else  => :member
+}
+
+fn is_allowed(user_id: Str, make_edit: fn(edit State)) -> Bool {
+  before = sample_state()
+  var after = copy before
+  var tx = saved_state.fake_tx(user_id, Moment.epoch(), role_of(user_id).rank())
+  make_edit(edit after)
+  saved_state.run_rules(before, after, edit tx)
+  tx.broken_rule is none
+}
+
+test "only a keeper sets someone else's name" {
+  expect is_allowed(each("ann", "kim"), db => db.names.put("ann", "Ann"))
+  expect not is_allowed("bo", db => db.names.put("ann", "Ann"))
 }
 
 test "only members use the fund" {
-  expect not is_allowed("ann", :waiting, current => current.cups.put("2", cup_of("ann")))
-  expect not is_allowed("ann", :waiting, current => current.purchases.put("2", beans_for("ann")))
+  expect not is_allowed("new", db => db.cups.put("4", cup_of("new", 3)))
+  expect not is_allowed("new", db => db.purchases.put("4", beans_for("new", 3)))
 }
 
 test "nobody records or takes back a cup for you" {
-  user_id = each("ann", "bo")
+  user_id = each("ann", "bo", "kim")
   is_hers = user_id == "ann"
-  expect is_allowed(user_id, current => current.cups.put("2", cup_of("ann"))) == is_hers
-  expect is_allowed(user_id, current => current.cups.remove("1")) == is_hers
-}
-
-fn cup_of(drinker_id: Str) -> Cup { Cup { drinker_id, at: Moment.epoch() } }
-
-fn beans_for(buyer_id: Str) -> Purchase {
-  Purchase { buyer_id, description: "Beans", amount: 20, at: Moment.epoch() }
+  expect is_allowed(user_id, db => db.cups.put("4", cup_of("ann", 3))) == is_hers
+  expect is_allowed(user_id, db => db.cups.remove("3")) == is_hers
 }
 
 test "nobody records a purchase in your name" {
-  expect is_allowed("ann", current => current.purchases.put("2", beans_for("ann")))
-  expect not is_allowed("kim", :keeper, current => current.purchases.put("2", beans_for("ann")))
-  expect not is_allowed("kim", :keeper, current => current.purchases.put("1", beans_for("kim")))
+  expect is_allowed("ann", db => db.purchases.put("4", beans_for("ann", 3)))
+  expect not is_allowed("kim", db => db.purchases.put("4", beans_for("ann", 3)))
+  expect not is_allowed("kim", db => db.purchases.put("3", beans_for("kim", 3)))
 }
 
 test "only its buyer or a keeper changes a purchase" {
-  expect is_allowed("ann", current => current.purchases.remove("1"))
-  expect is_allowed("kim", :keeper, current => current.purchases.remove("1"))
-  expect not is_allowed("bo", current => current.purchases.remove("1"))
+  expect is_allowed(each("ann", "kim"), db => db.purchases.remove("3"))
+  expect not is_allowed("bo", db => db.purchases.remove("3"))
+}
+
+test "only a keeper counts" {
+  expect is_allowed("kim", db => db.periods.put(3, period_with(usual_costs)))
+  expect not is_allowed("ann", db => db.periods.put(3, period_with(usual_costs)))
+}
+
+test "a cup lands in the open period, and stays there" {
+  expect not is_allowed("ann", db => db.cups.put("4", cup_of("ann", each(2, 4))))
+  expect not is_allowed("ann", db => db.cups.put("2", cup_of("ann", 3)))
+  expect not is_allowed("ann", db => db.cups.remove("2"))
+}
+
+test "what's final doesn't change" {
+  expect not is_allowed("kim", db => db.purchases.remove("1"))
+  expect not is_allowed("kim", db => db.purchases.put("4", beans_for("kim", each(1, 2))))
+  expect not is_allowed("kim", db => db.periods.remove(2))
+
+  recounted = period_with(Costs { ..usual_costs, opening: 0, closing: 6 })
+  expect not is_allowed("kim", db => db.periods.put(1, recounted))
+}
+
+test "a period follows from the last, and from its purchases" {
+  wrong = each(
+    Costs { ..usual_costs, opening: 6 },
+    Costs { ..usual_costs, bought: 21 },
+    Costs { ..usual_costs, carried_in: 1 },
+  )
+  expect not is_allowed("kim", db => db.periods.put(3, period_with(wrong)))
+}
+
+test "a period charges for exactly its cups" {
+  drinkers: List<Text> = each([], ["bo"], ["ann", "ann"])
+  expect not is_allowed("kim", db => db.periods.put(3, period_with(usual_costs, drinkers)))
 }

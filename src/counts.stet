@@ -1,0 +1,31 @@
+// A keeper's counts of the cupboard.
+import calls { Seen }
+import server/backend { Tx, User }
+import ../share/costs { Books }
+import ../share/money { Value }
+import ./state { State, viewer }
+
+pub data CountSheet { books: Books, cups: Int }
+
+export query sheet(user: User, db: State) -> CountSheet {
+  member = viewer(user)
+  member.check_may_count()
+  CountSheet { books: db.open_books(member), cups: db.office_open_cups(member) }
+}
+
+// The keeper has to have seen the books as they are, or else two keepers could each close a period
+// with one count, or a count could miss what has just been put in the cupboard. The cups aren't
+// part of that, so a busy coffee machine can't hold up a count.
+export mutation save(user: User, edit db: State, edit tx: Tx, seen: Seen<Books>, closing: Value) {
+  member = viewer(user)
+  member.check_may_count()
+  books = db.open_books(member)
+  reason = if seen.value.number == books.number {
+    "The figures changed while you were counting. Check that your count still fits them, and save it again."
+  } else {
+    "Someone else has just counted the cupboard, so your count wasn't saved."
+  }
+
+  seen.check_unchanged(books, message: reason)
+  db.save_count(tx, closing)
+}
