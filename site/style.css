@@ -4,6 +4,7 @@
 
 :root {
   --radius: 0.75rem;
+  --paper: light-dark(#f6ecdc, #2e251e);
   --font-heading: "Iowan Old Style", Charter, Georgia, serif;
 }
 

@@ -26,6 +26,8 @@ pub fn Member.check_may_count(self) {
   }
 }
 
+fn Member.may_see_money_of(self, member_id: Str) -> Bool { @is_keeper or @id == member_id }
+
 // ## Cups
 
 // A member's cups in the open period, oldest first. Nobody else is shown when a cup was recorded.
@@ -42,6 +44,10 @@ pub fn State.office_open_cups(self, _member: Member) -> Int {
 // Every member pays for every purchase, so they all may read them. The newest comes first.
 pub fn State.all_purchases(self, _member: Member) -> List<(Text, Purchase)> {
   @purchases.all().reversed().to_list()
+}
+
+pub fn State.purchases_in(self, _member: Member, number: Int) -> List<(Text, Purchase)> {
+  @purchases.all_with_key(it => it.period, number).reversed().to_list()
 }
 
 // Returns why a member may not correct or remove a purchase, or none if they may. The list asks
@@ -62,3 +68,32 @@ pub fn State.purchase_to_change(self, member: Member, id: Str) -> Purchase {
 
 // What the open period has to account for so far.
 pub fn State.open_books(self, _member: Member) -> Books { @books_of(@open_period()) }
+
+// A period, with only the shares that one member may see. `cups` is the whole office's.
+pub data VisiblePeriod {
+  number: Int,
+  costs: Costs,
+  cups: Int,
+  shares: List<Share>,
+  counted: Signature,
+}
+
+pub fn State.visible_period(self, member: Member, number: Int) -> VisiblePeriod {
+  claim if succeeds and not member.is_keeper {
+    every share in result.shares { share.member_id == member.id }
+  }
+
+  saved = @periods.get(number) else fail calls.not_found("That period hasn't been counted.")
+  VisiblePeriod {
+    number,
+    costs: saved.costs,
+    cups: saved.cups(),
+    shares: saved.shares.filter(share => member.may_see_money_of(share.member_id)),
+    counted: saved.counted,
+  }
+}
+
+// When the count was saved that began a period. The first period has none.
+pub fn State.start_of(self, _member: Member, number: Int) -> Moment? {
+  @periods.get(number - 1)?.counted.at
+}

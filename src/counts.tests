@@ -2,7 +2,7 @@ import server/scenarios { TestClient }
 import ./main { play }
 import ./people { keeper, member }
 import ./purchases { buy }
-import ./cups
+import ./cups { drink }
 
 with scenarios
 
@@ -21,7 +21,7 @@ test "a cost is passed forward until a period has cups" {
     count(kim, 26)
     count(kim, 25)
     expect books_seen_by(kim) == Books { number: 3, opening: 25, bought: 0, carried_in: 5 }
-    _ = kim.send(Server.cups.add())
+    drink(kim)
     count(kim, 24)
     expect books_seen_by(kim) == Books { number: 4, opening: 24, bought: 0, carried_in: 0 }
   })

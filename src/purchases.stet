@@ -39,6 +39,10 @@ fn listed(db: State, member: Member, id: Str, purchase: Purchase) -> ListedPurch
   }
 }
 
+pub fn listed_in(db: State, member: Member, number: Int) -> List<ListedPurchase> {
+  db.purchases_in(member, number).map(((id, purchase)) => listed(db, member, id, purchase))
+}
+
 // Gives one page of the purchases that match a search. The newest come first, unless the query asks
 // for another order.
 export query list(user: User, db: State, query: Query) -> ServerPage<ListedPurchase> {

@@ -6,6 +6,7 @@ import ./account_mail
 import ./counts
 import ./cups
 import ./people
+import ./history
 import ./purchases
 import ./reset
 import ./state { database }
@@ -22,6 +23,7 @@ pub fn add(edit router: backend.Router) {
   account.add_routes(edit router)
   counts.add_routes(edit router)
   cups.add_routes(edit router)
+  history.add_routes(edit router)
   people.add_routes(edit router)
   purchases.add_routes(edit router)
   reset.add_routes(edit router)

@@ -13,6 +13,7 @@ import ../share/costs { Books, Costs }
 import ../share/money { Money, Payment, Value }
 import ./period { Period, Signature }
 import ./roles { Role }
+import ./shares { Share }
 
 // A form shows the message that follows each `where`.
 pub type UserName = Text

@@ -6,6 +6,8 @@ import ./layout { VisitorLayout }
 import ./account_screen
 import ./home_screen
 import ./people_screen
+import ./period_screen
+import ./prices_screen
 import ./reset_screens
 import ./sign_in { SignInForm, WaitingRoom }
 import ./supplies_screen

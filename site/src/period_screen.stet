@@ -1,0 +1,65 @@
+// How one period's price was worked out, and who paid what.
+import locale
+import ../../share/costs { Books, Costs }
+import ../../src/history { Report }
+import ./amounts { money_text }
+import ./layout { Shell }
+import ./purchase_list { PurchaseList }
+import ./receipt { Receipt }
+
+view PeriodScreen(number: Int) at "/prices/{number}" in Shell {
+  live report = await Server.history.report(number)
+
+  <title>"Period {number}"</title>
+  <header>
+    <hgroup>
+      <h1>{dates_of(@report)}</h1>
+      <p>"Counted by {@report.counted_by} on {locale.date_time(@report.summary.counted_at)}."</p>
+    </hgroup>
+  </header>
+  <div class="columns">
+    <Receipt books={books_of(@report)} closed={@report.costs} cups={@report.summary.cups}/>
+    <div class="wide stack">
+      <Charges report={@report}/>
+      <section class="card stack">
+        <h2>"Purchases"</h2>
+        <PurchaseList listed={@report.purchases}/>
+      </section>
+    </div>
+  </div>
+}
+
+fn dates_of(report: Report) -> Text {
+  last_day = locale.moment_date(report.summary.counted_at)
+  began = report.began else return "Up to {last_day}"
+  "{locale.moment_date(began, :month_and_day)} to {last_day}"
+}
+
+fn books_of(report: Report) -> Books {
+  Costs { opening, bought, carried_in, .. } = report.costs
+  Books { number: report.summary.number, opening, bought, carried_in }
+}
+
+view Charges(report: Report) {
+  <section class="card stack">
+    <h2>
+      if report.shows_every_share { "Charges" } else { "Your share" }
+    </h2>
+    if report.summary.cups == 0 {
+      <p class="empty">"Nobody recorded a cup, so the next period's cups cover this cost."</p>
+    } else if report.shares.is_empty() {
+      <p class="empty">"You had no cups, so you weren't charged."</p>
+    }
+    <ul class="list charges">
+      for share in report.shares {
+        <li>
+          <div>
+            {share.name}
+            <small>"{share.cups} of {report.summary.cups.with_noun("cup", "cups")}"</small>
+          </div>
+          <span class="number">{money_text(share.charge)}</span>
+        </li>
+      }
+    </ul>
+  </section>
+}

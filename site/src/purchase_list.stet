@@ -1,0 +1,21 @@
+// One period's purchases.
+import locale
+import ../../src/purchases { ListedPurchase }
+import ./amounts { money_text }
+import ./purchase_forms { PurchaseButtons }
+
+pub view PurchaseList(listed: List<ListedPurchase>) {
+  if listed.is_empty() { <p class="empty">"No purchases in this period."</p> }
+  <ul class="list purchases">
+    for purchase in listed {
+      <li>
+        <div>
+          {purchase.details.description}
+          <small>"{purchase.buyer}, {locale.moment_date(purchase.at, :month_and_day)}"</small>
+        </div>
+        <span class="number">{money_text(purchase.details.amount)}</span>
+        if purchase.may_change { <PurchaseButtons purchase={purchase}/> }
+      </li>
+    }
+  </ul>
+}

@@ -1,0 +1,61 @@
+// The periods that have been counted, and what a cup cost in each.
+import fields
+import server/backend { User }
+import ../share/costs { Costs }
+import ../share/money { Money }
+import ./account { name_of }
+import ./purchases { ListedPurchase }
+import ./state { Member, State, VisiblePeriod, viewer }
+
+// `price` is none if there were no cups, and `cost` was then passed forward.
+pub data Summary { key number: Int, counted_at: Moment, cups: Int, cost: Money, price: Money? }
+
+pub Summary is fields.Fields
+
+fn Summary.new(period: VisiblePeriod) -> Summary {
+  Summary {
+    number: period.number,
+    counted_at: period.counted.at,
+    cups: period.cups,
+    cost: period.costs.total(),
+    price: period.costs.cup_price(period.cups),
+  }
+}
+
+// Gives the oldest first.
+export query list(user: User, db: State) -> List<Summary> { summaries(db, viewer(user)) }
+
+fn summaries(db: State, member: Member) -> List<Summary> {
+  List.filled_by(db.open_period() - 1, i => Summary(db.visible_period(member, i + 1)))
+}
+
+pub data NamedShare { key member_id: Text, name: Text, cups: Int, charge: Money }
+
+pub data Report {
+  summary: Summary,
+  began: Moment?,
+  counted_by: Text,
+  costs: Costs,
+  purchases: List<ListedPurchase>,
+  shares: List<NamedShare>,
+  shows_every_share: Bool,
+}
+
+export query report(user: User, db: State, number: Int) -> Report {
+  member = viewer(user)
+  period = db.visible_period(member, number)
+  Report {
+    summary: Summary(period),
+    began: db.start_of(member, number),
+    counted_by: name_of(db, period.counted.keeper_id),
+    costs: period.costs,
+    purchases: purchases.listed_in(db, member, number),
+    shares: period.shares.sorted_by(share => -share.cups).map(share => NamedShare {
+      member_id: share.member_id,
+      name: name_of(db, share.member_id),
+      cups: share.cups,
+      charge: share.charge,
+    }),
+    shows_every_share: member.is_keeper,
+  }
+}

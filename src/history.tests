@@ -1,0 +1,43 @@
+import test_tabs { css }
+import server/scenarios
+import ./main { play }
+import ./office { after_three_counts }
+import ./people { member }
+import ./purchases { column }
+
+with scenarios
+
+test "each period is listed with its cups, cost and price, newest first" with test_tabs {
+  play(() => {
+    expect member("cy").open_tab("/prices").is_visible("The cupboard hasn't been counted yet.")
+    tab = after_three_counts().ann.open_tab("/prices")
+    expect column(tab, 2) == ["Mar 4, 2027", "Mar 3, 2027", "Mar 2, 2027"]
+    expect column(tab, 3) == ["7", "0", "8"]
+    expect column(tab, 4) == ["$10.00", "$1.00", "$6.00"]
+    expect column(tab, 5) == ["$1.43", "Passed forward", "$0.75"]
+    tab.click("Period 2")
+    expect tab.texts(css(".receipt .total > *")) == ["Passed forward", "$1.00"]
+  })
+}
+
+test "a period's receipt shows the whole sum, and a keeper sees every charge" with test_tabs {
+  play(() => {
+    tab = after_three_counts().kim.open_tab("/prices/3")
+    expect tab.texts(css("h1")) == ["Mar 3 to Mar 4, 2027"]
+    expect tab.texts(css(".receipt dd"))
+      == ["$23.00", "$4.00", "$18.00", "$1.00", "$10.00", "7", "$1.43"]
+    expect tab.texts(css(".charges li")) == ["bo 6 of 7 cups $8.57", "kim 1 of 7 cups $1.43"]
+    expect tab.texts(css(".purchases li")) == ["Milk bo, Mar 3 $4.00"]
+  })
+}
+
+test "a member is sent only their own share" {
+  play(() => {
+    staff = after_three_counts()
+    expect staff.bo.send(Server.history.report(3)).shares.map(share => share.name) == ["bo"]
+    expect staff.ann.send(Server.history.report(3)).shares.is_empty()
+    for number in [0, 4, Int.min_value()] {
+      expect staff.ann.send(Server.history.report(number)) fails e and e.kind is :not_found
+    }
+  })
+}
