@@ -3,14 +3,20 @@ import calls { Seen }
 import server/backend { Tx, User }
 import ../share/costs { Books }
 import ../share/money { Value }
+import ./purchases { ListedPurchase }
 import ./state { State, viewer }
 
-pub data CountSheet { books: Books, cups: Int }
+pub data CountSheet { books: Books, cups: Int, purchases: List<ListedPurchase> }
 
 export query sheet(user: User, db: State) -> CountSheet {
   member = viewer(user)
   member.check_may_count()
-  CountSheet { books: db.open_books(member), cups: db.office_open_cups(member) }
+  books = db.open_books(member)
+  CountSheet {
+    books,
+    cups: db.office_open_cups(member),
+    purchases: purchases.listed_in(db, member, books.number),
+  }
 }
 
 // The keeper has to have seen the books as they are, or else two keepers could each close a period

@@ -40,6 +40,7 @@ pub view Shell(children: view()) in Layout {
           <NavLink section="prices" icon={icons.chart_line}>"Prices"</NavLink>
         }
         if @me.is_keeper {
+          <NavLink section="count" icon={icons.clipboard_check}>"Count"</NavLink>
           <NavLink section="people" icon={icons.users}>"People"</NavLink>
         }
       </nav>
