@@ -4,6 +4,9 @@
 
 :root {
   --radius: 0.75rem;
+  --crema: light-dark(#ecd2a8, #f0dcb8);
+  --latte: light-dark(#b9875a, #8f6642);
+  --espresso: light-dark(#5b3119, #d98f52);
   --paper: light-dark(#f6ecdc, #2e251e);
   --font-heading: "Iowan Old Style", Charter, Georgia, serif;
 }

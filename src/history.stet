@@ -22,11 +22,17 @@ fn Summary.new(period: VisiblePeriod) -> Summary {
   }
 }
 
-// Gives the oldest first.
-export query list(user: User, db: State) -> List<Summary> { summaries(db, viewer(user)) }
+const recent_count = 12
 
-fn summaries(db: State, member: Member) -> List<Summary> {
-  List.filled_by(db.open_period() - 1, i => Summary(db.visible_period(member, i + 1)))
+export query list(user: User, db: State) -> List<Summary> { summaries_from(db, viewer(user), 1) }
+
+export query recent(user: User, db: State) -> List<Summary> {
+  summaries_from(db, viewer(user), max(1, db.open_period() - recent_count))
+}
+
+// Gives the oldest first.
+fn summaries_from(db: State, member: Member, first: Int) -> List<Summary> {
+  List.filled_by(db.open_period() - first, i => Summary(db.visible_period(member, first + i)))
 }
 
 pub data NamedShare { key member_id: Text, name: Text, cups: Int, charge: Money }

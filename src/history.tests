@@ -1,8 +1,10 @@
 import test_tabs { css }
 import server/scenarios
+import ./counts { count }
+import ./cups { drink }
 import ./main { play }
 import ./office { after_three_counts }
-import ./people { member }
+import ./people { keeper, member }
 import ./purchases { column }
 
 with scenarios
@@ -39,5 +41,32 @@ test "a member is sent only their own share" {
     for number in [0, 4, Int.min_value()] {
       expect staff.ann.send(Server.history.report(number)) fails e and e.kind is :not_found
     }
+  })
+}
+
+test "the chart's bars are to scale, and its average counts each cost once" with test_tabs {
+  play(() => {
+    tab = after_three_counts().bo.open_tab(each("/", "/prices"))
+    expect tab.texts(css(".price-chart .figure")) == ["$0.75", "No cups", "$1.43"]
+    expect tab.texts(css(".price-chart small")) == ["Mar 2", "Mar 3", "Mar 4"]
+    expect tab.attribute(css("li:first-child .bar"), "style") == "height: 52%;"
+    expect tab.attribute(css("li:last-child .bar"), "style") == "height: 100%;"
+    expect tab.is_visible("On average $1.07, over 3 counts.")  // That's $16 for 15 cups.
+    tab.click("Mar 2: 8 cups for $6.00, or $0.75 each")
+    expect tab.address() == "/prices/1"
+  })
+}
+
+test "the first screen charts the last twelve periods, even if every cup was free" with test_tabs {
+  play(() => {
+    kim = keeper("kim")
+    for _ in 0..13 {
+      drink(kim)
+      count(kim, 0)
+    }
+
+    tab = kim.open_tab("/")
+    expect tab.texts(css(".price-chart .figure")) == List.filled(12, Text("$0.00"))
+    expect tab.attribute(css(".price-chart li:first-child a"), "href") == "/prices/2"
   })
 }

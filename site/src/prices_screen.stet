@@ -4,6 +4,7 @@ import extra/data_table
 import ../../src/history { Summary }
 import ./amounts { money_text }
 import ./layout { Shell }
+import ./price_chart { PriceChart }
 
 view PricesScreen() at "/prices" in Shell {
   live periods = await Server.history.list()
@@ -22,6 +23,7 @@ view PricesScreen() at "/prices" in Shell {
     <h1>"The real price of a cup"</h1>
     <p>"At each count, what was used since the last one is divided among the cups."</p>
   </hgroup>
+  <PriceChart periods={@periods}/>
   <div class="stack">
     <data_table.Table
       table={@table}
