@@ -35,6 +35,11 @@ pub fn State.own_open_cups(self, member: Member) -> List<(Text, Cup)> {
   @cups.all_with_key(it => it.drinker, (@open_period(), member.id)).to_list()
 }
 
+fn State.own_cup(self, member: Member, id: Str) -> Cup {
+  if @cups.get(id) is some(cup) and cup.drinker_id == member.id { return cup }
+  fail calls.not_found("That cup isn't on your tally. You may have taken it back already.")
+}
+
 pub fn State.office_open_cups(self, _member: Member) -> Int {
   @cups.count_by(it => it.period, @open_period())
 }

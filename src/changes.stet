@@ -1,11 +1,17 @@
 // The ways in which the private tables can change.
 part of state
 
-pub fn State.add_cup(edit self, edit tx: saved_state.Tx) -> Text {
-  drinker = actor(tx)
-  id = tx.new_id()
-  @cups.insert(id, Cup { drinker_id: drinker.id, period: @open_period(), at: tx.now })
-  id
+pub fn State.add_cup(edit self, edit tx: saved_state.Tx) {
+  cup = Cup { drinker_id: actor(tx).id, period: @open_period(), at: tx.now }
+  @cups.insert(tx.new_id(), cup)
+}
+
+pub fn State.take_back_cup(edit self, tx: saved_state.Tx, id: Str) {
+  if @own_cup(actor(tx), id).period != @open_period() {
+    fail calls.invalid("That cup has been charged in a count, so it can't be taken back.")
+  }
+
+  @cups.remove(id)
 }
 
 pub fn State.add_purchase(

@@ -1,8 +1,24 @@
-// The cups that a member has drunk.
+// The cups that a member has drunk since the last count.
 import server/backend { Tx, User }
 import ./state { State, viewer }
 
-export query mine(user: User, db: State) -> Int { db.own_open_cups(viewer(user)).size }
+pub data OwnCup { id: Text, at: Moment }
 
-// Returns the new cup's id.
-export mutation add(edit db: State, edit tx: Tx) -> Text { db.add_cup(edit tx) }
+// `since` is none until the first count.
+pub data Tally { since: Moment?, count: Int, newest: OwnCup?, office_count: Int }
+
+export query mine(user: User, db: State) -> Tally {
+  member = viewer(user)
+  own_cups = db.own_open_cups(member).map(((id, cup)) => OwnCup { id, at: cup.at })
+  Tally {
+    since: db.start_of(member, db.open_period()),
+    count: own_cups.size,
+    newest: own_cups.last(),
+    office_count: db.office_open_cups(member),
+  }
+}
+
+// The page doesn't say which period a cup is for, so an old screen can't put it in the wrong one.
+export mutation add(edit db: State, edit tx: Tx) { db.add_cup(edit tx) }
+
+export mutation take_back(edit db: State, edit tx: Tx, id: Text) { db.take_back_cup(tx, id) }
