@@ -8,6 +8,7 @@ pub check Member { pub readonly id: Text, pub readonly is_keeper: Bool }
 
 // The member who is making a query.
 pub fn viewer(user: User) -> Member { admit(user.id, user.role) }
+pub fn staff_viewer(staff: Staff) -> Member { admit(staff.id, staff.role) }
 
 // The member who is making a change.
 fn actor(tx: saved_state.Tx) -> Member { admit(tx.user_id, tx.role) }
@@ -101,4 +102,41 @@ pub fn State.visible_period(self, member: Member, number: Int) -> VisiblePeriod 
 // When the count was saved that began a period. The first period has none.
 pub fn State.start_of(self, _member: Member, number: Int) -> Moment? {
   @periods.get(number - 1)?.counted.at
+}
+
+pub fn State.latest_price(self, _member: Member) -> Money? {
+  for row in @periods.all().reversed() {
+    closed = row.value()
+    if closed.costs.cup_price(closed.cups()) is some(price) { return price }
+  }
+
+  none
+}
+
+// ## Balances
+// Members see their own, and keepers see everyone's.
+
+fn Member.check_may_see_money_of(self, member_id: Str) {
+  if not @may_see_money_of(member_id) {
+    fail calls.forbidden("Only a keeper can see someone else's balance.")
+  }
+}
+
+pub fn State.entries_of(self, member: Member, member_id: Str) -> List<Entry> {
+  claim if succeeds and not member.is_keeper {
+    every entry in result { entry.member_id == member.id }
+  }
+
+  member.check_may_see_money_of(member_id)
+  @entries().filter(entry => entry.member_id == member_id)
+}
+
+// Someone who has no entries is left out, and their balance is zero.
+pub fn State.visible_balances(self, member: Member) -> Map<Text, Money> {
+  ledger.balances(@entries().filter(entry => member.may_see_money_of(entry.member_id)))
+}
+
+pub fn State.open_cups_of(self, member: Member, member_id: Str) -> Int {
+  member.check_may_see_money_of(member_id)
+  @cups.count_by(it => it.drinker, (@open_period(), member_id))
 }

@@ -9,6 +9,7 @@ import fields
 import server/backend { After, Staff, Tx }
 import server/members
 import server/password_reset
+import ../share/money { Money }
 import ./account
 import ./account { UserName }
 import ./account_mail
@@ -33,6 +34,8 @@ pub data Person {
   name: Text,
   email: Text,
   role: Role,
+  balance: Money,
+  open_cups: Int,
   is_invited: Bool,
   is_disabled: Bool,
   may_change: Bool,
@@ -41,11 +44,16 @@ pub data Person {
 pub Person is fields.Fields
 
 export query list(staff: Staff) -> List<Person> {
+  db = database.state()
+  reader = state.staff_viewer(staff)
+  balances = db.visible_balances(reader)
   database.members().list().items.map(member => Person {
     id: member.id,
-    name: account.name_of(database.state(), member.id),
+    name: account.name_of(db, member.id),
     email: member.name,
     role: roles.with_rank(member.role),
+    balance: balances.get(member.id) else 0,
+    open_cups: db.open_cups_of(reader, member.id),
     is_invited: member.invited,
     is_disabled: member.disabled,
     may_change: member.role < staff.role

@@ -3,6 +3,7 @@ import server/backend
 import server/http
 import ./account
 import ./account_mail
+import ./balances
 import ./counts
 import ./cups
 import ./people
@@ -21,6 +22,7 @@ pub fn config() -> http.Config {
 // A file's add_routes serves its queries and mutations.
 pub fn add(edit router: backend.Router) {
   account.add_routes(edit router)
+  balances.add_routes(edit router)
   counts.add_routes(edit router)
   cups.add_routes(edit router)
   history.add_routes(edit router)

@@ -2,15 +2,17 @@
 // synced to a log on disk before the reply is sent.
 part access
 part changes
+part entries
 part rules
 
 import calls
-import server/backend { User }
+import server/backend { Staff, User }
 import server/members
 import server/saved_state
 import server/store
 import ../share/costs { Books, Costs }
 import ../share/money { Money, Payment, Value }
+import ./ledger { Entry }
 import ./period { Period, Signature }
 import ./roles { Role }
 import ./shares { Share }

@@ -6,7 +6,14 @@ import ../../share/money { Money }
 const currency = "USD"
 const currency_sign = "$"
 
-pub fn money_text(amount: Money) -> Text { locale.money(amount, currency) }
+pub fn money_text(amount: Money) -> Text { locale.money(amount, currency).replace("-", "−") }
+
+// An amount that's in someone's favor, or against them.
+pub view SignedAmount(amount: Money) {
+  <span class.success={amount > 0} class.danger={amount < 0}>
+    "{if amount > 0 { "+" } else { "" }}{money_text(amount)}"
+  </span>
+}
 
 // An input for an amount, with its label.
 pub view MoneyField(label: Str, ...input) {

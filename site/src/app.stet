@@ -11,6 +11,7 @@ import ./period_screen
 import ./prices_screen
 import ./reset_screens
 import ./sign_in { SignInForm, WaitingRoom }
+import ./statement_screens
 import ./supplies_screen
 
 // The page's settings, which an ordinary app leaves as they are.

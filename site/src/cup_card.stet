@@ -5,7 +5,7 @@ import widgets/relative_time { RelativeTime }
 import ../../src/cups { Tally }
 
 pub view CupCard(tally: Tally) {
-  <section class="cup-card">
+  <section class="wide cup-card">
     <button class="plain cup-button" on.click={await Server.cups.add()}>
       <Icon name={icons.coffee} class="cup-icon"/>
       "I had a cup"

@@ -1,14 +1,24 @@
 // The screen that people open at the coffee machine.
+import ../../src/balances
 import ../../src/cups
 import ../../src/history
+import ./balance_card { BalanceCard }
 import ./cup_card { CupCard }
 import ./layout { Shell }
 import ./price_chart { PriceChart }
+import ./purchase_forms { NewPurchaseButton }
 
 view Home() at "/" in Shell {
   live tally = await Server.cups.mine()
+  live standing = await Server.balances.mine()
   live recent = await Server.history.recent()
 
-  <CupCard tally={@tally}/>
+  <div class="columns">
+    <CupCard tally={@tally}/>
+    <BalanceCard title="Your balance" standing={@standing}>
+      <NewPurchaseButton/>
+      <a href="/balance" class="end">"Statement"</a>
+    </BalanceCard>
+  </div>
   <PriceChart periods={@recent}/>
 }

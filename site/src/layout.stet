@@ -38,6 +38,7 @@ pub view Shell(children: view()) in Layout {
         if @me.is_member {
           <NavLink section="" icon={icons.coffee}>"Coffee"</NavLink>
           <NavLink section="supplies" icon={icons.shopping_basket}>"Supplies"</NavLink>
+          <NavLink section="balance" icon={icons.wallet}>"Balance"</NavLink>
           <NavLink section="prices" icon={icons.chart_line}>"Prices"</NavLink>
         }
         if @me.is_keeper {

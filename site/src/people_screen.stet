@@ -6,6 +6,7 @@ import widgets/menus
 import ../../src/account
 import ../../src/people { Person }
 import ../../src/roles { Role }
+import ./amounts { SignedAmount }
 import ./form_dialog { FormButtons, FormDialog }
 import ./layout { Field, Shell }
 
@@ -20,7 +21,7 @@ view PeopleScreen() at "/people" in Shell {
   <header>
     <hgroup>
       <h1>"People"</h1>
-      <p>"Only keepers see this page."</p>
+      <p>"Only keepers can see everyone's balance."</p>
     </hgroup>
     <button class="primary" on.click={@is_inviting = true}>
       <Icon name={icons.user_plus}/>"Invite someone"
@@ -58,16 +59,25 @@ view PeopleTable(everyone: List<Person>, is_admin: Bool) {
   live columns = [
     data_table.column("name", "Name"),
     data_table.column("role", "Role"),
+    data_table.column("open_cups", "Cups to charge"),
+    data_table.column("balance", "Balance"),
     data_table.actions_column("Manage"),
   ]
-  live table =
-    data_table.table(everyone, person => person.id, @columns, default_sort: "name", is_paged: false)
+  live table = data_table.table(
+    everyone,
+    person => person.id,
+    @columns,
+    default_sort: "balance",
+    is_paged: false,
+  )
 
   <data_table.Table table={@table} label="Accounts">
     view cell(person, field) {
       match field {
         "name" => <NameCell person={person}/>
         "role" => <RoleCell person={person}/>
+        "open_cups" => "{person.open_cups}"
+        "balance" => <SignedAmount amount={person.balance}/>
         else => if person.may_change { <ManageMenu person={person} is_admin={is_admin}/> }
       }
     }
@@ -78,7 +88,7 @@ view NameCell(person: Person) {
   <div class="person">
     <Avatar name={person.name}/>
     <div>
-      {person.name}
+      <a href="/people/{person.id}">{person.name}</a>
       <small class="muted">{person.email}</small>
     </div>
   </div>

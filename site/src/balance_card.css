@@ -1,0 +1,4 @@
+.balance-card { display: flex; flex-direction: column; gap: 0.75rem; align-self: stretch }
+.balance { font: 700 2.75rem / 1.1 var(--font-heading) }
+.buttons { margin-top: auto }
+.buttons:empty { display: none }
