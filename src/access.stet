@@ -140,3 +140,17 @@ pub fn State.open_cups_of(self, member: Member, member_id: Str) -> Int {
   member.check_may_see_money_of(member_id)
   @cups.count_by(it => it.drinker, (@open_period(), member_id))
 }
+
+// Every member may know who is furthest behind, but not by how much.
+pub fn State.next_shopper_id(self, _member: Member, active_ids: [Text]) -> Text? {
+  entries = @entries()
+  balances = ledger.balances(entries)
+  charged_ids = Set.of(entries.filter(it => it.reason is :cups(_)).map(it => it.member_id))
+  candidates = active_ids.map(id => {
+    open_cups = @cups.count_by(it => it.drinker, (@open_period(), id))
+    has_drunk = open_cups > 0 or charged_ids.has(id)
+    turns.Candidate { id, balance: balances.get(id) else 0, open_cups, has_drunk }
+  })
+
+  turns.furthest_behind(candidates)?.id
+}

@@ -16,6 +16,7 @@ import ./ledger { Entry }
 import ./period { Period, Signature }
 import ./roles { Role }
 import ./shares { Share }
+import ./turns
 
 // A form shows the message that follows each `where`.
 pub type UserName = Text

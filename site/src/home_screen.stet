@@ -2,15 +2,18 @@
 import ../../src/balances
 import ../../src/cups
 import ../../src/history
+import ../../src/shopping
 import ./balance_card { BalanceCard }
 import ./cup_card { CupCard }
 import ./layout { Shell }
 import ./price_chart { PriceChart }
 import ./purchase_forms { NewPurchaseButton }
+import ./shopping_card { ShoppingCard }
 
 view Home() at "/" in Shell {
   live tally = await Server.cups.mine()
   live standing = await Server.balances.mine()
+  live shopper = await Server.shopping.next_shopper()
   live recent = await Server.history.recent()
 
   <div class="columns">
@@ -20,5 +23,8 @@ view Home() at "/" in Shell {
       <a href="/balance" class="end">"Statement"</a>
     </BalanceCard>
   </div>
-  <PriceChart periods={@recent}/>
+  <div class="columns">
+    <ShoppingCard shopper={@shopper}/>
+    <PriceChart periods={@recent}/>
+  </div>
 }

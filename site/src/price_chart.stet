@@ -8,7 +8,7 @@ import ./amounts { money_text }
 pub view PriceChart(periods: List<Summary>) {
   live highest = periods.filter_map(period => period.price).max() else 0
 
-  <section class="card stack">
+  <section class="wide card stack">
     <hgroup>
       <h2>"Price of a cup"</h2>
       if average_price(periods) is some(average) {

@@ -1,0 +1,49 @@
+import test_tabs { BrowserTab, css }
+import server/scenarios { becomes_true }
+import ./account { signed_in }
+import ./cups { drink }
+import ./main { play }
+import ./office { after_three_counts }
+import ./people { id_of, member }
+import ./purchases { buy }
+
+with scenarios
+
+fn comes_to_say(tab: BrowserTab, headline: Text) -> Bool {
+  becomes_true(10s, () => tab.texts(css(".shopper strong")) == [headline])
+}
+
+test "the person furthest behind is asked to shop, until they have" with test_tabs {
+  play(() => {
+    staff = after_three_counts()
+    (ann, bo) = (staff.ann.open_tab("/"), staff.bo.open_tab("/"))
+    expect comes_to_say(ann, "It's bo's turn") and comes_to_say(bo, "It's your turn")
+    buy(staff.bo, 10)
+    expect comes_to_say(bo, "It's kim's turn")
+
+    // The admin's balance of zero is now the lowest, but they've never had a cup.
+    buy(staff.kim, 10)
+    expect comes_to_say(ann, "It's bo's turn")
+  })
+}
+
+test "nobody is asked until someone has had a cup" {
+  play(() => {
+    (ann, bo) = (member("ann"), member("bo"))
+    expect ann.send(Server.shopping.next_shopper()) is none
+    drink(ann)
+    drink(bo, 2)
+    expect ann.send(Server.shopping.next_shopper())?.name == "bo"
+  })
+}
+
+test "someone who has left isn't asked to shop" {
+  play(() => {
+    (staff, admin) = (after_three_counts(), signed_in("admin"))
+    bo_id = id_of(admin, "bo")
+    admin.send(
+      each(Server.people.set_disabled(bo_id, true), Server.people.set_role(bo_id, :waiting))
+    )
+    expect staff.ann.send(Server.shopping.next_shopper())?.name == "kim"
+  })
+}
