@@ -59,7 +59,11 @@ pub fn State.purchases_in(self, _member: Member, number: Int) -> List<(Text, Pur
 // Returns why a member may not correct or remove a purchase, or none if they may. The list asks
 // this too, so the page offers only what the server would allow.
 pub fn State.purchase_refusal(self, member: Member, purchase: Purchase) -> Literal? {
-  if purchase.period != @open_period() { return "That purchase has been counted, so it's final." }
+  if @may_correct(member, purchase.period) { return none }
+  if purchase.period != @open_period() {
+    return "That purchase has been counted. Only a keeper can change it, and only until the next count."
+  }
+
   if member.is_keeper or purchase.buyer_id == member.id { return none }
   "Only its buyer or a keeper can change a purchase."
 }
@@ -82,6 +86,7 @@ pub data VisiblePeriod {
   cups: Int,
   shares: List<Share>,
   counted: Signature,
+  corrected: Signature?,
 }
 
 pub fn State.visible_period(self, member: Member, number: Int) -> VisiblePeriod {
@@ -96,7 +101,13 @@ pub fn State.visible_period(self, member: Member, number: Int) -> VisiblePeriod 
     cups: saved.cups(),
     shares: saved.shares.filter(share => member.may_see_money_of(share.member_id)),
     counted: saved.counted,
+    corrected: saved.corrected,
   }
+}
+
+// Only the latest counted period can be corrected, since each earlier one has another built on it.
+pub fn State.may_correct(self, member: Member, number: Int) -> Bool {
+  member.is_keeper and number == @open_period() - 1
 }
 
 // When the count was saved that began a period. The first period has none.

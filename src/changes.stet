@@ -41,11 +41,13 @@ pub fn State.correct_purchase(
 ) {
   purchase = @purchase_to_change(actor(tx), id)
   @purchases.put(id, Purchase { ..purchase, description, amount })
+  @recalculate(tx, purchase.period)
 }
 
 pub fn State.remove_purchase(edit self, tx: saved_state.Tx, id: Str) {
-  _ = @purchase_to_change(actor(tx), id)
+  purchase = @purchase_to_change(actor(tx), id)
   @purchases.remove(id)
+  @recalculate(tx, purchase.period)
 }
 
 // Closes the open period, and so opens the next. The store makes one change at a time, so a cup
@@ -57,8 +59,30 @@ pub fn State.save_count(edit self, tx: saved_state.Tx, closing: Value) {
   @periods.insert(number, period.settle(@costs_of(number, closing), @drinkers_in(number), counted))
 }
 
+pub fn State.correct_count(edit self, tx: saved_state.Tx, number: Int, closing: Value) {
+  keeper = actor(tx)
+  keeper.check_may_count()
+  if not @may_correct(keeper, number) {
+    fail calls.invalid("The cupboard has been counted again since, so that count is final.")
+  }
+
+  @recalculate(tx, number, new_closing: closing)
+}
+
+// If a period has been counted, this works out its charges again, for the same cups.
+fn State.recalculate(edit self, tx: saved_state.Tx, number: Int, new_closing: Value? = none) {
+  if number == @open_period() { return }
+  saved = @periods.get(number) else fail calls.not_found("That period hasn't been counted.")
+  new_costs = @costs_of(number, new_closing else saved.costs.closing)
+  if new_costs == saved.costs { return }
+
+  var mended = period.settle(new_costs, @drinkers_in(number), saved.counted)
+  mended.corrected = Signature { keeper_id: tx.user_id, at: tx.now }
+  @periods.put(number, mended)
+}
+
 fn State.costs_of(self, number: Int, closing: Value) -> Costs {
   @books_of(number).close(closing) else fail calls.invalid(
-    "The cupboard can't hold more than the previous count plus the purchases since. Look for a missing purchase, or a mistake in a count."
+    "A count can't find more than the count before it plus the purchases in between. Look for a missing purchase, or a mistake in a count."
   )
 }

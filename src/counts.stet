@@ -1,5 +1,5 @@
 // A keeper's counts of the cupboard.
-import calls { Seen }
+import calls { Edit, Seen }
 import server/backend { Tx, User }
 import ../share/costs { Books }
 import ../share/money { Value }
@@ -34,4 +34,18 @@ export mutation save(user: User, edit db: State, edit tx: Tx, seen: Seen<Books>,
 
   seen.check_unchanged(books, message: reason)
   db.save_count(tx, closing)
+}
+
+export mutation correct(
+  user: User,
+  edit db: State,
+  edit tx: Tx,
+  number: Int,
+  change: Edit<Value>,
+) -> Value {
+  member = viewer(user)
+  member.check_may_count()
+  closing = change.over(db.visible_period(member, number).costs.closing)
+  db.correct_count(tx, number, closing)
+  closing
 }

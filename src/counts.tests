@@ -3,8 +3,9 @@ import server/scenarios { TestClient, wait }
 import ./main { play }
 import ./office { after_three_counts }
 import ./people { keeper, member }
-import ./purchases { buy }
+import ./purchases { buy, newest_purchase }
 import ./cups { drink }
+import ./history
 
 with scenarios
 
@@ -33,7 +34,7 @@ test "a count can't find more than the last count plus purchases" {
   play(() => {
     kim = keeper("kim")
     buy(kim, 30)
-    expect count(kim, 30.01) fails e and e.message.contains("can't hold more")
+    expect count(kim, 30.01) fails e and e.message.contains("can't find more")
     count(kim, 30)
   })
 }
@@ -70,7 +71,7 @@ test "a keeper sees the price as they type, and then saves the count" with test_
     tab.type("Value of what's left", "235")
     expect tab.is_visible("That's more than the $25.50 that could be there.")
     tab.click("Save the count")
-    expect tab.has_text(css("main"), "The cupboard can't hold more")
+    expect tab.has_text(css("main"), "A count can't find more")
     tab.type("Value of what's left", "-1")
     tab.click("Save the count")
     expect tab.is_visible("Enter an amount of zero or more.")
@@ -107,5 +108,65 @@ test "a member isn't offered the count, and is told why if they go there" with t
     expect not tab.is_visible("Count")
     tab.visit("/count")
     expect tab.is_visible("Only a keeper can count the cupboard.")
+  })
+}
+
+// ## Corrections
+
+test "correcting the latest count charges the same cups afresh" with test_tabs {
+  play(() => {
+    staff = after_three_counts()
+    drink(staff.ann, 2)
+    expect not staff.bo.open_tab("/prices/3").is_visible("Correct the count")
+    tab = staff.kim.open_tab("/prices/3")
+    tab.click("Correct the count")
+    tab.type("Value at the time of the count", "21")
+    tab.click("Save correction")
+    expect tab.texts(css(".charges li")) == ["bo 6 of 7 cups $6.00", "kim 1 of 7 cups $1.00"]
+    expect tab.has_text(css("main"), "Corrected by kim on Mar 4")
+    expect books_seen_by(staff.kim).opening == 21 and staff.ann.send(Server.cups.mine()).count == 2
+  })
+}
+
+test "a keeper corrects a purchase that has just been counted" with test_tabs {
+  play(() => {
+    tab = after_three_counts().kim.open_tab("/prices/3")
+    tab.click("Correct Milk")
+    tab.type("Amount paid", "8")
+    tab.click("Save correction")
+    expect tab.texts(css(".charges .number")) == ["$12.00", "$2.00"]
+    tab.click("Remove Milk")
+    tab.click("Remove")
+    expect tab.texts(css(".charges .number")) == ["$5.14", "$0.86"]
+  })
+}
+
+test "a member can't correct a period, and nor can a keeper after the next count" {
+  play(() => {
+    staff = after_three_counts()
+    milk = newest_purchase(staff.bo)
+    removing = Server.purchases.remove(milk.id, Seen.of(milk.details))
+    recounting = Server.counts.correct(3, Edit<Value>.of(18, 17))
+    expect not milk.may_change
+    expect staff.bo.send(removing) fails e and e.message.contains("has been counted")
+    expect staff.bo.send(recounting) fails e and e.kind is :forbidden
+
+    count(staff.kim, 18)
+    expect not staff.kim.send(Server.history.report(3)).may_correct
+    expect staff.kim.send(removing) fails e and e.message.contains("only until the next count")
+    expect staff.kim.send(recounting) fails e and e.message.contains("that count is final")
+  })
+}
+
+test "a correction that would leave stock unexplained is refused, and changes nothing" {
+  play(() => {
+    kim = keeper("kim")
+    buy(kim, 30)
+    count(kim, 20)
+    beans = newest_purchase(kim)
+    expect kim.send(Server.purchases.remove(beans.id, Seen.of(beans.details))) fails e
+      and e.message.contains("can't find more")
+    expect kim.send(Server.counts.correct(1, Edit<Value>.of(20, 31))) fails e and e.kind is :invalid
+    expect newest_purchase(kim) == beans and books_seen_by(kim).opening == 20
   })
 }

@@ -37,14 +37,18 @@ fn summaries_from(db: State, member: Member, first: Int) -> List<Summary> {
 
 pub data NamedShare { key member_id: Text, name: Text, cups: Int, charge: Money }
 
+pub data Correction { keeper: Text, at: Moment }
+
 pub data Report {
   summary: Summary,
   began: Moment?,
   counted_by: Text,
+  correction: Correction?,
   costs: Costs,
   purchases: List<ListedPurchase>,
   shares: List<NamedShare>,
   shows_every_share: Bool,
+  may_correct: Bool,
 }
 
 export query report(user: User, db: State, number: Int) -> Report {
@@ -54,6 +58,10 @@ export query report(user: User, db: State, number: Int) -> Report {
     summary: Summary(period),
     began: db.start_of(member, number),
     counted_by: name_of(db, period.counted.keeper_id),
+    correction: period.corrected.map(it => Correction {
+      keeper: name_of(db, it.keeper_id),
+      at: it.at,
+    }),
     costs: period.costs,
     purchases: purchases.listed_in(db, member, number),
     shares: period.shares.sorted_by(share => -share.cups).map(share => NamedShare {
@@ -63,5 +71,6 @@ export query report(user: User, db: State, number: Int) -> Report {
       charge: share.charge,
     }),
     shows_every_share: member.is_keeper,
+    may_correct: db.may_correct(member, number),
   }
 }

@@ -7,7 +7,12 @@ import ./shares { Share }
 pub data Signature { keeper_id: Text, at: Moment }
 
 // A period that has been counted. One whose charges don't add up can't be made, or saved.
-pub data Period { costs: Costs, shares: List<Share>, counted: Signature }
+pub data Period {
+  costs: Costs,
+  shares: List<Share>,
+  counted: Signature,
+  corrected: Signature? = none,
+}
   where shares.is_empty()
     or shares.sum(share => share.charge)
       == costs.opening + costs.bought - costs.closing + costs.carried_in

@@ -31,7 +31,8 @@ pub State is saved_state.Stored {
       tx.keeps_rule("a cup lands in the open period, and stays there", cups_are_open(before, after))
     proved require kept_cups
 
-    kept_history = tx.keeps_rule("what's final doesn't change", history_is_final(before, after))
+    is_final = periods_are_final(before, after) and purchases_are_final(before, after, tx)
+    kept_history = tx.keeps_rule("what's final doesn't change", is_final)
     proved require kept_history
   }
 
@@ -40,7 +41,7 @@ pub State is saved_state.Stored {
   fn invariants(before: State, after: State, edit checks: saved_state.Checks) {
     kept_books = checks.keeps_rule(
       "a period follows from the last, and from its purchases",
-      books_are_right(before, after),
+      books_are_right(before, after) and purchases_are_counted(before, after),
     )
     proved require kept_books
 
@@ -91,15 +92,21 @@ fn cups_are_open(before: State, after: State) -> Bool {
     and after.cups.all_new_values(before.cups, cup => cup.period, number => number == open)
 }
 
-fn history_is_final(before: State, after: State) -> Bool {
+// The latest period may be corrected, but it can't be reopened.
+fn periods_are_final(before: State, after: State) -> Bool {
+  latest = after.open_period() - 1
+  after.periods.all_changes(
+    before.periods,
+    (number, _, new_row) => number == latest and new_row is not none,
+  )
+}
+
+fn purchases_are_final(before: State, after: State, tx: saved_state.Tx) -> Bool {
   open = after.open_period()
-  after.periods.all_old_rows(before.periods, _ => false)
-    and after.purchases.all_old_rows(before.purchases, purchase => purchase.period == open)
-    and after.purchases.all_new_values(
-      before.purchases,
-      purchase => purchase.period,
-      number => number == open,
-    )
+  after.purchases.all_new_values(before.purchases, it => it.period, number => number == open)
+    and after.purchases.all_old_rows(before.purchases, purchase => {
+      purchase.period == open or (purchase.period == open - 1 and is_by_keeper(tx))
+    })
 }
 
 // ## How a period agrees with the other rows
@@ -113,6 +120,14 @@ fn books_are_right(before: State, after: State) -> Bool {
     }
 
     follows_last and bought == after.bought_in(number)
+  })
+}
+
+// A counted period's purchases can't change unless its total does too.
+fn purchases_are_counted(before: State, after: State) -> Bool {
+  after.purchases.all_old_rows(before.purchases, purchase => {
+    purchase.period == after.open_period()
+      or after.periods.get(purchase.period)?.costs.bought == after.bought_in(purchase.period)
   })
 }
 

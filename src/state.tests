@@ -100,6 +100,19 @@ test "a period follows from the last, and from its purchases" {
   expect not is_allowed("kim", db => db.periods.put(3, period_with(wrong)))
 }
 
+test "a counted purchase only changes along with its period, and by a keeper" {
+  user_id = each("ann", "kim")
+  expect not is_allowed(user_id, db => db.purchases.remove("2"))
+
+  mended = period_with(Costs { ..usual_costs, bought: 0 })
+  is_mended = is_allowed(user_id, db => {
+    db.purchases.remove("2")
+    db.periods.put(2, mended)
+  })
+
+  expect is_mended == (user_id == "kim")
+}
+
 test "a period charges for exactly its cups" {
   drinkers: List<Text> = each([], ["bo"], ["ann", "ann"])
   expect not is_allowed("kim", db => db.periods.put(3, period_with(usual_costs, drinkers)))

@@ -1,21 +1,37 @@
 // How one period's price was worked out, and who paid what.
+import editing { Draft }
+import icons { Icon }
 import locale
 import ../../share/costs { Books, Costs }
+import ../../share/money { Value }
+import ../../src/counts
 import ../../src/history { Report }
-import ./amounts { money_text }
+import ./amounts { MoneyField, money_text }
+import ./form_dialog { FormButtons, FormDialog }
 import ./layout { Shell }
 import ./purchase_list { PurchaseList }
 import ./receipt { Receipt }
 
 view PeriodScreen(number: Int) at "/prices/{number}" in Shell {
   live report = await Server.history.report(number)
+  var is_correcting = false
 
   <title>"Period {number}"</title>
   <header>
     <hgroup>
       <h1>{dates_of(@report)}</h1>
-      <p>"Counted by {@report.counted_by} on {locale.date_time(@report.summary.counted_at)}."</p>
+      <p>
+        "Counted by {@report.counted_by} on {locale.date_time(@report.summary.counted_at)}."
+        if @report.correction is some(correction) {
+          " Corrected by {correction.keeper} on {locale.date_time(correction.at)}."
+        }
+      </p>
     </hgroup>
+    if @report.may_correct {
+      <button on.click={@is_correcting = true}>
+        <Icon name={icons.pencil}/>"Correct the count"
+      </button>
+    }
   </header>
   <div class="columns">
     <Receipt books={books_of(@report)} closed={@report.costs} cups={@report.summary.cups}/>
@@ -27,6 +43,13 @@ view PeriodScreen(number: Int) at "/prices/{number}" in Shell {
       </section>
     </div>
   </div>
+  if @is_correcting {
+    <RecountDialog
+      number={number}
+      closing={@report.costs.closing}
+      on.close={@is_correcting = false}
+    />
+  }
 }
 
 fn dates_of(report: Report) -> Text {
@@ -62,4 +85,25 @@ view Charges(report: Report) {
       }
     </ul>
   </section>
+}
+
+view RecountDialog(number: Int, closing: Value, on.close) {
+  var draft = Draft.of(closing)
+
+  <FormDialog title="What was really left?" on.close={on.close()}>
+    <form
+      edits={edit @draft}
+      key={number}
+      on.submit={
+        await Server.counts.correct(number, form)
+        on.close()
+      }
+    >
+      <MoneyField label="Value at the time of the count" value={edit @draft} autofocus/>
+      <p class="muted">
+        "The same cups are charged afresh, and everyone can see that you corrected it."
+      </p>
+      <FormButtons label="Save correction" on.cancel={on.close()}/>
+    </form>
+  </FormDialog>
 }
