@@ -27,7 +27,8 @@ pub fn Member.check_may_count(self) {
   }
 }
 
-fn Member.may_see_money_of(self, member_id: Str) -> Bool { @is_keeper or @id == member_id }
+// Members look after their own money, and keepers look after everyone's.
+fn Member.may_manage(self, member_id: Str) -> Bool { @is_keeper or @id == member_id }
 
 // ## Cups
 
@@ -64,7 +65,7 @@ pub fn State.purchase_refusal(self, member: Member, purchase: Purchase) -> Liter
     return "That purchase has been counted. Only a keeper can change it, and only until the next count."
   }
 
-  if member.is_keeper or purchase.buyer_id == member.id { return none }
+  if member.may_manage(purchase.buyer_id) { return none }
   "Only its buyer or a keeper can change a purchase."
 }
 
@@ -72,6 +73,20 @@ pub fn State.purchase_to_change(self, member: Member, id: Str) -> Purchase {
   purchase = @purchases.get(id) else fail calls.not_found("That purchase has been removed.")
   if @purchase_refusal(member, purchase) is some(reason) { fail calls.forbidden(reason) }
   purchase
+}
+
+// ## Repayments
+// A repayment lowers the balance of whoever got the money, so it's theirs to record or remove.
+
+pub fn Member.check_may_record_payment_to(self, payee_id: Str) {
+  if not @may_manage(payee_id) {
+    fail calls.forbidden("Only the person who got the money, or a keeper, can record a repayment.")
+  }
+}
+
+fn State.repayment_to_remove(self, member: Member, id: Str) -> Repayment {
+  if @repayments.get(id) is some(found) and member.may_manage(found.payee_id) { return found }
+  fail calls.not_found("That repayment has been removed, or isn't yours to remove.")
 }
 
 // ## Periods
@@ -99,7 +114,7 @@ pub fn State.visible_period(self, member: Member, number: Int) -> VisiblePeriod 
     number,
     costs: saved.costs,
     cups: saved.cups(),
-    shares: saved.shares.filter(share => member.may_see_money_of(share.member_id)),
+    shares: saved.shares.filter(share => member.may_manage(share.member_id)),
     counted: saved.counted,
     corrected: saved.corrected,
   }
@@ -128,7 +143,7 @@ pub fn State.latest_price(self, _member: Member) -> Money? {
 // Members see their own, and keepers see everyone's.
 
 fn Member.check_may_see_money_of(self, member_id: Str) {
-  if not @may_see_money_of(member_id) {
+  if not @may_manage(member_id) {
     fail calls.forbidden("Only a keeper can see someone else's balance.")
   }
 }
@@ -144,7 +159,7 @@ pub fn State.entries_of(self, member: Member, member_id: Str) -> List<Entry> {
 
 // Someone who has no entries is left out, and their balance is zero.
 pub fn State.visible_balances(self, member: Member) -> Map<Text, Money> {
-  ledger.balances(@entries().filter(entry => member.may_see_money_of(entry.member_id)))
+  ledger.balances(@entries().filter(entry => member.may_manage(entry.member_id)))
 }
 
 pub fn State.open_cups_of(self, member: Member, member_id: Str) -> Int {

@@ -14,6 +14,8 @@ test "each route keeps users apart" with scenarios {
     :shared("/_calls/reset/*"),
     :shared("/_calls/history/*"),
     :shared("/_calls/purchases/list"),
+    :shared("/_calls/repayments/coworkers"),
+    :shared_input("/_calls/repayments/add", "payer_id"),
     :shared("/_calls/shopping/*"),
     :shared_reply("/_calls/cups/mine"),  // It has the office's total.
   ])

@@ -3,6 +3,7 @@ import calls
 import fields
 import server/backend { User }
 import ../share/money { Money }
+import ./account { name_of }
 import ./ledger { Entry }
 import ./state { Member, State, viewer }
 
@@ -26,44 +27,58 @@ pub data Line {
   key position: Int,
   at: Moment,
   text: Text,
-  charged_in: Int?,
   amount: Money,
   balance: Money,
+  charged_in: Int? = none,
+  removable_repayment: Text? = none,
 }
 
 pub Line is fields.Fields
 
-pub data Statement { name: Text, standing: Standing, lines: List<Line> }
+pub data Statement { member_id: Text, name: Text, standing: Standing, lines: List<Line> }
 
 // With no `member_id`, this gives the user's own. Its oldest line comes first.
 export query statement(user: User, db: State, member_id: Text?) -> Statement {
   (member, id) = (viewer(user), member_id else user.id)
   entries = db.entries_of(member, id)
   name = db.names.get(id) else fail calls.not_found("There's no such person.")
-  Statement { name, standing: standing_of(db, member, id), lines: lines_of(entries) }
+  Statement {
+    member_id: id,
+    name,
+    standing: standing_of(db, member, id),
+    lines: lines_of(db, entries),
+  }
 }
 
-fn lines_of(entries: [Entry]) -> List<Line> {
+fn lines_of(db: State, entries: [Entry]) -> List<Line> {
   var lines = List<Line>(), balance = Money(0)
   for position, entry in entries.sorted_by(it => (it.period, it.at)) {
     balance += entry.amount
-    charged_in: Int? = if entry.reason is :cups(_) { entry.period } else { none }
-    lines.push(Line {
+    var line = Line {
       position,
       at: entry.at,
-      text: describe(entry),
-      charged_in,
+      text: describe(db, entry),
       amount: entry.amount,
       balance,
-    })
+    }
+
+    match entry.reason {
+      :cups(_) => line.charged_in = entry.period
+      :was_paid(_, id) if entry.period == db.open_period() => line.removable_repayment = id
+      else => {}
+    }
+
+    lines.push(line)
   }
 
   lines
 }
 
-fn describe(entry: Entry) -> Text {
+fn describe(db: State, entry: Entry) -> Text {
   match entry.reason {
     :purchase(description) => "Bought: {description}"
     :cups(count) => "{count.with_noun("cup", "cups")} in period {entry.period}"
+    :paid(payee_id) => "Paid {name_of(db, payee_id)}"
+    :was_paid(payer_id, _) => "Paid back by {name_of(db, payer_id)}"
   }
 }

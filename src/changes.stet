@@ -50,6 +50,32 @@ pub fn State.remove_purchase(edit self, tx: saved_state.Tx, id: Str) {
   @recalculate(tx, purchase.period)
 }
 
+pub fn State.add_repayment(
+  edit self,
+  edit tx: saved_state.Tx,
+  payee_id: Str,
+  payer_id: Str,
+  amount: Payment,
+) {
+  actor(tx).check_may_record_payment_to(payee_id)
+  if payee_id == payer_id {
+    fail calls.invalid("A repayment is between two different people.")
+  }
+
+  repayment = Repayment { payee_id, payer_id, amount, period: @open_period(), at: tx.now }
+  @repayments.insert(tx.new_id(), repayment)
+}
+
+pub fn State.remove_repayment(edit self, tx: saved_state.Tx, id: Str) {
+  if @repayment_to_remove(actor(tx), id).period != @open_period() {
+    fail calls.invalid(
+      "There has been a count since that repayment, so it's final. Record one the other way instead."
+    )
+  }
+
+  @repayments.remove(id)
+}
+
 // Closes the open period, and so opens the next. The store makes one change at a time, so a cup
 // that's recorded meanwhile is either among these, or is saved afterward with the next number.
 pub fn State.save_count(edit self, tx: saved_state.Tx, closing: Value) {

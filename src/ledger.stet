@@ -1,7 +1,11 @@
 // Balances aren't saved. They're added up from the entries, so they can't drift from them.
 import ../share/money { Money }
 
-pub type Reason = purchase(description: Text) | cups(count: Int)
+pub type Reason =
+  | purchase(description: Text)
+  | cups(count: Int)
+  | paid(payee_id: Text)
+  | was_paid(payer_id: Text, repayment_id: Text)
 
 // Something that has changed one member's balance. A positive amount is in their favor.
 pub data Entry { member_id: Text, amount: Money, reason: Reason, period: Int, at: Moment }

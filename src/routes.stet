@@ -9,6 +9,7 @@ import ./cups
 import ./people
 import ./history
 import ./purchases
+import ./repayments
 import ./reset
 import ./shopping
 import ./state { database }
@@ -29,6 +30,7 @@ pub fn add(edit router: backend.Router) {
   history.add_routes(edit router)
   people.add_routes(edit router)
   purchases.add_routes(edit router)
+  repayments.add_routes(edit router)
   reset.add_routes(edit router)
   shopping.add_routes(edit router)
   backend.add_sign_out(edit router, database)

@@ -9,7 +9,7 @@ pub State is saved_state.Stored {
 
   fn rules(before: State, after: State, edit tx: saved_state.Tx) {
     // A new table won't compile until it's listed here. Give it a rule below.
-    State { names: _, cups: _, purchases: _, periods: _ } = after
+    State { names: _, cups: _, purchases: _, repayments: _, periods: _ } = after
 
     tx.guard_rule("only a keeper sets someone else's name", names_are_own(before, after, tx))
 
@@ -24,6 +24,10 @@ pub State is saved_state.Stored {
       tx.keeps_rule("a purchase is its buyer's", purchases_are_own(before, after, tx))
     proved require kept_own_purchases
 
+    kept_repayments =
+      tx.keeps_rule("a repayment is its payee's to record", repayments_are_own(before, after, tx))
+    proved require kept_repayments
+
     kept_counts = tx.keeps_rule("only a keeper counts", counts_are_by_keeper(before, after, tx))
     proved require kept_counts
 
@@ -31,7 +35,9 @@ pub State is saved_state.Stored {
       tx.keeps_rule("a cup lands in the open period, and stays there", cups_are_open(before, after))
     proved require kept_cups
 
-    is_final = periods_are_final(before, after) and purchases_are_final(before, after, tx)
+    is_final = periods_are_final(before, after)
+      and purchases_are_final(before, after, tx)
+      and repayments_are_final(before, after)
     kept_history = tx.keeps_rule("what's final doesn't change", is_final)
     proved require kept_history
   }
@@ -63,6 +69,7 @@ fn is_by_member(before: State, after: State, tx: saved_state.Tx) -> Bool {
   is_member = tx.role >= Role.member.rank()
   after.cups.all_changes(before.cups, (_, _, _) => is_member)
     and after.purchases.all_changes(before.purchases, (_, _, _) => is_member)
+    and after.repayments.all_changes(before.repayments, (_, _, _) => is_member)
 }
 
 fn cups_are_own(before: State, after: State, tx: saved_state.Tx) -> Bool {
@@ -77,6 +84,16 @@ fn purchases_are_own(before: State, after: State, tx: saved_state.Tx) -> Bool {
     (buyer_id == tx.user_id or is_by_keeper(tx))
       and (new_row is none or new_row?.buyer_id == buyer_id)
   })
+}
+
+fn repayments_are_own(before: State, after: State, tx: saved_state.Tx) -> Bool {
+  if is_by_keeper(tx) { return true }
+  after.repayments.all_old_rows(before.repayments, it => it.payee_id == tx.user_id)
+    and after.repayments.all_new_values(
+      before.repayments,
+      it => it.payee_id,
+      id => id == tx.user_id,
+    )
 }
 
 fn counts_are_by_keeper(before: State, after: State, tx: saved_state.Tx) -> Bool {
@@ -107,6 +124,16 @@ fn purchases_are_final(before: State, after: State, tx: saved_state.Tx) -> Bool 
     and after.purchases.all_old_rows(before.purchases, purchase => {
       purchase.period == open or (purchase.period == open - 1 and is_by_keeper(tx))
     })
+}
+
+fn repayments_are_final(before: State, after: State) -> Bool {
+  open = after.open_period()
+  after.repayments.all_old_rows(before.repayments, it => it.period == open)
+    and after.repayments.all_new_values(
+      before.repayments,
+      it => it.period,
+      number => number == open,
+    )
 }
 
 // ## How a period agrees with the other rows

@@ -22,7 +22,7 @@ import ./turns
 pub type UserName = Text
   where not it.is_blank() and it.char_count() <= 100, "Enter a name of up to 100 characters."
 
-// A cup or a purchase has the number of the period that was open when it was saved.
+// A cup, a purchase or a repayment has the number of the period that was open when it was saved.
 pub data Cup { drinker_id: Text, period: Int, at: Moment }
 
 pub data CupIndexes { period: store.Index<Int>, drinker: store.Index<(Int, Text)> }
@@ -54,6 +54,9 @@ pub PurchaseIndexes is store.Indexes<Text, Purchase> {
   }
 }
 
+pub data Repayment { payee_id: Text, payer_id: Text, amount: Payment, period: Int, at: Moment }
+  where payee_id != payer_id
+
 // A table without `pub` is private, so a query can only get its rows from access.stet. A table of
 // `Private` rows wouldn't do, since anyone can count an owner's rows, and that count is the secret.
 pub type State {
@@ -61,6 +64,7 @@ pub type State {
   pub names: store.Table<Text, UserName> = store.Table(),
   cups: store.Table<Text, Cup, store.InMemory, CupIndexes> = store.Table(),
   purchases: store.Table<Text, Purchase, store.InMemory, PurchaseIndexes> = store.Table(),
+  repayments: store.Table<Text, Repayment> = store.Table(),
 
   // The periods that have been counted, by their numbers, which start at 1.
   periods: store.Table<Int, Period> = store.Table(),

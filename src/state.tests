@@ -1,12 +1,13 @@
 // These tests break each rule in rules.stet on purpose. The mutations never do, so nothing else
 // would notice if a rule were weakened or removed.
 
-// Ann has had one cup and bought 20.00 of beans in each of three periods, and the third is open.
+// In each of three periods, Ann has had a cup, bought beans and been paid by Bo. The third is open.
 fn sample_state() -> State {
   var sample = State {}
   for number in 1..=3 {
     sample.cups.insert("{number}", cup_of("ann", number))
     sample.purchases.insert("{number}", beans_for("ann", number))
+    sample.repayments.insert("{number}", repayment_to("ann", number))
   }
 
   sample.periods.insert(1, period_with(Costs { ..usual_costs, opening: 0 }))
@@ -22,6 +23,10 @@ fn cup_of(drinker_id: Str, number: Int) -> Cup {
 
 fn beans_for(buyer_id: Str, number: Int) -> Purchase {
   Purchase { buyer_id, description: "Beans", amount: 20, period: number, at: Moment.epoch() }
+}
+
+fn repayment_to(payee_id: Str, number: Int) -> Repayment {
+  Repayment { payee_id, payer_id: "bo", amount: 1, period: number, at: Moment.epoch() }
 }
 
 fn period_with(figures: Costs, drinkers: List<Text> = ["ann"]) -> Period {
@@ -51,6 +56,7 @@ test "only a keeper sets someone else's name" {
 test "only members use the fund" {
   expect not is_allowed("new", db => db.cups.put("4", cup_of("new", 3)))
   expect not is_allowed("new", db => db.purchases.put("4", beans_for("new", 3)))
+  expect not is_allowed("new", db => db.repayments.put("4", repayment_to("new", 3)))
 }
 
 test "nobody records or takes back a cup for you" {
@@ -71,6 +77,13 @@ test "only its buyer or a keeper changes a purchase" {
   expect not is_allowed("bo", db => db.purchases.remove("3"))
 }
 
+test "a repayment is its payee's to record" {
+  user_id = each("ann", "bo", "kim")
+  may = user_id != "bo"
+  expect is_allowed(user_id, db => db.repayments.put("4", repayment_to("ann", 3))) == may
+  expect is_allowed(user_id, db => db.repayments.remove("3")) == may
+}
+
 test "only a keeper counts" {
   expect is_allowed("kim", db => db.periods.put(3, period_with(usual_costs)))
   expect not is_allowed("ann", db => db.periods.put(3, period_with(usual_costs)))
@@ -86,6 +99,8 @@ test "what's final doesn't change" {
   expect not is_allowed("kim", db => db.purchases.remove("1"))
   expect not is_allowed("kim", db => db.purchases.put("4", beans_for("kim", each(1, 2))))
   expect not is_allowed("kim", db => db.periods.remove(2))
+  expect not is_allowed("kim", db => db.repayments.remove("2"))
+  expect not is_allowed("kim", db => db.repayments.put("4", repayment_to("ann", 2)))
 
   recounted = period_with(Costs { ..usual_costs, opening: 0, closing: 6 })
   expect not is_allowed("kim", db => db.periods.put(1, recounted))

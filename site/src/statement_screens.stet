@@ -6,6 +6,7 @@ import ./amounts { SignedAmount, money_text }
 import ./balance_card { BalanceCard }
 import ./layout { Shell }
 import ./purchase_forms { NewPurchaseButton }
+import ./repayment_forms { NewRepaymentButton, RemoveRepaymentButton }
 
 view OwnStatement() at "/balance" in Shell {
   live statement = await Server.balances.statement(none)
@@ -19,6 +20,7 @@ view OwnStatement() at "/balance" in Shell {
     <div class="stack">
       <BalanceCard title="Your balance" standing={@statement.standing}>
         <NewPurchaseButton class="primary"/>
+        <NewRepaymentButton label="I was paid back" payee_id={@statement.member_id}/>
       </BalanceCard>
     </div>
     <Lines lines={@statement.lines}/>
@@ -31,7 +33,11 @@ view MemberStatement(id: Text) at "/people/{id}" in Shell {
   <title>{@statement.name}</title>
   <h1>{@statement.name}</h1>
   <div class="columns">
-    <div class="stack"><BalanceCard title="Balance" standing={@statement.standing}/></div>
+    <div class="stack">
+      <BalanceCard title="Balance" standing={@statement.standing}>
+        <NewRepaymentButton label="They were paid back" payee_id={id}/>
+      </BalanceCard>
+    </div>
     <Lines lines={@statement.lines}/>
   </div>
 }
@@ -61,7 +67,12 @@ view LineCell(line: Line, field: Text) {
     "text" => if line.charged_in is some(number) {
       <a href="/prices/{number}">{line.text}</a>
     } else {
-      {line.text}
+      <div class="row">
+        {line.text}
+        if line.removable_repayment is some(id) {
+          <RemoveRepaymentButton id={id} description={line.text}/>
+        }
+      </div>
     }
     "at" => "{locale.moment_date(line.at)}"
     "amount" => <SignedAmount amount={line.amount}/>

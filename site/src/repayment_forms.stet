@@ -1,0 +1,63 @@
+// Recording money that has changed hands, and removing a mistake.
+import icons { Icon }
+import widgets/combobox
+import widgets/dialog
+import ../../src/repayments
+import ./amounts { MoneyField }
+import ./form_dialog { FormButtons, FormDialog }
+
+pub view NewRepaymentButton(label: Str, payee_id: Str) {
+  var is_open = false
+
+  <button on.click={@is_open = true}><Icon name={icons.hand_coins}/>{label}</button>
+  if @is_open {
+    <RepaymentDialog title={label} payee_id={payee_id} on.close={@is_open = false}/>
+  }
+}
+
+view RepaymentDialog(title: Str, payee_id: Str, on.close) {
+  live coworkers = Server.repayments.coworkers()
+  live options = @coworkers.map(everyone => {
+    everyone
+      .filter(it => it.id != payee_id)
+      .map(it => combobox.Option { value: it.id, label: it.name })
+  })
+
+  <FormDialog title={title} on.close={on.close()}>
+    <form
+      on.submit={
+        // allow(unchecked-edit): this only adds a row, and its fields start blank.
+        await Server.repayments.add(payee_id, form)
+        form.reset()
+        on.close()
+      }
+    >
+      <p class="muted">
+        "Record this once the money has changed hands. Whoever paid goes up by that much, and whoever got it goes down."
+      </p>
+      <div>
+        <label>
+          "Who paid" <combobox.SearchableSelect name="payer_id" options={@options} required/>
+        </label>
+      </div>
+      <MoneyField label="Amount paid" name="amount"/>
+      <FormButtons label="Save repayment" on.cancel={on.close()}/>
+    </form>
+  </FormDialog>
+}
+
+pub view RemoveRepaymentButton(id: Str, description: Str) {
+  fn remove() {
+    is_sure = await dialog.confirm(
+      "Remove this repayment?",
+      detail: "It comes off both people's statements.",
+      accept: "Remove",
+      is_destructive: true,
+    )
+    if is_sure { await Server.repayments.remove(id) }
+  }
+
+  <button class="ghost icon small" aria-label="Remove “{description}”" on.click={await remove()}>
+    <Icon name={icons.trash_2}/>
+  </button>
+}

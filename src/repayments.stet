@@ -1,0 +1,43 @@
+// Money that one member has handed to another, as when someone settles up before leaving.
+import calls
+import server/backend { Tx, User }
+import server/members
+import ../share/money { Payment }
+import ./account { name_of }
+import ./roles { Role }
+import ./state { database, State, viewer }
+
+pub data Coworker { id: Text, name: Text }
+
+// Those who have left are included, since they may still owe. Those who are only invited aren't,
+// since an invitation can be withdrawn, and their balance would then be nobody's.
+fn can_settle(person: members.Member) -> Bool {
+  person.role >= Role.member.rank() and not person.invited
+}
+
+export query coworkers(user: User) -> List<Coworker> {
+  _ = viewer(user)
+  db = database.state()
+  database.members()
+    .list().items
+    .filter(can_settle)
+    .map(it => Coworker { id: it.id, name: name_of(db, it.id) })
+}
+
+export mutation add(
+  user: User,
+  edit db: State,
+  edit tx: Tx,
+  payee_id: Text,
+  payer_id: Text,
+  amount: Payment,
+) {
+  viewer(user).check_may_record_payment_to(payee_id)
+  if not [payee_id, payer_id].all(id => tx.members.get(id) is some(person) and can_settle(person)) {
+    fail calls.invalid("That person isn't in the fund.")
+  }
+
+  db.add_repayment(edit tx, payee_id, payer_id, amount)
+}
+
+export mutation remove(edit db: State, edit tx: Tx, id: Text) { db.remove_repayment(tx, id) }

@@ -1,0 +1,74 @@
+import test_tabs { css }
+import server/scenarios { TestClient }
+import ./account { joined }
+import ./balances
+import ./counts { count }
+import ./main { play }
+import ./office { after_three_counts }
+import ./people { id_of, invited, keeper }
+import ./purchases { column }
+
+with scenarios
+
+pub fn newest_line(reader: TestClient) -> balances.Line {
+  reader.send(Server.balances.statement(none)).lines.last() else panic("the statement is empty")
+}
+
+test "whoever is paid back records it, which moves both balances" with test_tabs {
+  play(() => {
+    staff = after_three_counts()
+    tab = staff.ann.open_tab("/balance")
+    tab.click("I was paid back")
+    tab.type("Who paid", "b")
+    tab.click(css("[role=option]", text: "bo"))
+    tab.type("Amount paid", "5")
+    tab.click("Save repayment")
+    expect column(tab, 1)[0] == "Paid back by bo" and tab.texts(css(".balance")) == ["+$22.75"]
+    expect newest_line(staff.bo).text == "Paid ann" and newest_line(staff.bo).balance == -3.32
+
+    tab.click("Remove “Paid back by bo”")
+    tab.click("Remove")
+    expect tab.texts(css(".balance")) == ["+$27.75"] and newest_line(staff.bo).balance == -8.32
+  })
+}
+
+test "a keeper settles up for someone who has left" with test_tabs {
+  play(() => {
+    staff = after_three_counts()
+    ann_id = id_of(staff.kim, "ann")
+    staff.kim.send(Server.people.set_disabled(ann_id, true))
+    tab = staff.kim.open_tab("/people/{ann_id}")
+    tab.click("They were paid back")
+    tab.type("Who paid", "b")
+    tab.click(css("[role=option]", text: "bo"))
+    tab.type("Amount paid", "27.75")
+    tab.click("Save repayment")
+    expect tab.is_visible("All square") and newest_line(staff.bo).balance == 19.43
+  })
+}
+
+test "the payer can't record or remove a repayment, and a count makes it final" {
+  play(() => {
+    ((ann, ann_id), (bo, bo_id)) = (invited("ann"), invited("bo"))
+    recording = Server.repayments.add(ann_id, bo_id, 5)
+    expect bo.send(recording) fails e and e.message.contains("Only the person who got the money")
+    ann.send(recording)
+
+    removing = Server.repayments.remove(newest_line(ann).removable_repayment else never)
+    expect newest_line(bo).removable_repayment is none
+    expect bo.send(removing) fails e and e.kind is :not_found
+    count(keeper("kim"), 0)
+    expect newest_line(ann).removable_repayment is none
+    expect ann.send(removing) fails e and e.message.contains("so it's final")
+  })
+}
+
+test "a repayment is between two people who are in the fund" {
+  play(() => {
+    ((kim, kim_id), _) = (invited("kim", :keeper), joined("new"))
+    kim.send(Server.people.invite("guest", "guest@example.com", :member))
+    for payer_id in [copy kim_id, id_of(kim, "new"), id_of(kim, "guest"), "nobody"] {
+      expect kim.send(Server.repayments.add(kim_id, payer_id, 5)) fails e and e.kind is :invalid
+    }
+  })
+}
