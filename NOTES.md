@@ -41,3 +41,4 @@ The brief is silent on these. Each says what the app does until the owner decide
 - A repayment is recorded by the person who got the money, since it lowers their balance, or by a keeper.
 - A purchase or a repayment is from $0.01 to $10,000.00.
 - Someone who is disabled keeps their balance, and is still charged for the cups that they recorded.
+- Any member can add to the shopping list or cross something off. It holds up to 30 things, and lists each once, whatever its capitals.

@@ -167,6 +167,12 @@ pub fn State.open_cups_of(self, member: Member, member_id: Str) -> Int {
   @cups.count_by(it => it.drinker, (@open_period(), member_id))
 }
 
+// ## Shopping
+
+pub fn State.shopping_list(self, _member: Member) -> List<(Text, Description)> {
+  @needs.all().to_list()
+}
+
 // Every member may know who is furthest behind, but not by how much.
 pub fn State.next_shopper_id(self, _member: Member, active_ids: [Text]) -> Text? {
   entries = @entries()

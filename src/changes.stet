@@ -76,6 +76,16 @@ pub fn State.remove_repayment(edit self, tx: saved_state.Tx, id: Str) {
   @repayments.remove(id)
 }
 
+pub fn State.add_need(edit self, edit tx: saved_state.Tx, description: Description) {
+  _ = actor(tx)
+  @needs.insert(tx.new_id(), description)
+}
+
+pub fn State.remove_need(edit self, tx: saved_state.Tx, id: Str) {
+  _ = actor(tx)
+  @needs.remove(id)
+}
+
 // Closes the open period, and so opens the next. The store makes one change at a time, so a cup
 // that's recorded meanwhile is either among these, or is saved afterward with the next number.
 pub fn State.save_count(edit self, tx: saved_state.Tx, closing: Value) {

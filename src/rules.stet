@@ -9,7 +9,7 @@ pub State is saved_state.Stored {
 
   fn rules(before: State, after: State, edit tx: saved_state.Tx) {
     // A new table won't compile until it's listed here. Give it a rule below.
-    State { names: _, cups: _, purchases: _, repayments: _, periods: _ } = after
+    State { names: _, cups: _, purchases: _, repayments: _, needs: _, periods: _ } = after
 
     tx.guard_rule("only a keeper sets someone else's name", names_are_own(before, after, tx))
 
@@ -70,6 +70,7 @@ fn is_by_member(before: State, after: State, tx: saved_state.Tx) -> Bool {
   after.cups.all_changes(before.cups, (_, _, _) => is_member)
     and after.purchases.all_changes(before.purchases, (_, _, _) => is_member)
     and after.repayments.all_changes(before.repayments, (_, _, _) => is_member)
+    and after.needs.all_changes(before.needs, (_, _, _) => is_member)
 }
 
 fn cups_are_own(before: State, after: State, tx: saved_state.Tx) -> Bool {

@@ -1,8 +1,11 @@
-// Who shops next.
-import server/backend { User }
+// Who shops next, and what they should get.
+import calls
+import unicode
+import server/backend { Tx, User }
 import ./account { name_of }
+import ./purchases { Description }
 import ./roles { Role }
-import ./state { database, viewer }
+import ./state { database, State, viewer }
 
 pub data Shopper { name: Text, is_me: Bool }
 
@@ -18,3 +21,25 @@ fn active_member_ids() -> List<Text> {
   accounts = database.members().list().items
   accounts.filter(it => it.role >= Role.member.rank() and not it.disabled).map(it => it.id)
 }
+
+pub data Need { key id: Text, description: Text }
+
+// Everyone's first screen shows the whole list, so it has to stay short.
+const max_needs = 30
+
+export query needs(user: User, db: State) -> List<Need> {
+  db.shopping_list(viewer(user)).map(((id, description)) => Need { id, description })
+}
+
+// Two people may notice the same empty jar, so adding something twice lists it once.
+export mutation add_need(user: User, edit db: State, edit tx: Tx, description: Description) {
+  listed = db.shopping_list(viewer(user))
+  if listed.any(((_, other)) => unicode.name_key(other) == unicode.name_key(description)) { return }
+  if listed.size >= max_needs {
+    fail calls.invalid("The list is full. Cross something off first.")
+  }
+
+  db.add_need(edit tx, description)
+}
+
+export mutation cross_off(edit db: State, edit tx: Tx, id: Text) { db.remove_need(tx, id) }

@@ -47,3 +47,25 @@ test "someone who has left isn't asked to shop" {
     expect staff.ann.send(Server.shopping.next_shopper())?.name == "kim"
   })
 }
+
+test "people share a shopping list, which has each thing once" with test_tabs {
+  play(() => {
+    (ann, bo) = (member("ann").open_tab("/"), member("bo").open_tab("/"))
+    for description in ["Oat milk", "Filters", "oat MILK"] {
+      ann.type("What's running low?", description)
+      ann.click("Add")
+    }
+
+    expect becomes_true(5s, () => bo.texts(css(".needs li")) == ["Oat milk", "Filters"])
+    bo.click("Cross off Oat milk")
+    expect becomes_true(5s, () => ann.texts(css(".needs li")) == ["Filters"])
+  })
+}
+
+test "a full shopping list says so" {
+  play(() => {
+    ann = member("ann")
+    for number in 1..=30 { ann.send(Server.shopping.add_need("Syrup {number}")) }
+    expect ann.send(Server.shopping.add_need("Tea")) fails e and e.message.contains("list is full")
+  })
+}

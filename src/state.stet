@@ -65,6 +65,7 @@ pub type State {
   cups: store.Table<Text, Cup, store.InMemory, CupIndexes> = store.Table(),
   purchases: store.Table<Text, Purchase, store.InMemory, PurchaseIndexes> = store.Table(),
   repayments: store.Table<Text, Repayment> = store.Table(),
+  needs: store.Table<Text, Description> = store.Table(),  // This is the shopping list.
 
   // The periods that have been counted, by their numbers, which start at 1.
   periods: store.Table<Int, Period> = store.Table(),

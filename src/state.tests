@@ -57,6 +57,7 @@ test "only members use the fund" {
   expect not is_allowed("new", db => db.cups.put("4", cup_of("new", 3)))
   expect not is_allowed("new", db => db.purchases.put("4", beans_for("new", 3)))
   expect not is_allowed("new", db => db.repayments.put("4", repayment_to("new", 3)))
+  expect not is_allowed("new", db => db.needs.put("1", "Milk"))
 }
 
 test "nobody records or takes back a cup for you" {

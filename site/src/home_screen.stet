@@ -14,6 +14,7 @@ view Home() at "/" in Shell {
   live tally = await Server.cups.mine()
   live standing = await Server.balances.mine()
   live shopper = await Server.shopping.next_shopper()
+  live needs = await Server.shopping.needs()
   live recent = await Server.history.recent()
 
   <div class="columns">
@@ -24,7 +25,7 @@ view Home() at "/" in Shell {
     </BalanceCard>
   </div>
   <div class="columns">
-    <ShoppingCard shopper={@shopper}/>
+    <ShoppingCard shopper={@shopper} needs={@needs}/>
     <PriceChart periods={@recent}/>
   </div>
 }

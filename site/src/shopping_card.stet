@@ -1,8 +1,9 @@
-// Who is asked to shop next.
+// Who is asked to shop next, and the list of what's running low.
 import avatar { Avatar }
-import ../../src/shopping { Shopper }
+import icons { Icon }
+import ../../src/shopping { Need, Shopper }
 
-pub view ShoppingCard(shopper: Shopper?) {
+pub view ShoppingCard(shopper: Shopper?, needs: List<Need>) {
   <section class="card stack" class.my-turn={shopper?.is_me == true}>
     <h2>"Next to shop"</h2>
     if shopper is some(person) {
@@ -12,6 +13,7 @@ pub view ShoppingCard(shopper: Shopper?) {
         "Once people have had a cup, whoever is furthest behind is asked to shop."
       </p>
     }
+    <ShoppingList needs={needs}/>
   </section>
 }
 
@@ -28,4 +30,40 @@ view ShopperLine(shopper: Shopper) {
       }
     </p>
   </div>
+}
+
+view ShoppingList(needs: List<Need>) {
+  <ul class="needs" aria-label="Shopping list">
+    for need in needs {
+      <li>
+        {need.description}
+        <button
+          class="ghost icon small"
+          aria-label="Cross off {need.description}"
+          data-tip="Cross off"
+          on.click={await Server.shopping.cross_off(need.id)}
+        >
+          <Icon name={icons.check}/>
+        </button>
+      </li>
+    }
+  </ul>
+  <form
+    class="new-need"
+    on.submit={
+      await Server.shopping.add_need(form)
+      form.reset()
+    }
+  >
+    <div>
+      <input
+        name="description"
+        aria-label="What's running low?"
+        placeholder="What's running low?"
+        autocomplete="off"
+        required
+      />
+    </div>
+    <button>"Add"</button>
+  </form>
 }
