@@ -1,9 +1,15 @@
+import calls { Seen }
 import server/access_test { Customer }
-import server/scenarios { anonymous }
+import server/scenarios { TestClient, anonymous }
 import server/two_worlds
 import ./account { joined, signed_in }
+import ./balances
+import ./counts { books_seen_by, count }
+import ./cups { drink, newest_cup_id }
 import ./main { play }
-import ./people { invited, member }
+import ./people { id_of, invited, member }
+import ./purchases { buy }
+import ./repayments { newest_line }
 
 // This fails if a user can see or change what's another's, or use what's only for keepers. It finds
 // each export by itself. What the whole office is meant to share is listed here.
@@ -26,14 +32,55 @@ test "each route keeps users apart" with scenarios {
 test "only keepers can tell what a member's email address is" with scenarios {
   set_time_limit(5m)
   two_worlds.run(play, worlds => {
-    (admin, (bo, _)) = (signed_in("admin"), invited("bo"))
+    (admin, (bo, bo_id)) = (signed_in("admin"), invited("bo"))
     _ = worlds.secretly_either(
       owner: admin,
       outsiders: [bo, anonymous()],
       () => admin.post_call(Server.people.invite("Ann", "ann@example.com", :member)),
       () => admin.post_call(Server.people.invite("Ann", "amy@example.com", :member)),
     )
+    try_hard_writes(bo, bo_id)
   })
+}
+
+test "a member can't tell which of two coworkers drank more" with scenarios {
+  set_time_limit(5m)
+  two_worlds.run(play, worlds => {
+    (admin, ann, cy, (bo, bo_id)) = (signed_in("admin"), member("ann"), member("cy"), invited("bo"))
+    buy(admin, 9_000)
+
+    // The next shopper's name is meant to be public, so that's Di in both worlds.
+    drink(member("di"), 9)
+    _ = worlds.secretly_either(
+      owner: admin,
+      outsiders: [copy bo, anonymous()],
+      () => ann.post_call(Server.cups.add()),
+      () => cy.post_call(Server.cups.add()),
+    )
+    count(admin, 20)
+    try_hard_writes(bo, bo_id)
+  })
+}
+
+test "a member can't tell how much one coworker has paid another" with scenarios {
+  set_time_limit(5m)
+  two_worlds.run(play, worlds => {
+    ((ann, ann_id), (_, cy_id), (bo, bo_id)) = (invited("ann"), invited("cy"), invited("bo"))
+    _ = worlds.secretly_either(
+      owner: ann,
+      outsiders: [copy bo, anonymous()],
+      () => ann.post_call(Server.repayments.add(ann_id, cy_id, 5)),
+      () => ann.post_call(Server.repayments.add(ann_id, cy_id, 6)),
+    )
+    try_hard_writes(bo, bo_id)
+  })
+}
+
+// Has an outsider send the writes whose arguments two_worlds can't guess.
+fn try_hard_writes(outsider: TestClient, outsider_id: Str) {
+  admin = signed_in("admin")
+  outsider.send(Server.repayments.add(outsider_id, id_of(admin, "admin"), 1))
+  _ = outsider.post_call(Server.counts.save(Seen.of(books_seen_by(admin)), 0))
 }
 
 // List what a lower role may use after `except`, so that a route that's added later is refused too.
@@ -49,10 +96,14 @@ const only_for_members = """
 // This is called for each of two users, on one server. If the test can't make an export work, it
 // prints a line to add here, and a release waits for that.
 fn set_up_users(name: Str) -> Customer {
-  (user, signed_out, admin) = (member(name), joined("old-{name}"), signed_in("admin"))
+  ((invitee, user_id), signed_out, admin) =
+    (invited(name), joined("old-{name}"), signed_in("admin"))
+  changing_password = Server.account.change_password("a-password", "a-password")
+  user = invitee.with_login(invitee.post_call(changing_password))
   expect signed_out.post("/_calls/sign_out", "").status() == 204
   ((keeper, _), (leaver, leaver_id)) =
     (invited("keeper-{name}", :keeper), invited("left-{name}", :keeper))
+  use_the_fund(user, user_id, leaver_id)
   Customer {
     people: [user],
     staff: [copy admin, copy keeper],  // They may see every user's data.
@@ -64,4 +115,13 @@ fn set_up_users(name: Str) -> Customer {
     ],
     leavers: [(leaver, admin.new_call(Server.people.set_disabled(leaver_id, true)))],
   }
+}
+
+// Sends the calls that need a real id, and leaves a cup and a repayment for others to try to reach.
+fn use_the_fund(user: TestClient, user_id: Str, payer_id: Str) {
+  drink(user, 3)
+  user.send(Server.cups.take_back(newest_cup_id(user)))
+  for _ in 0..3 { user.send(Server.repayments.add(user_id, payer_id, 2)) }
+  user.send(Server.repayments.remove(newest_line(user).removable_repayment else never))
+  _ = user.send(Server.balances.statement(user_id))
 }

@@ -10,7 +10,7 @@ pub fn drink(drinker: TestClient, cups: Int = 1) {
   for _ in 0..cups { drinker.send(Server.cups.add()) }
 }
 
-fn newest_cup_id(drinker: TestClient) -> Text {
+pub fn newest_cup_id(drinker: TestClient) -> Text {
   drinker.send(Server.cups.mine()).newest?.id else panic("they have no cups")
 }
 

@@ -10,6 +10,7 @@ import ./purchases { column }
 with scenarios
 
 test "each period is listed with its cups, cost and price, newest first" with test_tabs {
+  set_time_limit(2m)
   play(() => {
     expect member("cy").open_tab("/prices").is_visible("The cupboard hasn't been counted yet.")
     tab = after_three_counts().ann.open_tab("/prices")
