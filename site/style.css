@@ -3,7 +3,8 @@
 @palette { color: #8a4b24; gray: warm }
 
 :root {
-  --radius: 0.75rem;
+  --radius: 0.625rem;
+  --font-size: 0.9375rem;
   --crema: light-dark(#ecd2a8, #f0dcb8);
   --latte: light-dark(#b9875a, #8f6642);
   --espresso: light-dark(#5b3119, #d98f52);
@@ -11,13 +12,21 @@
   --font-heading: "Iowan Old Style", Charter, Georgia, serif;
 }
 
-.form-dialog { width: 28rem }
+.columns { --column-width: 20rem; --gap: 1.5rem }
+
+/* A dialog inherits from where it's written, which may be a table's cell. */
+.form-dialog { width: 28rem; text-align: start; white-space: normal }
+.form-dialog [role=combobox] { width: 100% }
+
+.notice-page { display: grid; justify-items: center; gap: 1rem; padding: 12vh 1rem; text-align: center }
+.notice-page svg, .masthead svg { width: 3rem; height: 3rem; color: var(--primary-text) }
 
 /* Signing in */
 .sign-in { width: 100%; max-width: 24rem; margin-inline: auto }
 main > .sign-in { margin-top: 8vh }
 .masthead { display: grid; justify-items: center; text-align: center }
-.masthead svg { width: 3rem; height: 3rem; color: var(--primary-text) }
+.sign-in button { width: 100% }
+.sign-in a { justify-self: center }
 .signed-out { visibility: hidden }
 .sign-in-again { width: 26rem; border: 0; background: none; box-shadow: none }
 .sign-in-again[open] { display: grid; gap: 1rem }

@@ -86,7 +86,7 @@ fn try_hard_writes(outsider: TestClient, outsider_id: Str) {
 // List what a lower role may use after `except`, so that a route that's added later is refused too.
 const only_for_admins = """
   /_calls/people/* except /_calls/people/list /_calls/people/invite /_calls/people/withdraw
-  /_calls/people/set_disabled /_calls/people/let_in
+  /_calls/people/set_disabled /_calls/people/let_in /_calls/people/waiting_count
   """
 
 const only_for_members = """

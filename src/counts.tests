@@ -77,6 +77,7 @@ test "a keeper sees the price as they type, and then saves the count" with test_
     expect tab.is_visible("Enter an amount of zero or more.")
 
     tab.type("Value of what's left", "23.5")
+    expect tab.is_visible("That makes a cup $0.50.")
     expected: List<Text> = ["$18.00", "$7.50", "$23.50", "$2.00", "4", "$0.50"]
     expect tab.texts(css(".receipt dd")) == expected
     tab.click("Save the count")

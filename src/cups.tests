@@ -23,7 +23,7 @@ test "each tap adds a mark to your own tally, and a slip can be taken back" with
     wait(10m)
     tab.click("I had a cup")
     tab.click("Take it back")
-    expect tab.is_visible("7 cups") and tab.is_visible("So far, out of the office's 9")
+    expect tab.is_visible("7 cups") and tab.is_visible("Yours so far. The whole office has had 9.")
     expect tab.count(css(".marks svg")) == 2 and tab.count(css(".marks line")) == 7
     expect tab.texts(css(".tally time")) == ["10 minutes ago"]
   })
@@ -35,7 +35,8 @@ test "a count starts a new tally on a screen that's open" with test_tabs {
     tab.click("I had a cup")
     count(keeper("kim"), 0)
     wait(5s)
-    expect tab.is_visible("0 cups") and tab.is_visible("Since Mar 1, out of the office's 0")
+    expect tab.is_visible("0 cups")
+      and tab.is_visible("Yours since Mar 1. The whole office has had 0.")
   })
 }
 

@@ -27,7 +27,9 @@ test "a newcomer waits until a keeper lets them in" with scenarios, test_tabs {
     (kim, newcomer) = (keeper("kim"), open_tab("/"))
     join_by_form(newcomer, "ann")
     expect newcomer.has_text(css("main"), "when the fund's keeper lets you in")
-    kim.open_tab("/people").click("Let ann@example.com in")
+    office = kim.open_tab("/")
+    office.click("1 person is waiting to be let in.")
+    office.click("Let ann@example.com in")
     expect becomes_true(15s, () => newcomer.is_visible("I had a cup"))
   })
 }

@@ -20,6 +20,7 @@ test "whoever is paid back records it, which moves both balances" with test_tabs
     tab = staff.ann.open_tab("/balance")
     tab.click("I was paid back")
     tab.type("Who paid", "b")
+    expect tab.texts(css("[role=option]")) == ["bo"]
     tab.click(css("[role=option]", text: "bo"))
     tab.type("Amount paid", "5")
     tab.click("Save repayment")

@@ -1,6 +1,7 @@
 // The page. Each screen is a view with an address. To add one, write it in a file of its own and
 // import that file here.
 import calls { CallError }
+import icons { Icon }
 import site
 import ./layout { VisitorLayout }
 import ./account_screen
@@ -10,7 +11,7 @@ import ./people_screen
 import ./period_screen
 import ./prices_screen
 import ./reset_screens
-import ./sign_in { SignInForm, WaitingRoom }
+import ./sign_in { SignInForm }
 import ./statement_screens
 import ./supplies_screen
 
@@ -18,15 +19,23 @@ import ./supplies_screen
 const config = site.Config {}
 
 // This takes a screen's place if there's no such address, or if a query that the screen awaits is
-// refused.
+// refused. After a refusal it's drawn in the screen's own layouts, or those that weren't refused
+// too.
 view ErrorPage(error: CallError) at else in VisitorLayout {
   // If a session has just ended, the layout is already offering a sign-in.
   if error.kind is :signed_out and not Server.session_ended {
-    <SignInForm/>
+    <main class="flow narrow"><SignInForm/></main>
   } else if error.code == "waiting" {
-    <WaitingRoom/>
+    <div class="notice-page">
+      <Icon name={icons.hourglass}/>
+      <h1>"You've joined"</h1>
+      <p>"This page will open when the fund's keeper lets you in."</p>
+    </div>
   } else {
-    <h1>{error.message}</h1>
-    <a href="/">"Back to the coffee"</a>
+    <div class="notice-page">
+      <Icon name={icons.coffee}/>
+      <h1>{error.message}</h1>
+      <a href="/">"Back to the coffee"</a>
+    </div>
   }
 }

@@ -13,7 +13,7 @@ pub view CupCard(tally: Tally) {
     <div class="tally">
       <hgroup>
         <h1 class="cup-count" aria-live="polite">{tally.count.with_noun("cup", "cups")}</h1>
-        <p>"{since_text(tally)}, out of the office's {tally.office_count.with_commas()}"</p>
+        <p>"{since_text(tally)}. The whole office has had {tally.office_count.with_commas()}."</p>
       </hgroup>
       <TallyMarks count={tally.count}/>
       if tally.newest is some(cup) {
@@ -33,8 +33,8 @@ pub view CupCard(tally: Tally) {
 }
 
 fn since_text(tally: Tally) -> Text {
-  since = tally.since else return "So far"
-  "Since {locale.moment_date(since, :month_and_day)}"
+  since = tally.since else return "Yours so far"
+  "Yours since {locale.moment_date(since, :month_and_day)}"
 }
 
 // Marks in groups of five, where the fifth crosses the other four.

@@ -34,18 +34,7 @@ pub view Shell(children: view()) in Layout {
   <div class="shell">
     <header>
       <a class="brand" href="/"><Icon name={icons.tally_5}/>"Coffee Tally"</a>
-      <nav aria-label="Main">
-        if @me.is_member {
-          <NavLink section="" icon={icons.coffee}>"Coffee"</NavLink>
-          <NavLink section="supplies" icon={icons.shopping_basket}>"Supplies"</NavLink>
-          <NavLink section="balance" icon={icons.wallet}>"Balance"</NavLink>
-          <NavLink section="prices" icon={icons.chart_line}>"Prices"</NavLink>
-        }
-        if @me.is_keeper {
-          <NavLink section="count" icon={icons.clipboard_check}>"Count"</NavLink>
-          <NavLink section="people" icon={icons.users}>"People"</NavLink>
-        }
-      </nav>
+      if @me.is_member { <MainNav is_keeper={@me.is_keeper}/> }
       <AccountMenu name={@me.name}/>
     </header>
     <main class="flow">children()</main>
@@ -53,6 +42,19 @@ pub view Shell(children: view()) in Layout {
   <dialog.ConfirmDialog/>
   <toasts.ToastList/>
   <tooltips.Tooltips/>
+}
+
+view MainNav(is_keeper: Bool) {
+  <nav aria-label="Main">
+    <NavLink section="" icon={icons.coffee}>"Coffee"</NavLink>
+    <NavLink section="supplies" icon={icons.shopping_basket}>"Supplies"</NavLink>
+    <NavLink section="balance" icon={icons.wallet}>"Balance"</NavLink>
+    <NavLink section="prices" icon={icons.chart_column}>"Prices"</NavLink>
+    if is_keeper {
+      <NavLink section="count" icon={icons.clipboard_check}>"Count"</NavLink>
+      <NavLink section="people" icon={icons.users}>"People"</NavLink>
+    }
+  </nav>
 }
 
 view NavLink(section: Str, icon: icons.Drawing, children: view()) {

@@ -57,19 +57,13 @@ view Newcomer(person: Person) {
 
 view PeopleTable(everyone: List<Person>, is_admin: Bool) {
   live columns = [
-    data_table.column("name", "Name"),
+    data_table.column("name", "Name", cell_class: "wrap"),
     data_table.column("role", "Role"),
     data_table.column("open_cups", "Cups to charge"),
     data_table.column("balance", "Balance"),
     data_table.actions_column("Manage"),
   ]
-  live table = data_table.table(
-    everyone,
-    person => person.id,
-    @columns,
-    default_sort: "balance",
-    is_paged: false,
-  )
+  live table = data_table.table(everyone, person => person.id, @columns, default_sort: "balance")
 
   <data_table.Table table={@table} label="Accounts">
     view cell(person, field) {
@@ -82,6 +76,7 @@ view PeopleTable(everyone: List<Person>, is_admin: Bool) {
       }
     }
   </data_table.Table>
+  <data_table.Footer table={@table}/>
 }
 
 view NameCell(person: Person) {

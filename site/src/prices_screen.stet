@@ -13,7 +13,7 @@ view PricesScreen() at "/prices" in Shell {
     data_table.column("counted_at", "Counted"),
     data_table.column("cups", "Cups"),
     data_table.column("cost", "Cost"),
-    data_table.column("price", "Price of a cup"),
+    data_table.column("price", "Price of a cup", cell_class: "card-top"),
   ]
   live table =
     data_table.table(@periods, period => "{period.number}", @columns, default_sort: "-number")

@@ -51,16 +51,18 @@ pub view PurchaseButtons(purchase: ListedPurchase) {
     if is_sure { await Server.purchases.remove(purchase.id, @decision.seen) }
   }
 
-  <button
-    class="ghost icon small"
-    aria-label="Correct {@description}"
-    on.click={@is_correcting = true}
-  >
-    <Icon name={icons.pencil}/>
-  </button>
-  <button class="ghost icon small" aria-label="Remove {@description}" on.click={await remove()}>
-    <Icon name={icons.trash_2}/>
-  </button>
+  <div class="row-buttons">
+    <button
+      class="ghost icon small"
+      aria-label="Correct {@description}"
+      on.click={@is_correcting = true}
+    >
+      <Icon name={icons.pencil}/>
+    </button>
+    <button class="ghost icon small" aria-label="Remove {@description}" on.click={await remove()}>
+      <Icon name={icons.trash_2}/>
+    </button>
+  </div>
   if @is_correcting {
     <CorrectionDialog purchase={purchase} on.close={@is_correcting = false}/>
   }

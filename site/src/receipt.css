@@ -1,4 +1,5 @@
 .receipt {
+  align-self: start;
   padding: 1.5rem 1.5rem 2.25rem;
   background: var(--paper);
   font-family: ui-monospace, "SF Mono", Menlo, Consolas, "DejaVu Sans Mono", monospace;
@@ -16,6 +17,6 @@ h2 {
 
 dl { display: grid; grid-template-columns: 1fr; gap: 0.5rem }
 dl > div { display: flex; justify-content: space-between; gap: 1rem }
-dt, dd { color: inherit; font: inherit }
+dt, dd { margin: 0; color: inherit; font: inherit }
 .subtotal, .total { margin-top: 0.25rem; padding-top: 0.75rem; border-top: 1px dashed }
 .total { font-size: 1.25rem; font-weight: bold }

@@ -1,8 +1,9 @@
 // Recording money that has changed hands, and removing a mistake.
 import icons { Icon }
+import text_search
 import widgets/combobox
 import widgets/dialog
-import ../../src/repayments
+import ../../src/repayments { Coworker }
 import ./amounts { MoneyField }
 import ./form_dialog { FormButtons, FormDialog }
 
@@ -17,11 +18,8 @@ pub view NewRepaymentButton(label: Str, payee_id: Str) {
 
 view RepaymentDialog(title: Str, payee_id: Str, on.close) {
   live coworkers = Server.repayments.coworkers()
-  live options = @coworkers.map(everyone => {
-    everyone
-      .filter(it => it.id != payee_id)
-      .map(it => combobox.Option { value: it.id, label: it.name })
-  })
+  var search = ""
+  live options = @coworkers.map(everyone => possible_payers(everyone, payee_id, @search))
 
   <FormDialog title={title} on.close={on.close()}>
     <form
@@ -37,13 +35,24 @@ view RepaymentDialog(title: Str, payee_id: Str, on.close) {
       </p>
       <div>
         <label>
-          "Who paid" <combobox.SearchableSelect name="payer_id" options={@options} required/>
+          "Who paid"
+          <combobox.SearchableSelect
+            name="payer_id"
+            options={@options}
+            on.search={@search = value}
+            required
+          />
         </label>
       </div>
       <MoneyField label="Amount paid" name="amount"/>
       <FormButtons label="Save repayment" on.cancel={on.close()}/>
     </form>
   </FormDialog>
+}
+
+fn possible_payers(everyone: [Coworker], payee_id: Str, search: Str) -> List<combobox.Option> {
+  matching = everyone.filter(it => it.id != payee_id and text_search.contains(it.name, search))
+  matching.map(it => combobox.Option { value: it.id, label: it.name })
 }
 
 pub view RemoveRepaymentButton(id: Str, description: Str) {

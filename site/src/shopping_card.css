@@ -13,7 +13,7 @@
   justify-content: space-between;
   margin: 0;
   padding-block: 0.2rem;
-  border-top: 1px dashed var(--border);
+  border-top: 1px dashed color-mix(in srgb, currentColor 20%, transparent);
   overflow-wrap: anywhere;
 }
 

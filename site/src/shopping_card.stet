@@ -43,7 +43,7 @@ view ShoppingList(needs: List<Need>) {
           data-tip="Cross off"
           on.click={await Server.shopping.cross_off(need.id)}
         >
-          <Icon name={icons.check}/>
+          <Icon name={icons.x}/>
         </button>
       </li>
     }

@@ -40,18 +40,6 @@ view Masthead() {
   </hgroup>
 }
 
-// For someone who has joined, until a keeper lets them in.
-pub view WaitingRoom() {
-  <div class="card stack sign-in">
-    <Masthead/>
-    <p class="alert">"You've joined. This page will open when the fund's keeper lets you in."</p>
-    <div class="row">
-      <a href="/account">"Name and password"</a>
-      <button class="end" on.click={Server.sign_out("/")}>"Sign out"</button>
-    </div>
-  </div>
-}
-
 // The server first answers by mailing a code. The form is then sent again with that.
 view JoinForm() {
   var needs_code = false
