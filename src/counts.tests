@@ -85,6 +85,18 @@ test "a keeper sees the price as they type, and then saves the count" with test_
   })
 }
 
+test "a keeper is told the whole cost that a count without cups would pass forward" with test_tabs {
+  play(() => {
+    kim = keeper("kim")
+    buy(kim, 30)
+    count(kim, 26)
+    tab = kim.open_tab("/count")
+    tab.type("Value of what's left", "25")
+    expect tab.is_visible("There are no cups yet, so $5.00 would be passed forward.")
+    expect tab.texts(css(".receipt .total > *")) == ["Passed forward", "$5.00"]
+  })
+}
+
 test "a purchase that appears during a count stops the first press, and a cup doesn't"
     with test_tabs {
   play(() => {

@@ -45,6 +45,15 @@ test "a member is sent only their own share" {
   })
 }
 
+test "a member who wasn't charged is told why" with test_tabs {
+  play(() => {
+    tab = after_three_counts().ann.open_tab("/prices/3")
+    expect tab.is_visible("You had no cups, so you weren't charged.")
+    tab.visit("/prices/2")
+    expect tab.is_visible("Nobody recorded a cup, so the next period's cups cover this cost.")
+  })
+}
+
 test "the chart's bars are to scale, and its average counts each cost once" with test_tabs {
   play(() => {
     tab = after_three_counts().bo.open_tab(each("/", "/prices"))

@@ -34,6 +34,15 @@ test "a newcomer waits until a keeper lets them in" with scenarios, test_tabs {
   })
 }
 
+test "someone who is turned away is signed out, and no longer waiting" with scenarios, test_tabs {
+  play(() => {
+    (kim, stranger) = (keeper("kim"), joined("mal"))
+    kim.open_tab("/people").click("Turn mal@example.com away")
+    expect kim.send(Server.people.waiting_count()) == 0
+    expect stranger.send(Server.account.me()) fails e and e.kind is :signed_out
+  })
+}
+
 test "only a keeper lets someone in, and a late press doesn't demote them" with scenarios {
   play(() => {
     (admin, ann) = (signed_in("admin"), joined("ann"))

@@ -58,6 +58,14 @@ test "purchases are listed newest first, and can be sorted and searched" with te
   })
 }
 
+test "the second page starts where the first one ends" with test_tabs {
+  play(() => {
+    ann = member("ann")
+    for number in 1..=12 { buy(ann, 1, "Bag {number}") }
+    expect column(ann.open_tab("/supplies?page=2"), 1) == ["Bag 2", "Bag 1"]
+  })
+}
+
 test "only its buyer or a keeper can change a purchase" {
   play(() => {
     (ann, bo) = (member("ann"), member("bo"))
