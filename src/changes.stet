@@ -1,6 +1,8 @@
 // The ways in which the private tables can change.
 part of state
 
+// ## Cups
+
 pub fn State.add_cup(edit self, edit tx: saved_state.Tx) {
   cup = Cup { drinker_id: actor(tx).id, period: @open_period(), at: tx.now }
   @cups.insert(tx.new_id(), cup)
@@ -13,6 +15,8 @@ pub fn State.take_back_cup(edit self, tx: saved_state.Tx, id: Str) {
 
   @cups.remove(id)
 }
+
+// ## Purchases
 
 pub fn State.add_purchase(
   edit self,
@@ -50,6 +54,8 @@ pub fn State.remove_purchase(edit self, tx: saved_state.Tx, id: Str) {
   @recalculate(tx, purchase.period)
 }
 
+// ## Repayments
+
 pub fn State.add_repayment(
   edit self,
   edit tx: saved_state.Tx,
@@ -76,6 +82,8 @@ pub fn State.remove_repayment(edit self, tx: saved_state.Tx, id: Str) {
   @repayments.remove(id)
 }
 
+// ## The shopping list
+
 pub fn State.add_need(edit self, edit tx: saved_state.Tx, description: Description) {
   _ = actor(tx)
   @needs.insert(tx.new_id(), description)
@@ -85,6 +93,8 @@ pub fn State.remove_need(edit self, tx: saved_state.Tx, id: Str) {
   _ = actor(tx)
   @needs.remove(id)
 }
+
+// ## Counts
 
 // Closes the open period, and so opens the next. The store makes one change at a time, so a cup
 // that's recorded meanwhile is either among these, or is saved afterward with the next number.

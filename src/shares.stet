@@ -32,7 +32,7 @@ pub fn divide(cost: Value, drinkers: [Text]) -> List<Share> {
 }
 
 // Counts each member's cups. They're in the order of their first.
-pub fn tally(drinkers: [Text]) -> Map<Text, Int> {
+fn tally(drinkers: [Text]) -> Map<Text, Int> {
   claim result.values().sum() == drinkers.size
   claim every member_id, cups in result {
     cups >= 1 and cups == drinkers.count(id => id == member_id)
