@@ -14,7 +14,7 @@ Amounts are shown in dollars. To change that, edit site/src/amounts.stet.
 
 ## What's proved, and what's tested
 **Proved for every change that the server can save** (src/rules.stet and src/period.stet):
-- A period with cups charges exactly its opening stock, plus purchases, minus closing stock, plus what was passed forward. One without cups passes all of that to the next, which opens with its closing stock. Adding up the period's purchases is only tested.
+- A period with cups charges exactly its opening stock, plus purchases, minus closing stock, plus what was passed forward. One without cups passes all of that to the next, which opens with its closing stock.
 - A cup can only enter or leave the period that's open, and a count charges for just the cups of the period that it closes. This relies on Stet's store making one change at a time.
 - Nobody records or takes back a cup for you, or puts a purchase in your name. Only you or a keeper can change your purchase, or record that you were paid. Only a keeper counts, and someone who is waiting changes nothing in the fund.
 - A counted period's cups and repayments never change. Its purchases, count and charges can only be changed by a keeper, and only until the next count.

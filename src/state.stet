@@ -4,6 +4,7 @@ part access
 part changes
 part entries
 part rules
+part totals
 
 import calls
 import server/backend { Staff, User }
@@ -14,6 +15,7 @@ import ../share/costs { Books, Costs }
 import ../share/money { Money, Payment, Value }
 import ./ledger { Entry }
 import ./period { Period, Signature }
+import ./proofs/sums
 import ./roles { Role }
 import ./shares { Share }
 import ./turns
@@ -45,13 +47,10 @@ pub data Purchase {
   at: Moment,
 }
 
-// This also keeps each period's total, in cents.
 pub data PurchaseIndexes { period: store.Index<Int> }
 
 pub PurchaseIndexes is store.Indexes<Text, Purchase> {
-  fn add_keys(edit self, _id: Text, purchase: Purchase) {
-    @period.add_amount(purchase.period, purchase.amount.units)
-  }
+  fn add_keys(edit self, _id: Text, purchase: Purchase) { @period.add(purchase.period) }
 }
 
 pub data Repayment { payee_id: Text, payer_id: Text, amount: Payment, period: Int, at: Moment }
@@ -87,7 +86,12 @@ fn State.books_of(self, number: Int) -> Books {
 }
 
 fn State.bought_in(self, number: Int) -> Value {
-  Money.units(@purchases.sum_by(it => it.period, number))
+  // The rules and the count both call this, so only this claim would notice a mistake in it.
+  claim result.units == @cents_bought_in(number)
+
+  rows = @purchases.all_with_key(it => it.period, number).to_list()
+  proof sums.same_items(rows, @purchases.entries(), ((_, it)) => it.cents_in(number))
+  Money.units(rows.sum(((_, purchase)) => purchase.amount.units))
 }
 
 // A member's id for each of a period's cups, oldest first.
