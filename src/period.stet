@@ -34,3 +34,16 @@ pub fn Period.cups(self) -> Int { @shares.sum(share => share.cups) }
 pub fn Period.carried_out(self) -> Value {
   if @shares.is_empty() { @costs.total() } else { 0 }
 }
+
+// Whether the cost was split fairly. This only judges the charges, and mustn't call `divide`.
+pub fn Period.is_fair(self) -> Bool {
+  (cost, cups) = (i128(@costs.total().units), i128(@cups()))
+  charges_once = every i in 0..@shares.size {
+    every j in 0..i { @shares[i].member_id != @shares[j].member_id }
+  }
+
+  charges_once and @shares.all(share => {
+    is_within_a_cent = -cups < cups * share.charge.units - cost * share.cups < cups
+    is_within_a_cent and share.charge >= 0 and share.cups >= 1
+  })
+}

@@ -54,6 +54,9 @@ pub State is saved_state.Stored {
     kept_shares =
       checks.keeps_rule("a period charges for exactly its cups", shares_match_cups(before, after))
     proved require kept_shares
+
+    kept_fair = checks.keeps_rule("a period's cost is split fairly", splits_are_fair(before, after))
+    proved require kept_fair
   }
 }
 
@@ -166,4 +169,8 @@ fn shares_match_cups(before: State, after: State) -> Bool {
     counted.cups() == drinkers.size
       and counted.shares.all(share => share.cups == drinkers.count(id => id == share.member_id))
   })
+}
+
+fn splits_are_fair(before: State, after: State) -> Bool {
+  after.periods.all_changes(before.periods, (_, _, new_row) => new_row?.is_fair() else false)
 }

@@ -103,7 +103,18 @@ fn State.drinkers_in(self, number: Int) -> List<Text> {
     if @cups.row(id) is some(cup) and cup.period == number { result.has(cup.drinker_id) }
   }
 
-  @cups.all_with_key(it => it.period, number).values().map(cup => cup.drinker_id)
+  claim every member_id: Text {
+    result.count(id => id == member_id) == @cups_drunk(member_id, number)
+  }
+
+  found = @cups.all_with_key(it => it.period, number).to_list()
+  prove every member_id: Text {
+    found.sum(((_, cup)) => cup.counts_for(member_id, number)) == @cups_drunk(member_id, number)
+  } by {
+    sums.same_items(found, @cups.entries(), ((_, cup)) => cup.counts_for(member_id, number))
+  }
+
+  found.map(((_, cup)) => cup.drinker_id)
 }
 
 pub const database = saved_state.Database<State>.new()

@@ -40,7 +40,10 @@ table role_of(user_id: Str) -> Role {
 }
 
 fn is_allowed(user_id: Str, make_edit: fn(edit State)) -> Bool {
-  before = sample_state()
+  is_allowed_from(sample_state(), user_id, make_edit)
+}
+
+fn is_allowed_from(before: State, user_id: Str, make_edit: fn(edit State)) -> Bool {
   var after = copy before
   var tx = saved_state.fake_tx(user_id, Moment.epoch(), role_of(user_id).rank())
   make_edit(edit after)
@@ -132,4 +135,35 @@ test "a counted purchase only changes along with its period, and by a keeper" {
 test "a period charges for exactly its cups" {
   drinkers: List<Text> = each([], ["bo"], ["ann", "ann"])
   expect not is_allowed("kim", db => db.periods.put(3, period_with(usual_costs, drinkers)))
+}
+
+// Whether a keeper may close a period that cost `cost` with these charges, if its cups were
+// `drinkers`.
+fn may_charge(cost: Payment, drinkers: List<Text>, charges: List<(Text, Int, Money)>) -> Bool {
+  var before = State {}
+  before.purchases.insert("1", Purchase { ..beans_for("ann", 1), amount: cost })
+  for i, drinker_id in drinkers { before.cups.insert("{i}", cup_of(drinker_id, 1)) }
+  closed = Period {
+    ..period_with(Costs { opening: 0, bought: cost, closing: 0, carried_in: 0 }),
+    shares: charges.map(((member_id, cups, charge)) => Share { member_id, cups, charge }),
+  }
+
+  is_allowed_from(before, "kim", db => db.periods.put(1, closed))
+}
+
+test "a spare cent may go to anyone, but no charge may be a whole cent out" {
+  expect may_charge(1, ["ann", "bo", "bo"], [("ann", 1, 0.33), ("bo", 2, 0.67)])
+  expect may_charge(1, ["ann", "bo", "bo"], [("ann", 1, 0.34), ("bo", 2, 0.66)])
+  expect not may_charge(1, ["ann", "bo"], [("ann", 1, 0.49), ("bo", 1, 0.51)])
+
+  // In each of these, only Ann's charge is out.
+  three: List<Text> = ["ann", "bo", "cy"]
+  expect not may_charge(1, three, [("ann", 1, 0.32), ("bo", 1, 0.34), ("cy", 1, 0.34)])
+  expect not may_charge(2, three, [("ann", 1, 0.68), ("bo", 1, 0.66), ("cy", 1, 0.66)])
+}
+
+test "nobody is paid for drinking, charged without drinking, or charged twice" {
+  expect not may_charge(1, ["ann", "bo"], [("ann", 1, -1), ("bo", 1, 2)])
+  expect not may_charge(1, ["ann"], [("ann", 1, 1), ("bo", 0, 0)])
+  expect not may_charge(1, ["ann", "bo"], [("ann", 1, 0.50), ("ann", 1, 0.50)])
 }

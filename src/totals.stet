@@ -9,3 +9,11 @@ pub spec fn State.cents_bought_in(self, number: Int) -> Int {
 spec fn Purchase.cents_in(self, number: Int) -> Int {
   if @period == number { @amount.units } else { 0 }
 }
+
+pub spec fn State.cups_drunk(self, member_id: Str, number: Int) -> Int {
+  @cups.entries().sum(((_, cup)) => cup.counts_for(member_id, number))
+}
+
+spec fn Cup.counts_for(self, member_id: Str, number: Int) -> Int {
+  if @drinker_id == member_id and @period == number { 1 } else { 0 }
+}
