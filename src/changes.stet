@@ -43,12 +43,16 @@ pub fn State.correct_purchase(
   description: Description,
   amount: Payment,
 ) {
+  claim every number: Int { @closing_stock(number) == old @closing_stock(number) }
+
   purchase = @purchase_to_change(actor(tx), id)
   @purchases.put(id, Purchase { ..purchase, description, amount })
   @recalculate(tx, purchase.period)
 }
 
 pub fn State.remove_purchase(edit self, tx: saved_state.Tx, id: Str) {
+  claim every number: Int { @closing_stock(number) == old @closing_stock(number) }
+
   purchase = @purchase_to_change(actor(tx), id)
   @purchases.remove(id)
   @recalculate(tx, purchase.period)
@@ -99,6 +103,9 @@ pub fn State.remove_need(edit self, tx: saved_state.Tx, id: Str) {
 // Closes the open period, and so opens the next. The store makes one change at a time, so a cup
 // that's recorded meanwhile is either among these, or is saved afterward with the next number.
 pub fn State.save_count(edit self, tx: saved_state.Tx, closing: Value) {
+  // A keeper's count is only refused if it finds too much.
+  claim succeeds == (is_by_keeper(tx) and closing.units <= old @cents_available(@open_period()))
+
   actor(tx).check_may_count()
   number = @open_period()
   counted = Signature { keeper_id: tx.user_id, at: tx.now }
@@ -106,6 +113,11 @@ pub fn State.save_count(edit self, tx: saved_state.Tx, closing: Value) {
 }
 
 pub fn State.correct_count(edit self, tx: saved_state.Tx, number: Int, closing: Value) {
+  // A keeper can correct the latest count to anything that could have been there.
+  spec is_latest = number == old @periods.size() and old @closing_stock(number) is not none
+  claim succeeds
+    == (is_by_keeper(tx) and is_latest and closing.units <= old @cents_available(number))
+
   keeper = actor(tx)
   keeper.check_may_count()
   if not @may_correct(keeper, number) {

@@ -23,6 +23,11 @@ export query sheet(user: User, db: State) -> CountSheet {
 // with one count, or a count could miss what has just been put in the cupboard. The cups aren't
 // part of that, so a busy coffee machine can't hold up a count.
 export mutation save(user: User, edit db: State, edit tx: Tx, seen: Seen<Books>, closing: Value) {
+  // What the keeper entered is saved, for the period that they were counting.
+  claim if succeeds {
+    db.closing_stock(seen.value.number) == closing and db.open_period() == seen.value.number + 1
+  }
+
   member = viewer(user)
   member.check_may_count()
   books = db.open_books(member)
@@ -43,6 +48,15 @@ export mutation correct(
   number: Int,
   change: Edit<Value>,
 ) -> Value {
+  // What the keeper entered is saved, and only in place of the count that they saw.
+  claim every shown: Value {
+    every entered: Value {
+      if succeeds and identical(change, Edit.of(shown, entered)) {
+        (old db).closing_stock(number) == shown and db.closing_stock(number) == entered and result == entered
+      }
+    }
+  }
+
   member = viewer(user)
   member.check_may_count()
   closing = change.over(db.visible_period(member, number).costs.closing)

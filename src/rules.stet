@@ -31,6 +31,12 @@ pub State is saved_state.Stored {
     kept_counts = tx.keeps_rule("only a keeper counts", counts_are_by_keeper(before, after, tx))
     proved require kept_counts
 
+    kept_signed = tx.keeps_rule(
+      "a period says who counted and corrected it",
+      counts_are_signed(before, after, tx),
+    )
+    proved require kept_signed
+
     kept_cups =
       tx.keeps_rule("a cup lands in the open period, and stays there", cups_are_open(before, after))
     proved require kept_cups
@@ -102,6 +108,18 @@ fn repayments_are_own(before: State, after: State, tx: saved_state.Tx) -> Bool {
 
 fn counts_are_by_keeper(before: State, after: State, tx: saved_state.Tx) -> Bool {
   after.periods.all_changes(before.periods, (_, _, _) => is_by_keeper(tx))
+}
+
+// A count has its keeper's name and the time. A correction keeps those, and adds its own.
+fn counts_are_signed(before: State, after: State, tx: saved_state.Tx) -> Bool {
+  signature = Signature { keeper_id: tx.user_id, at: tx.now }
+  after.periods.all_changes(before.periods, (_, old_row, new_row) => {
+    saved = new_row else return true
+    match old_row {
+      none => saved.counted == signature and saved.corrected is none
+      some(first) => saved.counted == first.counted and saved.corrected == signature
+    }
+  })
 }
 
 // ## When something may change

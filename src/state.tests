@@ -30,13 +30,21 @@ fn repayment_to(payee_id: Str, number: Int) -> Repayment {
 }
 
 fn period_with(figures: Costs, drinkers: List<Text> = ["ann"]) -> Period {
-  period.settle(figures, drinkers, Signature { keeper_id: "kim", at: Moment.epoch() })
+  period.settle(figures, drinkers, signed_by("kim"))
+}
+
+fn corrected_to(figures: Costs, keeper_id: Str = "kim") -> Period {
+  Period { ..period_with(figures), corrected: signed_by(keeper_id) }
+}
+
+fn signed_by(keeper_id: Str, at: Moment = Moment.epoch()) -> Signature {
+  Signature { keeper_id, at }
 }
 
 table role_of(user_id: Str) -> Role {
-  "kim" => :keeper
-  "new" => :waiting
-  else  => :member
+  "kim" or "lee" => :keeper
+  "new"          => :waiting
+  else           => :member
 }
 
 fn is_allowed(user_id: Str, make_edit: fn(edit State)) -> Bool {
@@ -90,7 +98,36 @@ test "a repayment is its payee's to record" {
 
 test "only a keeper counts" {
   expect is_allowed("kim", db => db.periods.put(3, period_with(usual_costs)))
-  expect not is_allowed("ann", db => db.periods.put(3, period_with(usual_costs)))
+  her_count = Period { ..period_with(usual_costs), counted: signed_by("ann") }
+  expect not is_allowed("ann", db => db.periods.put(3, her_count))
+}
+
+test "a count says who made it, and when" {
+  honest = period_with(usual_costs)
+  forged = each(
+    Period { ..honest, counted: signed_by("lee") },
+    Period { ..honest, counted: signed_by("kim", Moment.epoch() + 1s) },
+    Period { ..honest, corrected: signed_by("kim") },
+  )
+  expect not is_allowed("kim", db => db.periods.put(3, forged))
+}
+
+test "a correction keeps who counted and when, and says who made it" {
+  honest = Period {
+    ..period_with(Costs { ..usual_costs, closing: 6 }),
+    corrected: signed_by("lee"),
+  }
+
+  expect is_allowed("lee", db => db.periods.put(2, honest))
+
+  forged = each(
+    Period { ..honest, counted: signed_by("lee") },
+    Period { ..honest, counted: signed_by("kim", Moment.epoch() + 1s) },
+    Period { ..honest, corrected: none },
+    Period { ..honest, corrected: signed_by("kim") },
+    Period { ..honest, corrected: signed_by("lee", Moment.epoch() + 1s) },
+  )
+  expect not is_allowed("lee", db => db.periods.put(2, forged))
 }
 
 test "a cup lands in the open period, and stays there" {
@@ -106,7 +143,7 @@ test "what's final doesn't change" {
   expect not is_allowed("kim", db => db.repayments.remove("2"))
   expect not is_allowed("kim", db => db.repayments.put("4", repayment_to("ann", 2)))
 
-  recounted = period_with(Costs { ..usual_costs, opening: 0, closing: 6 })
+  recounted = corrected_to(Costs { ..usual_costs, opening: 0, closing: 6 })
   expect not is_allowed("kim", db => db.periods.put(1, recounted))
 }
 
@@ -123,7 +160,7 @@ test "a counted purchase only changes along with its period, and by a keeper" {
   user_id = each("ann", "kim")
   expect not is_allowed(user_id, db => db.purchases.remove("2"))
 
-  mended = period_with(Costs { ..usual_costs, bought: 0 })
+  mended = corrected_to(Costs { ..usual_costs, bought: 0 }, user_id)
   is_mended = is_allowed(user_id, db => {
     db.purchases.remove("2")
     db.periods.put(2, mended)

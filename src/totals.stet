@@ -17,3 +17,11 @@ pub spec fn State.cups_drunk(self, member_id: Str, number: Int) -> Int {
 spec fn Cup.counts_for(self, member_id: Str, number: Int) -> Int {
   if @drinker_id == member_id and @period == number { 1 } else { 0 }
 }
+
+// The value that was left in the cupboard, or none if that period hasn't been counted.
+pub spec fn State.closing_stock(self, number: Int) -> Value? { @periods.row(number)?.costs.closing }
+
+// The most that a period's count may find.
+pub spec fn State.cents_available(self, number: Int) -> Int {
+  (@closing_stock(number - 1)?.units else 0) + @cents_bought_in(number)
+}
