@@ -153,12 +153,24 @@ pub fn State.entries_of(self, member: Member, member_id: Str) -> List<Entry> {
     every entry in result { entry.member_id == member.id }
   }
 
+  claim if succeeds {
+    result.sum(entry => entry.amount.units) == @balance_in_cents(member_id)
+  }
+
   member.check_may_see_money_of(member_id)
   @entries().filter(entry => entry.member_id == member_id)
 }
 
 // Someone who has no entries is left out, and their balance is zero.
 pub fn State.visible_balances(self, member: Member) -> Map<Text, Money> {
+  claim every id: Text {
+    if member.is_keeper or id == member.id {
+      (result.get(id)?.units else 0) == @balance_in_cents(id)
+    } else {
+      not result.has(id)
+    }
+  }
+
   ledger.balances(@entries().filter(entry => member.may_manage(entry.member_id)))
 }
 

@@ -11,9 +11,15 @@ import ./state { Member, State, viewer }
 // one.
 pub data Standing { balance: Money, open_cups: Int, estimate: Money? }
 
-export query mine(user: User, db: State) -> Standing { standing_of(db, viewer(user), user.id) }
+export query mine(user: User, db: State) -> Standing {
+  claim if succeeds { result.balance.units == db.balance_in_cents(user.id) }
+
+  standing_of(db, viewer(user), user.id)
+}
 
 fn standing_of(db: State, member: Member, member_id: Str) -> Standing {
+  claim if succeeds { result.balance.units == db.balance_in_cents(member_id) }
+
   open_cups = db.open_cups_of(member, member_id)
   Standing {
     balance: db.visible_balances(member).get(member_id) else 0,
@@ -39,6 +45,12 @@ pub data Statement { member_id: Text, name: Text, standing: Standing, lines: Lis
 
 // With no `member_id`, this gives the user's own. Its oldest line comes first.
 export query statement(user: User, db: State, member_id: Text?) -> Statement {
+  // It has that person's balance, and its lines lead up to it.
+  claim if succeeds {
+    result.standing.balance.units == db.balance_in_cents(member_id else user.id)
+      and (result.lines.last()?.balance else 0) == result.standing.balance
+  }
+
   (member, id) = (viewer(user), member_id else user.id)
   entries = db.entries_of(member, id)
   name = db.names.get(id) else fail calls.not_found("There's no such person.")
@@ -51,6 +63,8 @@ export query statement(user: User, db: State, member_id: Text?) -> Statement {
 }
 
 fn lines_of(db: State, entries: [Entry]) -> List<Line> {
+  claim (result.last()?.balance.units else 0) == entries.sum(entry => entry.amount.units)
+
   var lines = List<Line>(), balance = Money(0)
   for position, entry in entries.sorted_by(it => (it.period, it.at)) {
     balance += entry.amount

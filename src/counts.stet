@@ -52,7 +52,9 @@ export mutation correct(
   claim every shown: Value {
     every entered: Value {
       if succeeds and identical(change, Edit.of(shown, entered)) {
-        (old db).closing_stock(number) == shown and db.closing_stock(number) == entered and result == entered
+        (old db).closing_stock(number) == shown
+          and db.closing_stock(number) == entered
+          and result == entered
       }
     }
   }

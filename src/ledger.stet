@@ -10,12 +10,18 @@ pub type Reason =
 // Something that has changed one member's balance. A positive amount is in their favor.
 pub data Entry { member_id: Text, amount: Money, reason: Reason, period: Int, at: Moment }
 
+pub spec fn cents_for(entries: [Entry], member_id: Str) -> Int {
+  entries.sum(entry => if entry.member_id == member_id { entry.amount.units } else { 0 })
+}
+
 // Gives the balance of each member who has an entry.
 pub fn balances(entries: [Entry]) -> Map<Text, Money> {
   claim every id: Text {
     (result.get(id) else 0)
       == entries.sum(entry => if entry.member_id == id { entry.amount } else { 0 })
   }
+
+  claim every id, _ in result { entries.any(entry => entry.member_id == id) }
 
   // No money is made or lost.
   claim result.values().sum() == entries.sum(entry => entry.amount)

@@ -25,3 +25,33 @@ pub spec fn State.closing_stock(self, number: Int) -> Value? { @periods.row(numb
 pub spec fn State.cents_available(self, number: Int) -> Int {
   (@closing_stock(number - 1)?.units else 0) + @cents_bought_in(number)
 }
+
+// What someone has bought, less what they've been charged, plus what they've paid to coworkers,
+// less what coworkers have paid them.
+pub spec fn State.balance_in_cents(self, member_id: Str) -> Int {
+  @cents_bought_by(member_id) - @cents_charged_to(member_id) + @cents_repaid_by(member_id)
+}
+
+spec fn State.cents_bought_by(self, member_id: Str) -> Int {
+  @purchases.entries().sum(((_, it)) => cents_if(it.buyer_id == member_id, it.amount))
+}
+
+spec fn State.cents_charged_to(self, member_id: Str) -> Int {
+  @periods.entries().sum(((_, closed)) => charged_to(closed, member_id))
+}
+
+spec fn charged_to(closed: Period, member_id: Str) -> Int {
+  closed.shares.sum(share => cents_if(share.member_id == member_id, share.charge))
+}
+
+spec fn State.cents_repaid_by(self, member_id: Str) -> Int {
+  @repayments.entries().sum(((_, repayment)) => repayment.cents_for(member_id))
+}
+
+spec fn Repayment.cents_for(self, member_id: Str) -> Int {
+  cents_if(@payer_id == member_id, @amount) - cents_if(@payee_id == member_id, @amount)
+}
+
+spec fn cents_if(counts: Bool, amount: Money) -> Int {
+  if counts { amount.units } else { 0 }
+}
