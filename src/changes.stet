@@ -24,6 +24,8 @@ pub fn State.add_purchase(
   description: Description,
   amount: Payment,
 ) {
+  claim if succeeds and old @is_valid() { @is_valid() }
+
   buyer = actor(tx)
   purchase = Purchase {
     buyer_id: buyer.id,
@@ -34,6 +36,7 @@ pub fn State.add_purchase(
   }
 
   @purchases.insert(tx.new_id(), purchase)
+  proof if (old self).is_valid() { stays_valid(old self, self) }
 }
 
 pub fn State.correct_purchase(
@@ -43,19 +46,23 @@ pub fn State.correct_purchase(
   description: Description,
   amount: Payment,
 ) {
+  claim if succeeds and old @is_valid() { @is_valid() }
   claim every number: Int { @closing_stock(number) == old @closing_stock(number) }
 
   purchase = @purchase_to_change(actor(tx), id)
   @purchases.put(id, Purchase { ..purchase, description, amount })
   @recalculate(tx, purchase.period)
+  proof if (old self).is_valid() { stays_valid(old self, self) }
 }
 
 pub fn State.remove_purchase(edit self, tx: saved_state.Tx, id: Str) {
+  claim if succeeds and old @is_valid() { @is_valid() }
   claim every number: Int { @closing_stock(number) == old @closing_stock(number) }
 
   purchase = @purchase_to_change(actor(tx), id)
   @purchases.remove(id)
   @recalculate(tx, purchase.period)
+  proof if (old self).is_valid() { stays_valid(old self, self) }
 }
 
 // ## Repayments
@@ -103,6 +110,8 @@ pub fn State.remove_need(edit self, tx: saved_state.Tx, id: Str) {
 // Closes the open period, and so opens the next. The store makes one change at a time, so a cup
 // that's recorded meanwhile is either among these, or is saved afterward with the next number.
 pub fn State.save_count(edit self, tx: saved_state.Tx, closing: Value) {
+  claim if succeeds and old @is_valid() { @is_valid() }
+
   // A keeper's count is only refused if it finds too much.
   claim succeeds == (is_by_keeper(tx) and closing.units <= old @cents_available(@open_period()))
 
@@ -110,9 +119,12 @@ pub fn State.save_count(edit self, tx: saved_state.Tx, closing: Value) {
   number = @open_period()
   counted = Signature { keeper_id: tx.user_id, at: tx.now }
   @periods.insert(number, period.settle(@costs_of(number, closing), @drinkers_in(number), counted))
+  proof if (old self).is_valid() { stays_valid(old self, self) }
 }
 
 pub fn State.correct_count(edit self, tx: saved_state.Tx, number: Int, closing: Value) {
+  claim if succeeds and old @is_valid() { @is_valid() }
+
   // A keeper can correct the latest count to anything that could have been there.
   spec is_latest = number == old @periods.size() and old @closing_stock(number) is not none
   claim succeeds
@@ -125,6 +137,7 @@ pub fn State.correct_count(edit self, tx: saved_state.Tx, number: Int, closing: 
   }
 
   @recalculate(tx, number, new_closing: closing)
+  proof if (old self).is_valid() { stays_valid(old self, self) }
 }
 
 // If a period has been counted, this works out its charges again, for the same cups.

@@ -63,6 +63,12 @@ pub State is saved_state.Stored {
 
     kept_fair = checks.keeps_rule("a period's cost is split fairly", splits_are_fair(before, after))
     proved require kept_fair
+
+    // The rules above only read the rows that changed. This one reads them all, when there were
+    // none before, as at a start. The proof then shows that they stay valid through every change.
+    had_rows = before.periods.size() > 0 or before.purchases.size() > 0
+    checks.guard_rule("the books are valid to begin with", had_rows or has_valid_books(after))
+    proved require if before.is_valid() and checks.have_passed() { after.is_valid() }
   }
 }
 
@@ -162,14 +168,31 @@ fn repayments_are_final(before: State, after: State) -> Bool {
 
 fn books_are_right(before: State, after: State) -> Bool {
   after.periods.all_changes(before.periods, (number, _, new_row) => {
-    Costs { opening, bought, carried_in, .. } = new_row?.costs else return false
-    follows_last = match after.periods.get(number - 1) {
-      some(last) => opening == last.costs.closing and carried_in == last.carried_out()
-      none => opening == 0 and carried_in == 0
-    }
-
-    follows_last and bought == after.bought_in(number)
+    new_row is some(closed) and costs_are_right(after, number, closed.costs)
   })
+}
+
+fn costs_are_right(db: State, number: Int, figures: Costs) -> Bool {
+  Costs { opening, bought, carried_in, .. } = figures
+  follows_last = match db.periods.get(number - 1) {
+    some(last) => opening == last.costs.closing and carried_in == last.carried_out()
+    none => opening == 0 and carried_in == 0
+  }
+
+  follows_last and bought == db.bought_in(number)
+}
+
+fn has_valid_books(db: State) -> Bool {
+  claim if result { db.is_valid() }
+
+  (open, rows) = (db.open_period(), db.periods.all().to_list())
+  for done, (number, closed) in rows {
+    invariant every row in rows[..done] { db.is_valid_period(row.0) }
+
+    if not (1 <= number < open and costs_are_right(db, number, closed.costs)) { return false }
+  }
+
+  db.purchases.all().values().all(purchase => 1 <= purchase.period <= open)
 }
 
 // A counted period's purchases can't change unless its total does too.

@@ -1,8 +1,10 @@
 // What the server saves. Its parts say who may see it and how it may change. Rows are held in
 // memory, and each change is synced to a log on disk before the reply is sent.
 part access
+part accounting
 part changes
 part entries
+part proofs/accounting
 part rules
 part totals
 

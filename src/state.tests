@@ -204,3 +204,21 @@ test "nobody is paid for drinking, charged without drinking, or charged twice" {
   expect not may_charge(1, ["ann"], [("ann", 1, 1), ("bo", 0, 0)])
   expect not may_charge(1, ["ann", "bo"], [("ann", 1, 0.50), ("ann", 1, 0.50)])
 }
+
+fn can_start_with(make_edit: fn(edit State)) -> Bool {
+  var saved = sample_state()
+  make_edit(edit saved)
+  has_valid_books(saved)
+}
+
+test "a release only starts on valid books" {
+  expect can_start_with(_ => {})
+  expect not can_start_with(db => db.purchases.put("4", beans_for("ann", each(0, 1, 2, 4))))
+  expect not can_start_with(db => db.periods.put(2, period_with(Costs {
+    ..usual_costs,
+    opening: 6,
+  })))
+
+  idle = period_with(Costs { opening: 0, bought: 0, closing: 0, carried_in: 0 }, [])
+  expect not can_start_with(db => db.periods.put(each(0, 4), idle))
+}

@@ -21,9 +21,19 @@ spec fn Cup.counts_for(self, member_id: Str, number: Int) -> Int {
 // The value that was left in the cupboard, or none if that period hasn't been counted.
 pub spec fn State.closing_stock(self, number: Int) -> Value? { @periods.row(number)?.costs.closing }
 
+spec fn State.cents_left(self, number: Int) -> Int { @closing_stock(number)?.units else 0 }
+
+// A period's whole cost if it had no cups, and otherwise nothing.
+spec fn State.cents_passed_forward(self, number: Int) -> Int {
+  closed = @periods.row(number) else return 0
+  if not closed.shares.is_empty() { return 0 }
+  Costs { opening, bought, closing, carried_in } = closed.costs
+  opening.units + bought.units - closing.units + carried_in.units
+}
+
 // The most that a period's count may find.
 pub spec fn State.cents_available(self, number: Int) -> Int {
-  (@closing_stock(number - 1)?.units else 0) + @cents_bought_in(number)
+  @cents_left(number - 1) + @cents_bought_in(number)
 }
 
 // What someone has bought, less what they've been charged, plus what they've paid to coworkers,
@@ -51,6 +61,14 @@ spec fn State.cents_repaid_by(self, member_id: Str) -> Int {
 spec fn Repayment.cents_for(self, member_id: Str) -> Int {
   cents_if(@payer_id == member_id, @amount) - cents_if(@payee_id == member_id, @amount)
 }
+
+pub spec fn State.cents_bought(self) -> Int {
+  @purchases.entries().sum(((_, it)) => it.amount.units)
+}
+
+pub spec fn State.cents_charged(self) -> Int { @periods.entries().sum(((_, it)) => charged_in(it)) }
+
+spec fn charged_in(closed: Period) -> Int { closed.shares.sum(share => share.charge.units) }
 
 spec fn cents_if(counts: Bool, amount: Money) -> Int {
   if counts { amount.units } else { 0 }
