@@ -171,6 +171,12 @@ pub fn State.visible_balances(self, member: Member) -> Map<Text, Money> {
     }
   }
 
+  // No money is made or lost.
+  claim if member.is_keeper and @is_valid() {
+    result.values().sum(balance => balance.units) == @cents_uncharged()
+  }
+
+  proof if @is_valid() { every_cent_is_accounted_for(self) }
   ledger.balances(@entries().filter(entry => member.may_manage(entry.member_id)))
 }
 

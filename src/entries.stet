@@ -3,12 +3,14 @@ part of state
 
 fn State.entries(self) -> List<Entry> {
   claim every id: Text { ledger.cents_for(result, id) == @balance_in_cents(id) }
+  claim ledger.cents_in(result) == @cents_bought() - @cents_charged()
 
   @purchase_entries() + @charge_entries() + @repayment_entries()
 }
 
 fn State.purchase_entries(self) -> List<Entry> {
   claim every id: Text { ledger.cents_for(result, id) == @cents_bought_by(id) }
+  claim ledger.cents_in(result) == @cents_bought()
 
   @purchases.all().values().map(purchase => Entry {
     member_id: purchase.buyer_id,
@@ -21,10 +23,12 @@ fn State.purchase_entries(self) -> List<Entry> {
 
 fn State.charge_entries(self) -> List<Entry> {
   claim every id: Text { ledger.cents_for(result, id) == -@cents_charged_to(id) }
+  claim ledger.cents_in(result) == -@cents_charged()
 
   rows = @periods.all().to_list()
   var found = List<Entry>()
   for done, (number, closed) in rows {
+    invariant ledger.cents_in(found) == -rows[..done].sum(((_, it)) => charged_in(it))
     invariant every id: Text {
       ledger.cents_for(found, id) == -rows[..done].sum(((_, it)) => charged_to(it, id))
     }
@@ -49,10 +53,12 @@ fn charges_in(number: Int, closed: Period) -> List<Entry> {
 
 fn State.repayment_entries(self) -> List<Entry> {
   claim every id: Text { ledger.cents_for(result, id) == @cents_repaid_by(id) }
+  claim ledger.cents_in(result) == 0
 
   rows = @repayments.all().to_list()
   var found = List<Entry>()
   for done, (repayment_id, repayment) in rows {
+    invariant ledger.cents_in(found) == 0
     invariant every id: Text {
       ledger.cents_for(found, id) == rows[..done].sum(((_, it)) => it.cents_for(id))
     }

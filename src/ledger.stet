@@ -10,6 +10,8 @@ pub type Reason =
 // Something that has changed one member's balance. A positive amount is in their favor.
 pub data Entry { member_id: Text, amount: Money, reason: Reason, period: Int, at: Moment }
 
+pub spec fn cents_in(entries: [Entry]) -> Int { entries.sum(entry => entry.amount.units) }
+
 pub spec fn cents_for(entries: [Entry], member_id: Str) -> Int {
   entries.sum(entry => if entry.member_id == member_id { entry.amount.units } else { 0 })
 }
