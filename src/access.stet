@@ -193,6 +193,14 @@ pub fn State.shopping_list(self, _member: Member) -> List<(Text, Description)> {
 
 // Every member may know who is furthest behind, but not by how much.
 pub fn State.next_shopper_id(self, _member: Member, active_ids: [Text]) -> Text? {
+  // If anyone is behind, someone is asked who is at least as far behind.
+  claim every id in active_ids {
+    @balance_in_cents(id) >= 0
+      or (result is some(asked) and @balance_in_cents(asked) <= @balance_in_cents(id))
+  }
+
+  claim if result is some(asked) { active_ids.has(asked) }
+
   entries = @entries()
   balances = ledger.balances(entries)
   charged_ids = Set.of(entries.filter(it => it.reason is :cups(_)).map(it => it.member_id))

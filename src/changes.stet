@@ -4,6 +4,8 @@ part of state
 // ## Cups
 
 pub fn State.add_cup(edit self, edit tx: saved_state.Tx) {
+  claim succeeds == (tx.role >= Role.member.rank())
+
   cup = Cup { drinker_id: actor(tx).id, period: @open_period(), at: tx.now }
   @cups.insert(tx.new_id(), cup)
 }
@@ -25,6 +27,7 @@ pub fn State.add_purchase(
   amount: Payment,
 ) {
   claim if succeeds and old @is_valid() { @is_valid() }
+  claim succeeds == (tx.role >= Role.member.rank())
 
   buyer = actor(tx)
   purchase = Purchase {
@@ -48,6 +51,9 @@ pub fn State.correct_purchase(
 ) {
   claim if succeeds and old @is_valid() { @is_valid() }
   claim every number: Int { @closing_stock(number) == old @closing_stock(number) }
+  claim if succeeds {
+    old @purchases.row(id) is some(was) and @purchases.row(id) == Purchase { ..was, description, amount }
+  }
 
   purchase = @purchase_to_change(actor(tx), id)
   @purchases.put(id, Purchase { ..purchase, description, amount })
@@ -58,6 +64,7 @@ pub fn State.correct_purchase(
 pub fn State.remove_purchase(edit self, tx: saved_state.Tx, id: Str) {
   claim if succeeds and old @is_valid() { @is_valid() }
   claim every number: Int { @closing_stock(number) == old @closing_stock(number) }
+  claim if succeeds { @purchases.row(id) is none }
 
   purchase = @purchase_to_change(actor(tx), id)
   @purchases.remove(id)

@@ -19,6 +19,16 @@ export query mine(user: User, db: State) -> Tally {
 }
 
 // The page doesn't say which period a cup is for, so an old screen can't put it in the wrong one.
-export mutation add(edit db: State, edit tx: Tx) { db.add_cup(edit tx) }
+export mutation add(edit db: State, edit tx: Tx) {
+  // A tap adds one cup, to one person's tally, in one period.
+  claim every id: Text {
+    every number: Int {
+      added = if succeeds and id == tx.user_id and number == db.open_period() { 1 } else { 0 }
+      db.cups_drunk(id, number) == (old db).cups_drunk(id, number) + added
+    }
+  }
+
+  db.add_cup(edit tx)
+}
 
 export mutation take_back(edit db: State, edit tx: Tx, id: Text) { db.take_back_cup(tx, id) }

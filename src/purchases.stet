@@ -60,6 +60,12 @@ export query list(user: User, db: State, query: Query) -> ServerPage<ListedPurch
 }
 
 export mutation add(edit db: State, edit tx: Tx, details: Details) {
+  // The buyer is credited with what they entered, and no other balance moves.
+  claim every id: Text {
+    credit = if succeeds and id == tx.user_id { details.amount.units } else { 0 }
+    db.balance_in_cents(id) == (old db).balance_in_cents(id) + credit
+  }
+
   db.add_purchase(edit tx, details.description, details.amount)
 }
 

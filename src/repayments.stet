@@ -32,6 +32,21 @@ export mutation add(
   payer_id: Text,
   amount: Payment,
 ) {
+  // The amount moves from the payee's balance to the payer's, and no other balance moves.
+  claim if succeeds {
+    every id: Text {
+      credit = if id == payer_id {
+        amount.units
+      } else if id == payee_id {
+        -amount.units
+      } else {
+        0
+      }
+
+      db.balance_in_cents(id) == (old db).balance_in_cents(id) + credit
+    }
+  }
+
   viewer(user).check_may_record_payment_to(payee_id)
   if not [payee_id, payer_id].all(id => tx.members.get(id) is some(person) and can_settle(person)) {
     fail calls.invalid("That person isn't in the fund.")
