@@ -1,8 +1,9 @@
 // What happens when people act at once, or when the network or the server fails under them.
-import calls { Seen }
+import calls { Edit, Seen }
 import tasks
 import test_tabs { css }
-import server/scenarios { TestClient, kill, start, wait }
+import server/scenarios { Call, Reply, TestClient, kill, start, wait }
+import ../share/money { Money, Value }
 import ./balances
 import ./counts { books_seen_by, count }
 import ./cups { drink, newest_cup_id }
@@ -10,7 +11,7 @@ import ./history
 import ./main { play }
 import ./office { after_three_counts }
 import ./people { keeper, member }
-import ./purchases { buy }
+import ./purchases { Details, ListedPurchase, buy, newest_purchase }
 
 with scenarios
 
@@ -129,5 +130,131 @@ test "a tap that can't be saved says so, and adds no mark" with test_tabs {
     tab.click("I had a cup")
     wait(1m)
     expect tab.is_visible("0 cups") and tab.has_text(css("body"), "The server can't be reached")
+  })
+}
+
+// ## Corrections
+
+fn race(first: Call, second: Call) -> (Reply, Reply) {
+  racing = [first, second]
+  replies = simulate(only: [], () => tasks.map_index(2, i => racing[i].send()))
+  (replies[0], replies[1])
+}
+
+// Kim has bought 30 of beans and 6 of milk, and counted 20, so the first period cost 16. She had
+// all of its cups. Lee has had the second period's only cup.
+fn after_one_count(cups: Int) -> (TestClient, TestClient) {
+  (kim, lee) = (keeper("kim"), keeper("lee"))
+  buy(kim, 30)
+  buy(kim, 6, "Milk")
+  drink(kim, cups)
+  count(kim, 20)
+  drink(lee)
+  (kim, lee)
+}
+
+fn counting(counter: TestClient, closing: Value) -> Call {
+  counter.new_call(Server.counts.save(Seen.of(books_seen_by(counter)), closing))
+}
+
+fn recounting(counter: TestClient, closing: Value) -> Call {
+  counter.new_call(Server.counts.correct(1, Edit<Value>.of(20, closing)))
+}
+
+// Corrects the newest purchase, or removes it if `amount` is zero.
+fn repricing(buyer: TestClient, amount: Value) -> Call {
+  ListedPurchase { id, details, .. } = newest_purchase(buyer)
+  if amount == 0 {
+    return buyer.new_call(Server.purchases.remove(id, Seen.of(details)))
+  }
+
+  buyer.new_call(Server.purchases.correct(id, Edit.of(details, Details { ..details, amount })))
+}
+
+fn balance_of(person: TestClient) -> Money { person.send(Server.balances.mine()).balance }
+
+test "of a count's correction and the next count, only the first to arrive is saved" {
+  play(() => {
+    (kim, lee) = after_one_count(1)
+    (corrected, counted) = race(recounting(kim, 15), counting(lee, 18))
+    if corrected.status() == 200 {
+      expect counted.contains("changed while you were counting")
+      expect balance_of(kim) == 15 and balance_of(lee) == 0 and books_seen_by(kim).opening == 15
+    } else {
+      expect counted.status() == 200 and corrected.contains("that count is final")
+      expect balance_of(kim) == 20 and balance_of(lee) == -2 and books_seen_by(kim).opening == 18
+    }
+  })
+}
+
+test "a counted purchase that's changed during the next count is charged afresh, or left alone" {
+  play(() => {
+    ((kim, lee), amount) = (after_one_count(1), each(Value(9), 0))
+    (corrected, counted) = race(repricing(kim, amount), counting(lee, 18))
+    expect counted.status() == 200 and balance_of(kim) == 20 and balance_of(lee) == -2
+
+    first = kim.send(Server.history.report(1))
+    listed = first.purchases.sum(it => it.details.amount)
+    if corrected.status() == 200 {
+      expect listed == 30 + amount and first.shares[0].charge == 10 + amount
+    } else {
+      expect corrected.contains("only until the next count")
+      expect listed == 36 and first.shares[0].charge == 16
+    }
+  })
+}
+
+test "a cost that's passed forward can't change under the next count" {
+  play(() => {
+    ((kim, lee), amount) = (after_one_count(0), each(Value(9), 0))
+    (corrected, counted) = race(repricing(kim, amount), counting(lee, 18))
+    if corrected.status() == 200 {
+      expect counted.contains("changed while you were counting")
+      expect balance_of(kim) == 30 + amount and books_seen_by(kim).carried_in == 10 + amount
+    } else {
+      expect counted.status() == 200 and corrected.contains("only until the next count")
+      expect balance_of(kim) == 36 and balance_of(lee) == -18
+    }
+  })
+}
+
+test "a member's correction either stops a count, or comes too late" {
+  play(() => {
+    (kim, ann) = (keeper("kim"), member("ann"))
+    buy(ann, 30)
+    drink(kim)
+    (corrected, counted) = race(repricing(ann, 25), counting(kim, 20))
+    if corrected.status() == 200 {
+      expect counted.contains("changed while you were counting")
+      expect balance_of(ann) == 25 and balance_of(kim) == 0
+    } else {
+      expect counted.status() == 200 and corrected.contains("has been counted")
+      expect balance_of(ann) == 30 and balance_of(kim) == -10
+    }
+  })
+}
+
+test "two corrections that would together leave stock unexplained aren't both saved" {
+  play(() => {
+    (kim, lee) = after_one_count(1)
+    (recounted, removed) = race(recounting(kim, 33), repricing(lee, 0))
+    charge = kim.send(Server.history.report(1)).shares[0].charge
+    if recounted.status() == 200 {
+      expect removed.contains("can't find more") and charge == 3
+    } else {
+      expect removed.status() == 200 and recounted.contains("can't find more") and charge == 10
+    }
+  })
+}
+
+test "a counted purchase and its charges change together, even if the server crashes" {
+  set_time_limit(2m)
+  play(() => {
+    (kim, _) = after_one_count(1)
+    correcting = repricing(kim, 9)
+    reply = simulate(() => correcting.send())
+    amount = newest_purchase(kim).details.amount
+    expect amount == 9 or (amount == 6 and reply.end is not :status(200))
+    expect kim.send(Server.history.report(1)).shares[0].charge == 10 + amount
   })
 }
