@@ -5,7 +5,7 @@ The brief is silent on these. Each says what the app does until the owner decide
 
 - **What if a count finds more than the opening stock plus purchases?** The brief's formula would pay people for drinking. The count is refused, and the keeper is told to look for a missing purchase or to correct the last count.
 - **What is the first period's opening stock?** Nothing. Whoever paid for what's already in the cupboard records it as a purchase, and so gets credit for it.
-- **Does "everyone sees their balance" mean each other's too?** No. Members see their own, and keepers see everyone's. The office's totals are public, so in a fund of two, each can work out the other's. The next shopper's name is public too, so someone who changes their own balance and watches that name can work out the lowest of the others.
+- **Does "everyone sees their balance" mean each other's too?** No. Members see their own, and keepers see everyone's. The office's totals are public, so in a fund of two, each can work out the other's. The next shopper's name is public too, so someone who changes their own balance and watches that name can work out the lowest of the others. When balances are tied, as they are before the first count, that name also shows who has had the most cups.
 - **Can a mistake be mended after a count?** A keeper can correct the latest counted period. Older ones are final.
 
 ## Rules that always hold

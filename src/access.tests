@@ -62,6 +62,23 @@ test "a member can't tell which of two coworkers drank more" with scenarios {
   })
 }
 
+test "a member can't tell whose cups are waiting to be charged" with scenarios {
+  set_time_limit(5m)
+  two_worlds.run(play, worlds => {
+    (admin, ann, cy, (bo, bo_id)) = (signed_in("admin"), member("ann"), member("cy"), invited("bo"))
+
+    // Cups break a tie for the next shopper, whose name is public, so that's Di in both worlds.
+    drink(member("di"), 9)
+    _ = worlds.secretly_either(
+      owner: admin,
+      outsiders: [copy bo, anonymous()],
+      () => ann.post_call(Server.cups.add()),
+      () => cy.post_call(Server.cups.add()),
+    )
+    try_hard_writes(bo, bo_id)
+  })
+}
+
 test "a member can't tell how much one coworker has paid another" with scenarios {
   set_time_limit(5m)
   two_worlds.run(play, worlds => {

@@ -52,7 +52,8 @@ pub fn State.correct_purchase(
   claim if succeeds and old @is_valid() { @is_valid() }
   claim every number: Int { @closing_stock(number) == old @closing_stock(number) }
   claim if succeeds {
-    old @purchases.row(id) is some(was) and @purchases.row(id) == Purchase { ..was, description, amount }
+    old @purchases.row(id) is some(was)
+      and @purchases.row(id) == Purchase { ..was, description, amount }
   }
 
   purchase = @purchase_to_change(actor(tx), id)
