@@ -143,6 +143,10 @@ test "what's final doesn't change" {
   expect not is_allowed("kim", db => db.repayments.remove("2"))
   expect not is_allowed("kim", db => db.repayments.put("4", repayment_to("ann", 2)))
 
+  // This leaves the period's total right, so no other rule would refuse it.
+  renamed = Purchase { ..beans_for("ann", 1), description: "Tea" }
+  expect not is_allowed("kim", db => db.purchases.put("1", renamed))
+
   recounted = corrected_to(Costs { ..usual_costs, opening: 0, closing: 6 })
   expect not is_allowed("kim", db => db.periods.put(1, recounted))
 }
