@@ -1,6 +1,7 @@
 #!/usr/bin/env node
 // Runs five years of weekly counts for 40 people through the built server. Everyone taps while each
-// count is being saved, and at the end every cup and every cent has to be accounted for.
+// count is being saved, and the keeper corrects the week before. At the end, every cup and every
+// cent has to be accounted for.
 import assert from "node:assert/strict";
 import { spawn } from "node:child_process";
 import { setTimeout as sleep } from "node:timers/promises";
@@ -25,13 +26,17 @@ async function eventually(attempt) {
   assert.fail(`Gave up waiting. The server's last words were: ${printed.slice(-1000)}`);
 }
 
-async function post(name, args, cookie = "") {
+const refused = Symbol("refused");
+
+// A call has to succeed, unless it's refused with the words in `excuse`.
+async function post(name, args, cookie = "", excuse = "") {
   const reply = await fetch(`${process.env.URL}/_calls/${name}`, {
     method: "POST",
     headers: { "content-type": "application/json", origin: process.env.URL, cookie },
     body: JSON.stringify(args),
   });
   const text = await reply.text();
+  if (reply.status !== 200 && excuse && text.includes(excuse)) return { result: refused };
   assert.equal(reply.status, 200, `${name}: ${text}`);
   return { result: JSON.parse(text), cookie: reply.headers.get("set-cookie")?.split(";")[0] };
 }
@@ -39,7 +44,7 @@ async function post(name, args, cookie = "") {
 // Returns a function that makes calls as that person.
 async function signIn(email) {
   const { cookie } = await post("account/sign_in", { email, password });
-  return async (name, args = {}) => (await post(name, args, cookie)).result;
+  return async (name, args = {}, excuse) => (await post(name, args, cookie, excuse)).result;
 }
 
 async function inviteEveryone(keeper) {
@@ -58,9 +63,20 @@ async function inviteEveryone(keeper) {
 async function playWeek(keeper, members, week) {
   await members[week % people]("purchases/add", { details: { description: "Beans", amount: 19.99 } });
   const { books } = await keeper("counts/sheet");
+  const count = () => keeper("counts/save", { seen: books, closing: 5 }, "changed while you were counting");
+  const correct = () => keeper("counts/correct", { number: week, change: { was: 5, now: 4 } }, "that count is final");
   const calls = members.map((member) => () => member("cups/add"));
-  calls.splice(week % people, 0, () => keeper("counts/save", { seen: books, closing: 5 }));
-  await Promise.all(calls.map((call) => call()));
+  calls.splice(week % people, 0, count);
+  if (week > 0) calls.splice((week % people) + (week % 2), 0, correct);
+  const results = await Promise.all(calls.map((call) => call()));
+  if (week === 0) return;
+
+  // Whichever of the two came second is refused, and a refused count is saved again.
+  assert.equal(results.filter((result) => result === refused).length, 1);
+  const wasCorrected = results[calls.indexOf(count)] === refused;
+  if (wasCorrected) await keeper("counts/save", { seen: (await keeper("counts/sheet")).books, closing: 5 });
+  const { costs } = await keeper("history/report", { number: week + 1 });
+  assert.equal(Number(costs.opening), wasCorrected ? 4 : 5);
 }
 
 async function checkTheBooks(keeper) {
