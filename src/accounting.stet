@@ -43,11 +43,6 @@ pub proof fn every_cent_is_accounted_for(db: State) {
   accounted_for_through(db, latest)
   adds_one_period(db, latest + 1)
   sum_same(
-    db.purchases.entries(),
-    ((_, it)) => cents_if(it.period <= latest + 1, it.amount),
-    ((_, it)) => it.amount.units,
-  )
-  sum_same(
     db.periods.entries(),
     ((number, it)) => if number <= latest { charged_in(it) } else { 0 },
     ((_, it)) => charged_in(it),

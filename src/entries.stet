@@ -58,7 +58,6 @@ fn State.repayment_entries(self) -> List<Entry> {
   rows = @repayments.all().to_list()
   var found = List<Entry>()
   for done, (repayment_id, repayment) in rows {
-    invariant ledger.cents_in(found) == 0
     invariant every id: Text {
       ledger.cents_for(found, id) == rows[..done].sum(((_, it)) => it.cents_for(id))
     }

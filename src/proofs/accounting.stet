@@ -1,5 +1,7 @@
-// The steps behind accounting.stet, which go through the periods in turn.
+// The steps behind accounting.stet.
 part of state
+
+// ## Valid rows account for every cent
 
 spec fn State.bought_through(self, last: Int) -> Int {
   @purchases.entries().sum(((_, it)) => cents_if(it.period <= last, it.amount))
@@ -9,6 +11,7 @@ spec fn State.charged_through(self, last: Int) -> Int {
   @periods.entries().sum(((number, it)) => if number <= last { charged_in(it) } else { 0 })
 }
 
+// There are as many periods as numbers for them, so no number is skipped.
 proof fn has_every_period(db: State) {
   require db.is_valid()
   claim every number in 1..=db.periods.size() { db.periods.row(number) is not none }
@@ -21,17 +24,9 @@ proof fn adds_one_period(db: State, last: Int) {
   claim if db.periods.row(last) is some(closed) {
     db.charged_through(last) == db.charged_through(last - 1) + charged_in(closed)
   }
-
-  if db.periods.entries().find_where(row => row.0 == last) is some(at) {
-    sum_differs_at(
-      db.periods.entries(),
-      at,
-      ((number, it)) => if number <= last { charged_in(it) } else { 0 },
-      ((number, it)) => if number <= last - 1 { charged_in(it) } else { 0 },
-    )
-  }
 }
 
+// Each period takes over just what the one before it left, so nothing goes missing between them.
 proof fn accounted_for_through(db: State, last: Int) {
   require db.is_valid() and 0 <= last <= db.periods.size()
   require every number in 1..=db.periods.size() { db.periods.row(number) is not none }
@@ -75,7 +70,6 @@ proof fn stays_valid(before: State, after: State) {
   claim after.is_valid()
 
   prove every number: Int { after.is_valid_period(number) } by {
-    prove before.is_valid_period(number)
     if have_same_purchases(before, after, number) { same_purchases(before, after, number) }
   }
 }

@@ -7,16 +7,14 @@ pub proof fn same_items<T: Exact>(a: [T], b: [T], amount: fn(T) -> Int) {
   require every item in b { amount(item) == 0 or a.has(item) }
   claim a.sum(amount) == b.sum(amount)
 
+  // Take one item at a time out of both lists.
   if a.last() is some(last) {
     spec rest = a[..a.size - 1]
     if b.find(last) is some(at) {
-      distinct_without(b, at, it => it)
       sum_without(b, at, amount)
       same_items(rest, b.without(at), amount)
     } else {
       same_items(rest, b, amount)
     }
-  } else {
-    sum_bounds(b, amount, 0, 0)
   }
 }
