@@ -13,22 +13,42 @@ Sign in as that admin, who is also a keeper. Coworkers create an account and wai
 Amounts are shown in dollars. To change that, edit site/src/amounts.stet.
 
 ## What's proved, and what's tested
-**Proved for every change that the server can save** (src/rules.stet and src/period.stet):
-- A period with cups charges exactly its opening stock, plus purchases, minus closing stock, plus what was passed forward. One without cups passes all of that to the next, which opens with its closing stock.
-- A cup can only enter or leave the period that's open, and a count charges for just the cups of the period that it closes. This relies on Stet's store making one change at a time.
+The proofs rely on Stet's store, which makes one change at a time, and on sign-in naming the right person. They say nothing of a call that panics, as on an overflow. Such a call saves nothing.
+
+**Proved for every change that the server can save** (src/rules.stet, src/period.stet and src/accounting.stet):
+- A period with cups charges exactly its opening stock, plus its purchases, minus closing stock, plus what was passed forward. One without cups passes all of that to the next. Each period opens with the last one's closing stock.
+- Each charge is less than a cent from that person's share of the cups. Nobody is paid for drinking, charged without drinking, or charged twice for a period. Who gets a spare cent is only tested.
+- No money is made or lost. Every cent that was spent has been charged to someone, or is in the last count, the purchases since, or the cost that was passed forward.
+- A cup can only enter or leave the period that's open, and a count charges each person for just their cups in the period that it closes.
 - Nobody records or takes back a cup for you, or puts a purchase in your name. Only you or a keeper can change your purchase, or record that you were paid. Only a keeper counts, and someone who is waiting changes nothing in the fund.
 - A counted period's cups and repayments never change. Its purchases, count and charges can only be changed by a keeper, and only until the next count.
+- A period is saved with who counted it and when. A correction keeps those, and saves who last corrected it and when.
 
-**Proved for the function that works it out.** Giving that function the right rows, and using its answer, is only tested.
-- Each charge is within a cent of that person's share of the cups. Nobody is paid for drinking, charged without drinking, or charged twice (src/shares.stet).
-- A balance is the sum of that person's entries (src/ledger.stet).
-- Nobody is asked to shop while another candidate owes more (src/turns.stet).
-- Someone who isn't a keeper gets only their own charges and statement lines (src/access.stet).
+**Proved for the call that the page makes,** whenever it succeeds:
+- A count or its correction saves the closing stock that the keeper entered, in the period that they meant (src/counts.stet).
+- A tap adds one cup to your tally in the open period, and none elsewhere (src/cups.stet).
+- A new purchase or repayment moves the right balances by the amount that was entered, and no others (src/purchases.stet and src/repayments.stet).
+- Your balance is your purchases, less your charges, plus what you've paid coworkers, less what they've paid you. A statement ends at that balance, but its separate lines are only tested (src/balances.stet).
 
-**Only tested:** that allowed actions succeed; that the balances match a plain model and add up to what's unspent; that no other reply shows a member someone else's cups or money, beyond what NOTES.md admits; races, lost replies and crashes; accounts and roles; and all that the page shows. test/busy_office.mjs runs five years of counts for 40 people through the built server.
+**Proved for a function behind such a call** (src/access.stet and src/changes.stet). What the call passes to it, and does with its answer, is only tested.
+- All the balances add up to the last count, plus the purchases since, plus any cost that was passed forward.
+- If anyone who can use the fund is below zero, one of those furthest behind is asked to shop. Finding who can use it is only tested, and so are ties, and who is asked when nobody is below zero.
+- Someone who isn't a keeper gets only their own balance, charges and statement lines.
+- A member's cup or purchase is accepted. So is a keeper's count, or their correction of the latest one, unless it finds more than could be there. Refusing one from a screen that's out of date is tested.
+- A purchase is corrected or removed as asked, and that changes no closing stock.
+
+**Checked as it runs:** that only a keeper sets someone else's name, and that the books which a new release starts with are valid. If they aren't, it doesn't start.
+
+**Only tested:**
+- That other allowed actions succeed, and that taking back a cup or a repayment removes the right one.
+- That balances, refusals and the next shopper match a plain model, through corrections, removals and people leaving (src/model.tests).
+- That no other reply shows a member someone else's cups or money, beyond what NOTES.md admits (src/access.tests).
+- Lost replies, crashes, and cups or corrections that race a count (src/races.tests). Each race is tried in about ten orders, and `stet test --for 1m src/races.tests` tries hundreds.
+- Accounts and roles, the price that's shown, the shopping list, and all that the page does.
+- Five years of counts for 40 people on the built server, with taps and a correction racing the counts (test/busy_office.mjs).
 
 ## Reading the code
-Start with src/state.stet, which has the saved data, and its parts rules.stet, access.stet and changes.stet. The arithmetic is in share/costs.stet, src/shares.stet and src/period.stet. Most other files in src/ export what the screens in site/src/ call.
+Start with src/state.stet, which has the saved data, and its parts rules.stet, access.stet and changes.stet. The arithmetic is in share/costs.stet, src/shares.stet and src/period.stet. The claims compare the code with the plain sums in src/totals.stet, and src/proofs/ has steps that a reader can skip. Most other files in src/ export what the screens in site/src/ call.
 
 The page uses Stet's look, data tables, dialogs, menus, toasts, tooltips, combobox and icons. The chart is drawn by hand, since Stet has no part for one. A period's receipt and its two short lists use plain markup and not a data table, since they have nothing to sort or page. Tabs were left out because each section has its own address, and shortcuts because a stray key shouldn't record a cup.
 
