@@ -1,7 +1,8 @@
 // Getting from one screen to another.
-import test_tabs
+import test_tabs { css }
 import server/scenarios
 import ./main { play }
+import ./office { after_three_counts }
 import ./people { member }
 
 with scenarios
@@ -12,5 +13,27 @@ test "the menu leads back to the button for a cup" with test_tabs {
     tab.click("Coffee")
     expect tab.address() == "/" and tab.is_visible("I had a cup")
     expect tab.attribute("Coffee", "aria-current") == "page"
+  })
+}
+
+// This finds the screens by following their links, and presses each label once.
+test "every link that someone is shown leads to a screen that they may open" with test_tabs {
+  set_time_limit(5m)
+  play(() => {
+    staff = after_three_counts()
+    tab = each(staff.kim, staff.bo).open_tab("/")
+    var pressed = Set<Text>(), to_visit: List<Text> = ["/"]
+    while to_visit.pop() is some(address) {
+      tab.visit(address)
+      for label in tab.texts(css("a")) {
+        if not pressed.add(label) { continue }
+        tab.click(css("a", text: label))
+        expect tab.count(css("h1")) == 1 and tab.count(css(".notice-page")) == 0
+        to_visit.push(tab.address())
+        tab.visit(address)
+      }
+    }
+
+    expect pressed.has("Period 1")  // That's two screens deep.
   })
 }
