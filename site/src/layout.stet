@@ -46,21 +46,21 @@ pub view Shell(children: view()) in Layout {
 
 view MainNav(is_keeper: Bool) {
   <nav aria-label="Main">
-    <NavLink section="" icon={icons.coffee}>"Coffee"</NavLink>
-    <NavLink section="supplies" icon={icons.shopping_basket}>"Supplies"</NavLink>
-    <NavLink section="balance" icon={icons.wallet}>"Balance"</NavLink>
-    <NavLink section="prices" icon={icons.chart_column}>"Prices"</NavLink>
+    <NavLink address="/" icon={icons.coffee}>"Coffee"</NavLink>
+    <NavLink address="/supplies" icon={icons.shopping_basket}>"Supplies"</NavLink>
+    <NavLink address="/balance" icon={icons.wallet}>"Balance"</NavLink>
+    <NavLink address="/prices" icon={icons.chart_column}>"Prices"</NavLink>
     if is_keeper {
-      <NavLink section="count" icon={icons.clipboard_check}>"Count"</NavLink>
-      <NavLink section="people" icon={icons.users}>"People"</NavLink>
+      <NavLink address="/count" icon={icons.clipboard_check}>"Count"</NavLink>
+      <NavLink address="/people" icon={icons.users}>"People"</NavLink>
     }
   </nav>
 }
 
-view NavLink(section: Str, icon: icons.Drawing, children: view()) {
-  live is_current = (router.segments().first() else "") == section
+view NavLink(address: Href, icon: icons.Drawing, children: view()) {
+  live is_current = "{address}" == "/{router.segments().first() else ""}"
 
-  <a href="/{section}" aria-current={if @is_current { "page" }}>
+  <a href={address} aria-current={if @is_current { "page" }}>
     <Icon name={icon}/>children()
   </a>
 }
