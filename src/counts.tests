@@ -13,8 +13,11 @@ pub fn books_seen_by(counter: TestClient) -> Books {
   copy counter.send(Server.counts.sheet()).books
 }
 
+// What a keeper's page would send with a count, if they opened it now.
+pub fn seen_by(counter: TestClient) -> Seen<Books> { Seen.of(books_seen_by(counter)) }
+
 pub fn count(counter: TestClient, closing: Value) {
-  counter.send(Server.counts.save(Seen.of(books_seen_by(counter)), closing))
+  counter.send(Server.counts.save(seen_by(counter), closing))
 }
 
 test "a cost is passed forward until a period has cups" {
@@ -41,7 +44,7 @@ test "a count can't find more than the last count plus purchases" {
 
 test "only a keeper can count" {
   play(() => {
-    (ann, seen) = (member("ann"), Seen.of(books_seen_by(keeper("kim"))))
+    (ann, seen) = (member("ann"), seen_by(keeper("kim")))
     expect ann.send(Server.counts.save(seen, 0)) fails e and e.message.contains("Only a keeper")
   })
 }
@@ -49,11 +52,22 @@ test "only a keeper can count" {
 test "a count is refused if a purchase or another count has come first" {
   play(() => {
     (kim, lee) = (keeper("kim"), keeper("lee"))
-    saving = Server.counts.save(Seen.of(books_seen_by(kim)), 0)
+    saving = Server.counts.save(seen_by(kim), 0)
     buy(lee, 12)
     expect kim.send(saving) fails e and e.message.contains("changed while you were counting")
     count(lee, 0)
     expect kim.send(saving) fails e and e.message.contains("Someone else has just counted")
+  })
+}
+
+test "a count is refused if one purchase has replaced another of the same amount" {
+  play(() => {
+    (kim, ann) = (keeper("kim"), member("ann"))
+    buy(ann, 12)
+    (saving, mistake) = (Server.counts.save(seen_by(kim), 0), newest_purchase(ann))
+    ann.send(Server.purchases.remove(mistake.id, Seen.of(mistake.details)))
+    buy(member("bo"), 12, "Tea")
+    expect kim.send(saving) fails e and e.message.contains("changed while you were counting")
   })
 }
 
