@@ -3,7 +3,7 @@ import server/scenarios { TestClient, wait }
 import ./main { play }
 import ./office { after_three_counts }
 import ./people { keeper, member }
-import ./purchases { buy, newest_purchase }
+import ./purchases { Details, buy, newest_purchase }
 import ./cups { drink }
 import ./history
 
@@ -68,6 +68,36 @@ test "a count is refused if one purchase has replaced another of the same amount
     ann.send(Server.purchases.remove(mistake.id, Seen.of(mistake.details)))
     buy(member("bo"), 12, "Tea")
     expect kim.send(saving) fails e and e.message.contains("changed while you were counting")
+  })
+}
+
+type Meanwhile = tap | buy_more | remove_oldest | remove_newest | raise_oldest | lower_newest
+
+fn Meanwhile.happen(self, kim: TestClient) {
+  listed = copy kim.send(Server.counts.sheet()).purchases
+  row = if self is :remove_oldest | :raise_oldest { listed[listed.size - 1] } else { listed[0] }
+  match self {
+    :tap => drink(kim)
+    :buy_more => buy(kim, 5)
+    :remove_oldest | :remove_newest =>
+      kim.send(Server.purchases.remove(row.id, Seen.of(row.details)))
+    :raise_oldest | :lower_newest => {
+      amount = if self is :raise_oldest { row.details.amount + 1 } else { row.details.amount - 1 }
+      change = Edit.of(row.details, Details { ..row.details, amount })
+      _ = kim.send(Server.purchases.correct(row.id, change))
+    }
+  }
+}
+
+test "whichever two things happen during a count, it's saved just if the purchases are as seen" {
+  set_time_limit(2m)
+  play(() => {
+    kim = keeper("kim")
+    for _ in 0..2 { buy(kim, 5) }
+    (shown, saving) = (kim.send(Server.counts.sheet()), Server.counts.save(seen_by(kim), 0))
+    for _ in 0..2 { Meanwhile.all[each(0..Meanwhile.all.size)].happen(kim) }
+    are_as_seen = kim.send(Server.counts.sheet()).purchases == shown.purchases
+    expect (kim.post_call(saving).status() == 200) == are_as_seen
   })
 }
 
