@@ -2,42 +2,52 @@
 import calls { Edit, Seen }
 import server/backend { Tx, User }
 import ../share/costs { Books }
-import ../share/money { Value }
+import ../share/money { Payment, Value }
 import ./purchases { ListedPurchase }
-import ./state { State, viewer }
+import ./state { Member, State, viewer }
 
-pub data CountSheet { books: Books, cups: Int, purchases: List<ListedPurchase> }
+// What a count depends on. It has each purchase's id and amount, since one purchase can take
+// another's place and leave the total as it was.
+pub data Basis { books: Books, amounts: List<(Text, Payment)> }
+
+fn Basis.new(db: State, member: Member) -> Basis {
+  books = db.open_books(member)
+  amounts = db.purchases_in(member, books.number).map(((id, purchase)) => (id, purchase.amount))
+  Basis { books, amounts }
+}
+
+pub data CountSheet { basis: Basis, cups: Int, purchases: List<ListedPurchase> }
 
 export query sheet(user: User, db: State) -> CountSheet {
   member = viewer(user)
   member.check_may_count()
-  books = db.open_books(member)
   CountSheet {
-    books,
+    basis: Basis(db, member),
     cups: db.office_open_cups(member),
-    purchases: purchases.listed_in(db, member, books.number),
+    purchases: purchases.listed_in(db, member, db.open_period()),
   }
 }
 
 // The keeper has to have seen the books as they are, or else two keepers could each close a period
 // with one count, or a count could miss what has just been put in the cupboard. The cups aren't
 // part of that, so a busy coffee machine can't hold up a count.
-export mutation save(user: User, edit db: State, edit tx: Tx, seen: Seen<Books>, closing: Value) {
+export mutation save(user: User, edit db: State, edit tx: Tx, seen: Seen<Basis>, closing: Value) {
   // What the keeper entered is saved, for the period that they were counting.
   claim if succeeds {
-    db.closing_stock(seen.value.number) == closing and db.open_period() == seen.value.number + 1
+    db.closing_stock(seen.value.books.number) == closing
+      and db.open_period() == seen.value.books.number + 1
   }
 
   member = viewer(user)
   member.check_may_count()
-  books = db.open_books(member)
-  reason = if seen.value.number == books.number {
+  basis = Basis(db, member)
+  reason = if seen.value.books.number == basis.books.number {
     "The figures changed while you were counting. Check that your count still fits them, and save it again."
   } else {
     "Someone else has just counted the cupboard, so your count wasn't saved."
   }
 
-  seen.check_unchanged(books, message: reason)
+  seen.check_unchanged(basis, message: reason)
   db.save_count(tx, closing)
 }
 

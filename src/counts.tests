@@ -10,11 +10,13 @@ import ./history
 with scenarios
 
 pub fn books_seen_by(counter: TestClient) -> Books {
-  copy counter.send(Server.counts.sheet()).books
+  copy counter.send(Server.counts.sheet()).basis.books
 }
 
 // What a keeper's page would send with a count, if they opened it now.
-pub fn seen_by(counter: TestClient) -> Seen<Books> { Seen.of(books_seen_by(counter)) }
+pub fn seen_by(counter: TestClient) -> Seen<Basis> {
+  Seen.of(counter.send(Server.counts.sheet()).basis)
+}
 
 pub fn count(counter: TestClient, closing: Value) {
   counter.send(Server.counts.save(seen_by(counter), closing))

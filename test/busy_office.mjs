@@ -62,8 +62,8 @@ async function inviteEveryone(keeper) {
 
 async function playWeek(keeper, members, week) {
   await members[week % people]("purchases/add", { details: { description: "Beans", amount: 19.99 } });
-  const { books } = await keeper("counts/sheet");
-  const count = () => keeper("counts/save", { seen: books, closing: 5 }, "changed while you were counting");
+  const { basis } = await keeper("counts/sheet");
+  const count = () => keeper("counts/save", { seen: basis, closing: 5 }, "changed while you were counting");
   const correct = () => keeper("counts/correct", { number: week, change: { was: 5, now: 4 } }, "that count is final");
   const calls = members.map((member) => () => member("cups/add"));
   calls.splice(week % people, 0, count);
@@ -74,7 +74,7 @@ async function playWeek(keeper, members, week) {
   // Whichever of the two came second is refused, and a refused count is saved again.
   assert.equal(results.filter((result) => result === refused).length, 1);
   const wasCorrected = results[calls.indexOf(count)] === refused;
-  if (wasCorrected) await keeper("counts/save", { seen: (await keeper("counts/sheet")).books, closing: 5 });
+  if (wasCorrected) await keeper("counts/save", { seen: (await keeper("counts/sheet")).basis, closing: 5 });
   const { costs } = await keeper("history/report", { number: week + 1 });
   assert.equal(Number(costs.opening), wasCorrected ? 4 : 5);
 }
@@ -89,9 +89,9 @@ async function checkTheBooks(keeper) {
   for (const person of everyone) assert.equal(cups.get(person.id), person.role === "admin" ? 0 : weeks);
 
   const cents = (amount) => Math.round(amount * 100);
-  const { books } = await keeper("counts/sheet");
+  const { basis } = await keeper("counts/sheet");
   const balances = everyone.reduce((total, person) => total + cents(person.balance), 0);
-  assert.equal(balances, 500 + cents(books.carried_in));
+  assert.equal(balances, 500 + cents(basis.books.carried_in));
 }
 
 try {

@@ -2,6 +2,7 @@
 import calls
 import editing { Draft }
 import router
+import ../../share/costs { Books }
 import ../../share/money { Value }
 import ../../src/counts { CountSheet }
 import ./amounts { MoneyField, money_text }
@@ -11,14 +12,15 @@ import ./receipt { Receipt }
 
 view CountScreen() at "/count" in Shell {
   live sheet = await Server.counts.sheet()
-  live decision = calls.deciding_on(@sheet.books)
+  live books = @sheet.basis.books
+  live decision = calls.deciding_on(@sheet.basis)
   var draft = Draft<Value>.blank()
-  live preview = if @draft.value() is some(closing) { @sheet.books.close(closing) } else { none }
+  live preview = if @draft.value() is some(closing) { @books.close(closing) } else { none }
 
   <title>"Count the cupboard"</title>
   <hgroup>
     <h1>"Count the cupboard"</h1>
-    <p>"This closes period {@sheet.books.number}, and charges everyone for their cups."</p>
+    <p>"This closes period {@books.number}, and charges everyone for their cups."</p>
   </hgroup>
   <div class="columns">
     <div class="wide stack">
@@ -28,7 +30,7 @@ view CountScreen() at "/count" in Shell {
         edits={edit @draft}
         key="count"
         on.submit={
-          number = @sheet.books.number
+          number = @books.number
           await Server.counts.save(@decision.seen, form)
           form.reset()
           router.push("/prices/{number}")
@@ -39,11 +41,11 @@ view CountScreen() at "/count" in Shell {
           <p>"Value each thing at what it cost, so half a bag is worth half its price."</p>
         </hgroup>
         <MoneyField label="Value of what's left" value={edit @draft}/>
-        <p class="alert" role="status">{outcome(@sheet, @draft.value())}</p>
+        <p class="alert" role="status">{outcome(@books, @sheet.cups, @draft.value())}</p>
         <button class="primary">"Save the count"</button>
       </form>
     </div>
-    <Receipt books={@sheet.books} closed={@preview} cups={@sheet.cups}/>
+    <Receipt books={@books} closed={@preview} cups={@sheet.cups}/>
   </div>
 }
 
@@ -58,12 +60,12 @@ view PurchasesToCheck(sheet: CountSheet) {
 }
 
 // Says what saving this count would do.
-fn outcome(sheet: CountSheet, typed: Value?) -> Text {
+fn outcome(books: Books, cups: Int, typed: Value?) -> Text {
   closing = typed
     else return "People can keep tapping. Cups that come after you save go in the next period."
-  most = money_text(sheet.books.opening + sheet.books.bought)
-  closed = sheet.books.close(closing) else return "That's more than the {most} that could be there."
-  match closed.cup_price(sheet.cups) {
+  most = money_text(books.opening + books.bought)
+  closed = books.close(closing) else return "That's more than the {most} that could be there."
+  match closed.cup_price(cups) {
     some(price) => "That makes a cup {money_text(price)}."
     none => "There are no cups yet, so {money_text(closed.total())} would be passed forward."
   }
