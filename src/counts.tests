@@ -161,6 +161,19 @@ test "a purchase that appears during a count stops the first press, and a cup do
   })
 }
 
+test "what was typed for one period isn't offered as the next one's count" with test_tabs {
+  play(() => {
+    (kim, lee) = (keeper("kim"), keeper("lee"))
+    buy(kim, 30)
+    tab = kim.open_tab("/count")
+    tab.type("Value of what's left", "20")
+    count(lee, 21)
+    wait(5s)
+    for _ in 0..2 { tab.click("Save the count") }
+    expect books_seen_by(lee).number == 2
+  })
+}
+
 test "a member isn't offered the count, and is told why if they go there" with test_tabs {
   play(() => {
     tab = member("ann").open_tab("/")
