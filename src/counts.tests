@@ -174,6 +174,23 @@ test "what was typed for one period isn't offered as the next one's count" with 
   })
 }
 
+test "a count that hasn't been saved stays in its field for just as long as its period is open"
+    with test_tabs {
+  play(() => {
+    kim = keeper("kim")
+    buy(kim, 30)
+    tab = kim.open_tab("/count")
+    tab.type("Value of what's left", "20")
+
+    (goes_away, is_counted) = (each(true, false), each(true, false))
+    if goes_away { tab.click("Supplies") }
+    if is_counted { count(kim, 21) } else { buy(kim, 4) }
+    wait(5s)
+    if goes_away { tab.click("Count") }
+    expect tab.value("Value of what's left") == if is_counted { "" } else { "20" }
+  })
+}
+
 test "a member isn't offered the count, and is told why if they go there" with test_tabs {
   play(() => {
     tab = member("ann").open_tab("/")
