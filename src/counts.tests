@@ -191,6 +191,17 @@ test "a count that hasn't been saved stays in its field for just as long as its 
   })
 }
 
+test "a keeper is shown their saved count, even if its reply is lost" with test_tabs {
+  play(() => {
+    tab = after_three_counts().kim.open_tab("/count")
+    tab.type("Value of what's left", "17")
+    tab.set_network(:lost_reply(3), only: "/_calls/counts/save")
+    tab.click("Save the count")
+    wait(45s)
+    expect tab.address() == "/prices/4" and not tab.screen().contains("may not have been saved")
+  })
+}
+
 test "a member isn't offered the count, and is told why if they go there" with test_tabs {
   play(() => {
     tab = member("ann").open_tab("/")

@@ -28,7 +28,7 @@ view CountScreen() at "/count" in Shell {
       <form
         class="card"
         edits={edit @draft}
-        key="count"
+        key={@books.number}
         on.submit={
           number = @books.number
           await Server.counts.save(@decision.seen, form)
