@@ -3,62 +3,9 @@
 // count is being saved, and the keeper corrects the week before. At the end, every cup and every
 // cent has to be accounted for.
 import assert from "node:assert/strict";
-import { spawn } from "node:child_process";
-import { setTimeout as sleep } from "node:timers/promises";
+import { invite, play, refused } from "./support/server.mjs";
 
-const [people, weeks, password] = [40, 260, "a-long-test-password"];
-
-const server = spawn(process.env.PROGRAM, {
-  env: { ...process.env, SMTP: "log", ADMIN_EMAIL: "kim@example.com", ADMIN_PASSWORD: password },
-  timeout: 300_000,
-});
-
-// With SMTP=log, the server prints each mail.
-let printed = "";
-for (const stream of [server.stdout, server.stderr]) stream.on("data", (text) => (printed += text));
-
-async function eventually(attempt) {
-  for (let tries = 0; tries < 1200; tries++) {
-    const result = await attempt();
-    if (result) return result;
-    await sleep(50);
-  }
-  assert.fail(`Gave up waiting. The server's last words were: ${printed.slice(-1000)}`);
-}
-
-const refused = Symbol("refused");
-
-// A call has to succeed, unless it's refused with the words in `excuse`.
-async function post(name, args, cookie = "", excuse = "") {
-  const reply = await fetch(`${process.env.URL}/_calls/${name}`, {
-    method: "POST",
-    headers: { "content-type": "application/json", origin: process.env.URL, cookie },
-    body: JSON.stringify(args),
-  });
-  const text = await reply.text();
-  if (reply.status !== 200 && excuse && text.includes(excuse)) return { result: refused };
-  assert.equal(reply.status, 200, `${name}: ${text}`);
-  return { result: JSON.parse(text), cookie: reply.headers.get("set-cookie")?.split(";")[0] };
-}
-
-// Returns a function that makes calls as that person.
-async function signIn(email) {
-  const { cookie } = await post("account/sign_in", { email, password });
-  return async (name, args = {}, excuse) => (await post(name, args, cookie, excuse)).result;
-}
-
-async function inviteEveryone(keeper) {
-  const emails = Array.from({ length: people }, (_, i) => `person${i}@example.com`);
-  for (const email of emails) await keeper("people/invite", { name: email, email, role: "member" });
-
-  const codes = () => [...printed.matchAll(/\/reset#([\w-]+)/g)].map((match) => match[1]);
-  await eventually(() => codes().length === people);
-  for (const code of codes()) await post("reset/set_password", { code, password });
-
-  const members = [];
-  for (const email of emails) members.push(await signIn(email));
-  return members;
-}
+const [people, weeks] = [40, 260];
 
 async function playWeek(keeper, members, week) {
   await members[week % people]("purchases/add", { details: { description: "Beans", amount: 19.99 } });
@@ -94,12 +41,8 @@ async function checkTheBooks(keeper) {
   assert.equal(balances, 500 + cents(basis.books.carried_in));
 }
 
-try {
-  await eventually(() => fetch(`${process.env.URL}/healthz`).catch(() => false));
-  const keeper = await signIn("kim@example.com");
-  const members = await inviteEveryone(keeper);
+await play(async (keeper) => {
+  const members = await invite(keeper, people);
   for (let week = 0; week < weeks; week++) await playWeek(keeper, members, week);
   await checkTheBooks(keeper);
-} finally {
-  server.kill();
-}
+});
