@@ -1,0 +1,37 @@
+#!/usr/bin/env node
+// One member sends the built server all that they can. The fund has to go on working for the rest.
+import assert from "node:assert/strict";
+import { invite, play, refused } from "./support/server.mjs";
+
+// Repeats a call, many at once, and expects just `limit` of them to be saved.
+async function flood(member, name, args, limit) {
+  let saved = 0;
+  for (let sent = 0; sent <= limit; sent += 64) {
+    const results = await Promise.all(Array.from({ length: 64 }, () => member(name, args, "between two counts")));
+    saved += results.filter((result) => result !== refused).length;
+  }
+  assert.equal(saved, limit, `${name} saved ${saved} rows`);
+}
+
+async function fillAPeriod(keeper, mal, ann) {
+  const idOf = async (member) => (await member("balances/statement", { member_id: null })).member_id;
+  const [malId, annId] = [await idOf(mal), await idOf(ann)];
+  const writes = (payee_id, payer_id) => [
+    ["cups/add", {}, 5000],
+    ["purchases/add", { details: { description: "🫘".repeat(80), amount: 10000 } }, 500],
+    ["repayments/add", { payee_id, payer_id, amount: 10000 }, 2500],
+  ];
+
+  for (const [name, args, limit] of writes(malId, annId)) await flood(mal, name, args, limit);
+  for (const [name, args] of writes(annId, malId)) await ann(name, args);
+
+  await keeper("counts/save", { seen: (await keeper("counts/sheet")).basis, closing: 0 });
+  const { summary } = await ann("history/report", { number: 1 });
+  assert.deepEqual([summary.cups, summary.cost], [5001, 5_010_000]);
+  for (const [name, args] of writes(malId, annId)) await mal(name, args);
+}
+
+await play(async (keeper) => {
+  const [mal, ann] = await invite(keeper, 2);
+  await fillAPeriod(keeper, mal, ann);
+});
