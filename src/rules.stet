@@ -46,6 +46,9 @@ pub State is saved_state.Stored {
       and repayments_are_final(before, after)
     kept_history = tx.keeps_rule("what's final doesn't change", is_final)
     proved require kept_history
+
+    kept_limits = tx.keeps_rule("nobody floods a period", is_within_limits(before, after))
+    proved require kept_limits
   }
 
   // A new release also tests these on all the rows that it starts with. That a period's charges add
@@ -162,6 +165,28 @@ fn repayments_are_final(before: State, after: State) -> Bool {
       it => it.period,
       number => number == open,
     )
+}
+
+// ## How much one person may record
+
+fn is_within_limits(before: State, after: State) -> Bool {
+  cups_fit = after.cups.all_new_values(
+    before.cups,
+    cup => (cup.period, cup.drinker_id),
+    key => after.cups.count_by(it => it.drinker, key) <= max_cups,
+  )
+  purchases_fit = after.purchases.all_new_values(
+    before.purchases,
+    purchase => (purchase.period, purchase.buyer_id),
+    key => after.purchases.count_by(it => it.buyer, key) <= max_purchases,
+  )
+  repayments_fit = after.repayments.all_new_values(
+    before.repayments,
+    repayment => (repayment.period, repayment.payee_id),
+    key => after.repayments.count_by(it => it.payee, key) <= max_repayments,
+  )
+
+  cups_fit and purchases_fit and repayments_fit
 }
 
 // ## How a period agrees with the other rows

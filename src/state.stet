@@ -49,14 +49,32 @@ pub data Purchase {
   at: Moment,
 }
 
-pub data PurchaseIndexes { period: store.Index<Int> }
+pub data PurchaseIndexes { period: store.Index<Int>, buyer: store.Index<(Int, Text)> }
 
 pub PurchaseIndexes is store.Indexes<Text, Purchase> {
-  fn add_keys(edit self, _id: Text, purchase: Purchase) { @period.add(purchase.period) }
+  fn add_keys(edit self, _id: Text, purchase: Purchase) {
+    @period.add(purchase.period)
+    @buyer.add((purchase.period, purchase.buyer_id))
+  }
 }
 
 pub data Repayment { payee_id: Text, payer_id: Text, amount: Payment, period: Int, at: Moment }
   where payee_id != payer_id
+
+pub data RepaymentIndexes { payee: store.Index<(Int, Text)> }
+
+pub RepaymentIndexes is store.Indexes<Text, Repayment> {
+  fn add_keys(edit self, _id: Text, repayment: Repayment) {
+    @payee.add((repayment.period, repayment.payee_id))
+  }
+}
+
+// The most that one person may have in one period. Counts and balances read all such rows, and
+// would run out of memory on a flood. Each allows over a year of heavy use with no count: ten cups
+// or one purchase a day, or being paid back by 40 people a week.
+const max_cups = 5_000
+const max_purchases = 500
+const max_repayments = 2_500
 
 // A table without `pub` is private, so a query can only get its rows from access.stet. A table of
 // `Private` rows wouldn't do, since anyone can count an owner's rows, and that count is the secret.
@@ -65,7 +83,7 @@ pub type State {
   pub names: store.Table<Text, UserName> = store.Table(),
   cups: store.Table<Text, Cup, store.InMemory, CupIndexes> = store.Table(),
   purchases: store.Table<Text, Purchase, store.InMemory, PurchaseIndexes> = store.Table(),
-  repayments: store.Table<Text, Repayment> = store.Table(),
+  repayments: store.Table<Text, Repayment, store.InMemory, RepaymentIndexes> = store.Table(),
   needs: store.Table<Text, Description> = store.Table(),  // This is the shopping list.
 
   // The periods that have been counted, by their numbers, which start at 1.

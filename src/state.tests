@@ -151,6 +151,20 @@ test "what's final doesn't change" {
   expect not is_allowed("kim", db => db.periods.put(1, recounted))
 }
 
+// Whether Ann may add a row that gives her `total` of them in the open period, where she had one.
+fn may_reach(total: Int, add_row: fn(edit State, Text)) -> Bool {
+  var before = sample_state()
+  for i in 2..total { add_row(edit before, "extra {i}") }
+  is_allowed_from(before, "ann", db => add_row(edit db, "last"))
+}
+
+test "nobody floods a period" {
+  (extra, may) = each((0, true), (1, false))
+  expect may_reach(5_000 + extra, (db, id) => db.cups.put(id, cup_of("ann", 3))) == may
+  expect may_reach(500 + extra, (db, id) => db.purchases.put(id, beans_for("ann", 3))) == may
+  expect may_reach(2_500 + extra, (db, id) => db.repayments.put(id, repayment_to("ann", 3))) == may
+}
+
 test "a period follows from the last, and from its purchases" {
   wrong = each(
     Costs { ..usual_costs, opening: 6 },
