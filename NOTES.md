@@ -40,5 +40,6 @@ The brief is silent on these. Each says what the app does until the owner decide
 - The next shopper has the lowest balance, even if that's above zero. A tie goes to whoever has more cups waiting to be charged, and then to whoever joined first. People who have never recorded a cup and owe nothing aren't asked, and nor is anyone who can't use the fund any more.
 - A repayment is recorded by the person who got the money, since it lowers their balance, or by a keeper.
 - A purchase or a repayment is from $0.01 to $10,000.00.
+- Between two counts, one person may have up to 5,000 cups and 500 purchases, and be repaid 2,500 times.
 - Someone who is disabled keeps their balance, and is still charged for the cups that they recorded.
 - Any member can add to the shopping list or cross something off. It holds up to 30 things, and lists each once, whatever its capitals.

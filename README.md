@@ -22,6 +22,7 @@ The proofs rely on Stet's store, which makes one change at a time, and on sign-i
 - A cup can only enter or leave the period that's open, and a count charges each person for just their cups in the period that it closes.
 - Nobody records or takes back a cup for you, or puts a purchase in your name. Only you or a keeper can change your purchase, or record that you were paid. Only a keeper counts, and someone who is waiting changes nothing in the fund.
 - A counted period's cups and repayments never change. Its purchases, count and charges can only be changed by a keeper, and only until the next count.
+- Nobody goes over their limit of cups, purchases or repayments for a period.
 - A period is saved with who counted it and when. A correction keeps those, and saves who last corrected it and when.
 
 **Proved for the call that the page makes,** whenever it succeeds:
@@ -34,7 +35,7 @@ The proofs rely on Stet's store, which makes one change at a time, and on sign-i
 - All the balances add up to the last count, plus the purchases since, plus any cost that was passed forward.
 - If anyone who can use the fund is below zero, one of those furthest behind is asked to shop. Finding who can use it is only tested, and so are ties, and who is asked when nobody is below zero.
 - Someone who isn't a keeper gets only their own balance, charges and statement lines.
-- A member's cup or purchase is accepted. So is a keeper's count, or their correction of the latest one, unless it finds more than could be there. Refusing one from a screen that's out of date is tested.
+- A member's cup or purchase is accepted, up to their limit for the period. So is a keeper's count, or their correction of the latest one, unless it finds more than could be there. Refusing one from a screen that's out of date is tested.
 - A purchase is corrected or removed as asked, and that changes no closing stock.
 
 **Checked as it runs:** that only a keeper sets someone else's name, and that the books which a new release starts with are valid. If they aren't, it doesn't start.

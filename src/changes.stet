@@ -1,12 +1,22 @@
 // The ways in which the private tables can change.
 part of state
 
+fn check_has_room(recorded: Int, limit: Int, noun: Literal) {
+  if recorded >= limit {
+    fail calls.invalid(
+      "One person can't have more than {limit} {noun} between two counts. It's time for a keeper to count the cupboard."
+    )
+  }
+}
+
 // ## Cups
 
 pub fn State.add_cup(edit self, edit tx: saved_state.Tx) {
-  claim succeeds == (tx.role >= Role.member.rank())
+  spec recorded = old @cups.rows_with(it => it.drinker, (@open_period(), tx.user_id)).size()
+  claim succeeds == (tx.role >= Role.member.rank() and recorded < max_cups)
 
   cup = Cup { drinker_id: actor(tx).id, period: @open_period(), at: tx.now }
+  check_has_room(@cups.count_by(it => it.drinker, (cup.period, cup.drinker_id)), max_cups, "cups")
   @cups.insert(tx.new_id(), cup)
 }
 
@@ -27,9 +37,12 @@ pub fn State.add_purchase(
   amount: Payment,
 ) {
   claim if succeeds and old @is_valid() { @is_valid() }
-  claim succeeds == (tx.role >= Role.member.rank())
+  spec recorded = old @purchases.rows_with(it => it.buyer, (@open_period(), tx.user_id)).size()
+  claim succeeds == (tx.role >= Role.member.rank() and recorded < max_purchases)
 
   buyer = actor(tx)
+  so_far = @purchases.count_by(it => it.buyer, (@open_period(), buyer.id))
+  check_has_room(so_far, max_purchases, "purchases")
   purchase = Purchase {
     buyer_id: buyer.id,
     description,
@@ -87,6 +100,8 @@ pub fn State.add_repayment(
     fail calls.invalid("A repayment is between two different people.")
   }
 
+  so_far = @repayments.count_by(it => it.payee, (@open_period(), payee_id))
+  check_has_room(so_far, max_repayments, "repayments")
   repayment = Repayment { payee_id, payer_id, amount, period: @open_period(), at: tx.now }
   @repayments.insert(tx.new_id(), repayment)
 }
