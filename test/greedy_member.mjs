@@ -31,7 +31,18 @@ async function fillAPeriod(keeper, mal, ann) {
   for (const [name, args] of writes(malId, annId)) await mal(name, args);
 }
 
+// Expects a call to be answered or refused promptly.
+async function timed(member, name, args) {
+  const start = Date.now();
+  await member(name, args, '"kind":');
+  const seconds = (Date.now() - start) / 1000;
+  assert.ok(seconds < 5, `${name} took ${seconds} s`);
+}
+
+const manyFields = Array.from({ length: 200_000 }, (_, i) => `a${i}`).join(",");
+
 await play(async (keeper) => {
   const [mal, ann] = await invite(keeper, 2);
   await fillAPeriod(keeper, mal, ann);
+  await timed(mal, "purchases/list", { query: { sort: manyFields } });
 });
