@@ -39,10 +39,23 @@ async function timed(member, name, args) {
   assert.ok(seconds < 5, `${name} took ${seconds} s`);
 }
 
-const manyFields = Array.from({ length: 200_000 }, (_, i) => `a${i}`).join(",");
+// Each of these nearly fills a request.
+const words = Array.from({ length: 200_000 }, (_, i) => `a${i}`);
+const longTexts = [words.join(","), words.join(" "), "ж".repeat(900_000), "e" + "\u0301\u0323".repeat(450_000)];
+
+const callsWith = (text) => [
+  ...["search", "filter", "sort"].map((field) => ["purchases/list", { query: { [field]: text } }]),
+  ...["cups/take_back", "repayments/remove", "shopping/cross_off"].map((name) => [name, { id: text }]),
+  ["purchases/add", { details: { description: text, amount: 1 } }],
+  ["purchases/remove", { id: text, seen: { description: "Beans", amount: 1 } }],
+  ["repayments/add", { payee_id: text, payer_id: "", amount: 1 }],
+  ["balances/statement", { member_id: text }],
+  ["shopping/add_need", { description: text }],
+  ["account/rename", { name: { was: "Mal", now: text } }],
+];
 
 await play(async (keeper) => {
   const [mal, ann] = await invite(keeper, 2);
   await fillAPeriod(keeper, mal, ann);
-  await timed(mal, "purchases/list", { query: { sort: manyFields } });
+  for (const [name, args] of longTexts.flatMap(callsWith)) await timed(mal, name, args);
 });
