@@ -43,17 +43,24 @@ pub fn listed_in(db: State, member: Member, number: Int) -> List<ListedPurchase>
   db.purchases_in(member, number).map(((id, purchase)) => listed(db, member, id, purchase))
 }
 
+// A huge search or sort order is slow to read, so this keeps only the start of each. That's still
+// more than a purchase's description and its buyer's name together.
+fn shortened(query: Query) -> Query {
+  Query { search: query.search.first_bytes(1_000), sort: query.sort.first_bytes(1_000) }
+}
+
 // Gives one page of the purchases that match a search. The newest come first, unless the query asks
 // for another order.
 export query list(user: User, db: State, query: Query) -> ServerPage<ListedPurchase> {
   member = viewer(user)
-  words = query.search_words()
+  wanted = shortened(query)
+  words = wanted.search_words()
   var found = db.all_purchases(member).map(((id, purchase)) => listed(db, member, id, purchase))
   found.retain(
     row => words.all(word => text_search.contains("{row.details.description} {row.buyer}", word))
   )
 
-  order = query.order("-at")
+  order = wanted.order("-at")
   if order.field == "details.amount" { found.sort_by(row => -row.details.amount.units) }
   if not order.is_descending { found.reverse() }
   query.page_of(found)
