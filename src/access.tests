@@ -66,8 +66,9 @@ test "a member can't tell whose cups are waiting to be charged" with scenarios {
   two_worlds.run(play, worlds => {
     (admin, ann, cy, (bo, bo_id)) = (signed_in("admin"), member("ann"), member("cy"), invited("bo"))
 
-    // Cups break a tie for the next shopper, whose name is public, so that's Di in both worlds.
-    drink(member("di"), 9)
+    // They're tied for the next shop, and both can be asked once they've had a cup.
+    drink(ann)
+    drink(cy)
     _ = worlds.secretly_either(
       owner: admin,
       outsiders: [copy bo, anonymous()],
