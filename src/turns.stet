@@ -20,5 +20,12 @@ pub fn furthest_behind(candidates: [Candidate]) -> Candidate? {
       and every other in candidates { other.balance >= 0 or chosen.balance <= other.balance }
   }
 
+  // Everyone is told who it is, so a tie turns on nothing but the order of the list.
+  claim if result is some(chosen) {
+    result == candidates.first_where(
+      it => it.balance == chosen.balance and (it.has_drunk or it.balance < 0)
+    )
+  }
+
   candidates.filter(it => it.can_be_asked()).min_by(it => (it.balance, -it.open_cups))
 }
