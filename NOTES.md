@@ -5,7 +5,7 @@ The brief is silent on these. Each says what the app does until the owner decide
 
 - **What if a count finds more than the opening stock plus purchases?** The brief's formula would pay people for drinking. The count is refused, and the keeper is told to look for a missing purchase or to correct the last count.
 - **What is the first period's opening stock?** Nothing. Whoever paid for what's already in the cupboard records it as a purchase, and so gets credit for it.
-- **Does "everyone sees their balance" mean each other's too?** No. Members see their own, and keepers see everyone's. The office's totals are public, so in a fund of two, each can work out the other's. The next shopper's name is public too, so someone who changes their own balance and watches that name can work out the lowest of the others. When balances are tied, as they are before the first count, that name also shows who has had the most cups.
+- **Does "everyone sees their balance" mean each other's too?** No. Members see their own, and keepers see everyone's. The office's totals are public, so in a fund of two, each can work out the other's. The next shopper's name is public too, so someone who changes their own balance and watches that name can work out the lowest of the others.
 - **Can a mistake be mended after a count?** A keeper can correct the latest counted period. Older ones are final.
 
 ## Rules that always hold
@@ -37,7 +37,7 @@ The brief is silent on these. Each says what the app does until the owner decide
 - A purchase raises your balance at once. Cups lower it at the next count, and until then are shown as an estimate at the latest price.
 - Spare cents go to the shares that lost most by rounding down, and in a tie to whoever drank first in that period. The price that's shown is rounded to a cent, and charges aren't worked out from it.
 - A count is refused if the purchases or the last count have changed since the keeper saw them. New cups never hold it up.
-- The next shopper has the lowest balance, even if that's above zero. A tie goes to whoever has more cups waiting to be charged, and then to whoever joined first. People who have never recorded a cup and owe nothing aren't asked, and nor is anyone who can't use the fund any more.
+- The next shopper has the lowest balance, even if that's above zero. A tie goes to whoever joined first. People who have never recorded a cup and owe nothing aren't asked, and nor is anyone who can't use the fund any more.
 - A repayment is recorded by the person who got the money, since it lowers their balance, or by a keeper.
 - A purchase or a repayment is from $0.01 to $10,000.00.
 - Between two counts, one person may have up to 5,000 cups and 500 purchases, and be repaid 2,500 times.

@@ -207,7 +207,7 @@ pub fn State.next_shopper_id(self, _member: Member, active_ids: [Text]) -> Text?
   candidates = active_ids.map(id => {
     open_cups = @cups.count_by(it => it.drinker, (@open_period(), id))
     has_drunk = open_cups > 0 or charged_ids.has(id)
-    turns.Candidate { id, balance: balances.get(id) else 0, open_cups, has_drunk }
+    turns.Candidate { id, balance: balances.get(id) else 0, has_drunk }
   })
 
   turns.furthest_behind(candidates)?.id

@@ -95,14 +95,14 @@ fn Model.open_cups(self, person: Person) -> Int { @open.cups.count(it => it == p
 
 fn Model.next_shopper(self) -> Text? {
   (totals, _) = @settle()
-  var queue = List<(Int, Int, Int)>()
+  var queue = List<(Int, Int)>()
   for person in 0..3 {
     has_drunk = @open.cups.has(person) or @counted.any(period => period.cups.has(person))
     if @has_left[person] or (not has_drunk and totals[person] >= 0) { continue }
-    queue.push((totals[person], -@open_cups(person), person))
+    queue.push((totals[person], person))
   }
 
-  names[(try queue.min()).2]
+  names[(try queue.min()).1]
 }
 
 fn pick(size: Int, age: Age) -> Int? {

@@ -31,9 +31,10 @@ test "nobody is asked until someone has had a cup" {
   play(() => {
     (ann, bo) = (member("ann"), member("bo"))
     expect ann.send(Server.shopping.next_shopper()) is none
-    drink(ann)
     drink(bo, 2)
     expect ann.send(Server.shopping.next_shopper())?.name == "bo"
+    drink(ann)  // They're tied, and she joined first.
+    expect ann.send(Server.shopping.next_shopper())?.name == "ann"
   })
 }
 

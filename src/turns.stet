@@ -1,12 +1,11 @@
 // Whose turn it is to shop.
 import ../share/money { Money }
 
-pub data Candidate { id: Text, balance: Money, open_cups: Size, has_drunk: Bool }
+pub data Candidate { id: Text, balance: Money, has_drunk: Bool }
 
 // It wouldn't be fair to ask someone who has never had a cup, and owes nothing.
 fn Candidate.can_be_asked(self) -> Bool { @has_drunk or @balance < 0 }
 
-// A tie goes to whoever has more cups still to pay for, and then to the earlier in the list.
 pub fn furthest_behind(candidates: [Candidate]) -> Candidate? {
   claim (result is none) == candidates.all(it => not it.has_drunk and it.balance >= 0)
   claim if result is some(chosen) {
@@ -27,5 +26,5 @@ pub fn furthest_behind(candidates: [Candidate]) -> Candidate? {
     )
   }
 
-  candidates.filter(it => it.can_be_asked()).min_by(it => (it.balance, -it.open_cups))
+  candidates.filter(it => it.can_be_asked()).min_by(it => it.balance)
 }
