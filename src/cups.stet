@@ -31,4 +31,13 @@ export mutation add(edit db: State, edit tx: Tx) {
   db.add_cup(edit tx)
 }
 
-export mutation take_back(edit db: State, edit tx: Tx, id: Text) { db.take_back_cup(tx, id) }
+export mutation take_back(edit db: State, edit tx: Tx, id: Text) {
+  // Just that cup goes.
+  claim if succeeds {
+    every other: Text {
+      db.saved_cup(other) == if other == id { none } else { (old db).saved_cup(other) }
+    }
+  }
+
+  db.take_back_cup(tx, id)
+}

@@ -83,12 +83,36 @@ export mutation correct(
   id: Text,
   change: Edit<Details>,
 ) -> Details {
+  // What was entered is saved, only in place of what was shown, and no other purchase changes.
+  claim every shown: Details {
+    every entered: Details {
+      if succeeds and identical(change, Edit.of(shown, entered)) {
+        (old db).saved_purchase(id) is some(was)
+          and was.description == shown.description
+          and was.amount == shown.amount
+          and db.saved_purchase(id)
+            == Purchase { ..was, description: entered.description, amount: entered.amount }
+      }
+    }
+  }
+
+  claim every other: Text {
+    other == id or db.saved_purchase(other) == (old db).saved_purchase(other)
+  }
+
   details = change.over(Details(db.purchase_to_change(viewer(user), id)))
   db.correct_purchase(tx, id, details.description, details.amount)
   details
 }
 
 export mutation remove(user: User, edit db: State, edit tx: Tx, id: Text, seen: Seen<Details>) {
+  // Just that purchase goes.
+  claim if succeeds {
+    every other: Text {
+      db.saved_purchase(other) == if other == id { none } else { (old db).saved_purchase(other) }
+    }
+  }
+
   seen.check_unchanged(Details(db.purchase_to_change(viewer(user), id)))
   db.remove_purchase(tx, id)
 }

@@ -55,4 +55,13 @@ export mutation add(
   db.add_repayment(edit tx, payee_id, payer_id, amount)
 }
 
-export mutation remove(edit db: State, edit tx: Tx, id: Text) { db.remove_repayment(tx, id) }
+export mutation remove(edit db: State, edit tx: Tx, id: Text) {
+  // Just that repayment goes.
+  claim if succeeds {
+    every other: Text {
+      db.saved_repayment(other) == if other == id { none } else { (old db).saved_repayment(other) }
+    }
+  }
+
+  db.remove_repayment(tx, id)
+}

@@ -2,6 +2,10 @@
 // tables, with no index and none of the code's helpers, so a slip in the code can't change them.
 part of state
 
+pub spec fn State.saved_cup(self, id: Str) -> Cup? { @cups.row(id) }
+pub spec fn State.saved_purchase(self, id: Str) -> Purchase? { @purchases.row(id) }
+pub spec fn State.saved_repayment(self, id: Str) -> Repayment? { @repayments.row(id) }
+
 pub spec fn State.cents_bought_in(self, number: Int) -> Int {
   @purchases.entries().sum(((_, purchase)) => purchase.cents_in(number))
 }
