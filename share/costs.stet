@@ -24,6 +24,12 @@ pub fn Costs.total(self) -> Value { @used() + @carried_in }
 
 // The price is only for showing. Charges come from the total, so that rounding loses nothing.
 pub fn Costs.cup_price(self, cups: Int) -> Money? {
+  claim (result is none) == (cups < 1)
+
+  // It's within half a cent of the exact price.
+  spec cost = @opening.units + @bought.units - @closing.units + @carried_in.units
+  claim if result is some(price) { -cups <= 2 * (price.units * cups - cost) <= cups }
+
   if cups < 1 { return none }
   Money(@total()).div(cups, :half_up)
 }

@@ -109,6 +109,16 @@ pub fn State.visible_period(self, member: Member, number: Int) -> VisiblePeriod 
     every share in result.shares { share.member_id == member.id }
   }
 
+  // Nothing else is left out or changed.
+  claim succeeds == (@periods.row(number) is not none)
+  claim if succeeds and @periods.row(number) is some(row) {
+    result.costs == row.costs
+      and result.cups == row.shares.sum(share => share.cups)
+      and every share in row.shares {
+        if member.is_keeper or share.member_id == member.id { result.shares.has(share) }
+      }
+  }
+
   saved = @periods.get(number) else fail calls.not_found("That period hasn't been counted.")
   VisiblePeriod {
     number,
@@ -193,22 +203,36 @@ pub fn State.shopping_list(self, _member: Member) -> List<(Text, Description)> {
 
 // Every member may know who is furthest behind, but not by how much.
 pub fn State.next_shopper_id(self, _member: Member, active_ids: [Text]) -> Text? {
-  // If anyone is behind, someone is asked who is at least as far behind.
+  // If anyone drinks or owes, one of them is asked who is at least as far behind.
   claim every id in active_ids {
-    @balance_in_cents(id) >= 0
-      or (result is some(asked) and @balance_in_cents(asked) <= @balance_in_cents(id))
+    if @is_drinker(id) or @balance_in_cents(id) < 0 {
+      result is some(asked) and @balance_in_cents(asked) <= @balance_in_cents(id)
+    }
   }
 
-  claim if result is some(asked) { active_ids.has(asked) }
+  claim if result is some(asked) {
+    active_ids.has(asked) and (@is_drinker(asked) or @balance_in_cents(asked) < 0)
+  }
 
-  entries = @entries()
-  balances = ledger.balances(entries)
-  charged_ids = Set.of(entries.filter(it => it.reason is :cups(_)).map(it => it.member_id))
-  candidates = active_ids.map(id => {
-    open_cups = @cups.count_by(it => it.drinker, (@open_period(), id))
-    has_drunk = open_cups > 0 or charged_ids.has(id)
-    turns.Candidate { id, balance: balances.get(id) else 0, has_drunk }
+  (balances, charged_ids) = (ledger.balances(@entries()), @charged_ids())
+  candidates = active_ids.map(id => turns.Candidate {
+    id,
+    balance: balances.get(id) else 0,
+    has_drunk: charged_ids.has(id) or @has_open_cups(id),
   })
 
   turns.furthest_behind(candidates)?.id
+}
+
+// Everyone whom a count has charged.
+fn State.charged_ids(self) -> Set<Text> {
+  claim every id: Text { result.has(id) == @was_charged(id) }
+
+  Set.of(@periods.all().to_list().flat_map(((_, it)) => it.shares.map(share => share.member_id)))
+}
+
+fn State.has_open_cups(self, member_id: Str) -> Bool {
+  claim result == @drank_in(member_id, @periods.size() + 1)
+
+  not @cups.all_with_key(it => it.drinker, (@open_period(), member_id)).to_list().is_empty()
 }

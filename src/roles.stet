@@ -13,6 +13,10 @@ pub table Role.rank(self) -> Int {
   :admin   => 5
 }
 
+// The rules and the code both go by these ranks, and whoever joins by themselves starts at 0.
+claim 0 == Role.waiting.rank()
+claim Role.waiting.rank() < Role.member.rank() < Role.keeper.rank() < Role.admin.rank()
+
 pub fn with_rank(rank: Int) -> Role {
   Role.all.filter(role => role.rank() <= rank).max_by(role => role.rank()) else :member
 }

@@ -46,6 +46,18 @@ pub spec fn State.balance_in_cents(self, member_id: Str) -> Int {
   @cents_bought_by(member_id) - @cents_charged_to(member_id) + @cents_repaid_by(member_id)
 }
 
+pub spec fn State.is_drinker(self, member_id: Str) -> Bool {
+  @was_charged(member_id) or @drank_in(member_id, @periods.size() + 1)
+}
+
+spec fn State.was_charged(self, member_id: Str) -> Bool {
+  @periods.entries().any(((_, it)) => it.shares.any(share => share.member_id == member_id))
+}
+
+spec fn State.drank_in(self, member_id: Str, number: Int) -> Bool {
+  any id: Text { @cups.row(id)?.counts_for(member_id, number) == 1 }
+}
+
 spec fn State.cents_bought_by(self, member_id: Str) -> Int {
   @purchases.entries().sum(((_, it)) => cents_if(it.buyer_id == member_id, it.amount))
 }
