@@ -3,10 +3,13 @@
 ## Open questions
 The brief is silent on these. Each says what the app does until the owner decides.
 
+- **Must balances be secret? Decide this before a release.** Members are shown their own, and keepers everyone's. But a determined member can work out anyone's to the cent, by recording false purchases and repayments, watching who is asked to shop, and removing them again. Being asked can also show that you've had a cup, and in a fund of two the office's totals give everything away. The alternatives are to choose the shopper only at each count, or to show all the balances.
+- **May two people have the same name? Decide this before a release.** They may, and anyone can change theirs. Members see only names, so with two Sams a repayment can be credited to the wrong one, and someone can pass their purchase off as a coworker's. The alternatives are to show members each other's email addresses, or to have a keeper approve each name.
 - **What if a count finds more than the opening stock plus purchases?** The brief's formula would pay people for drinking. The count is refused, and the keeper is told to look for a missing purchase or to correct the last count.
 - **What is the first period's opening stock?** Nothing. Whoever paid for what's already in the cupboard records it as a purchase, and so gets credit for it.
-- **Does "everyone sees their balance" mean each other's too?** No. Members see their own, and keepers see everyone's. The office's totals are public, so in a fund of two, each can work out the other's. The next shopper's name is public too, so someone who changes their own balance and watches that name can work out the lowest of the others.
-- **Can a mistake be mended after a count?** A keeper can correct the latest counted period. Older ones are final.
+- **Can a mistake be mended after a count?** A keeper can correct the latest counted period. Older ones are final. A forgotten purchase can't be added to it, so the next period's drinkers pay for that. The alternative is to let a keeper move a purchase back one period.
+- **What if someone records cups that they didn't drink?** That lowers the price for everyone else, and only they can take the cups back, even after they're disabled. The alternative is to let a keeper do so.
+- **Should changes leave a trace?** Only a change to a counted period's figures does. Until the next count, a keeper can rewrite your purchase, and someone you've paid can remove that repayment, and you aren't told. The alternative is to keep both versions on the statement.
 
 ## Rules that always hold
 
@@ -28,7 +31,7 @@ The brief is silent on these. Each says what the app does until the owner decide
 
 ### The record
 6. Every cup lands in exactly one period, even if it's recorded while the keeper saves a count. It never moves to another.
-7. Nobody can record or take back a cup for you, or record a purchase in your name.
+7. Nobody can record or take back a cup for you, or record a purchase on your account.
 8. Only a keeper can save or correct a count.
 9. Once a period is counted, its cups and repayments are final. Its purchases, count and charges are final once the next one is counted.
 
@@ -36,7 +39,8 @@ The brief is silent on these. Each says what the app does until the owner decide
 - A cup, a purchase or a repayment belongs to the period that's open when the server saves it. Nothing can be backdated.
 - A purchase raises your balance at once. Cups lower it at the next count, and until then are shown as an estimate at the latest price.
 - Spare cents go to the shares that lost most by rounding down, and in a tie to whoever drank first in that period. The price that's shown is rounded to a cent, and charges aren't worked out from it.
-- A count is refused if the purchases or the last count have changed since the keeper saw them. New cups never hold it up.
+- A count is refused if a purchase has been added, removed or given a new amount since the keeper saw them, or if the opening stock or the cost that was passed forward has changed. New cups never hold it up. If another keeper counts first, the figure that was typed is cleared.
+- A tap is ignored while the one before it is being saved. If the page says that a tap may not have been saved, the next tap on that screen is another try of the same cup, even hours later, and the page says so.
 - The next shopper has the lowest balance, even if that's above zero. A tie goes to whoever joined first. People who have never recorded a cup and owe nothing aren't asked, and nor is anyone who can't use the fund any more.
 - A repayment is recorded by the person who got the money, since it lowers their balance, or by a keeper.
 - A purchase or a repayment is from $0.01 to $10,000.00.

@@ -20,33 +20,36 @@ The proofs rely on Stet's store, which makes one change at a time, and on sign-i
 - Each charge is less than a cent from that person's share of the cups. Nobody is paid for drinking, charged without drinking, or charged twice for a period. Who gets a spare cent is only tested.
 - No money is made or lost. Every cent that was spent has been charged to someone, or is in the last count, the purchases since, or the cost that was passed forward.
 - A cup can only enter or leave the period that's open, and a count charges each person for just their cups in the period that it closes.
-- Nobody records or takes back a cup for you, or puts a purchase in your name. Only you or a keeper can change your purchase, or record that you were paid. Only a keeper counts, and someone who is waiting changes nothing in the fund.
+- Nobody records or takes back a cup for you, or puts a purchase on your account, though they may use the same name as you. Only you or a keeper can change your purchase, or record that you were paid. Only a keeper counts, and someone who is waiting changes nothing in the fund.
 - A counted period's cups and repayments never change. Its purchases, count and charges can only be changed by a keeper, and only until the next count.
-- Nobody goes over their limit of cups, purchases or repayments for a period.
-- A period is saved with who counted it and when. A correction keeps those, and saves who last corrected it and when.
+- No new cup, purchase or repayment takes someone over their limit for a period.
+- A period is saved with who counted it and when. A correction to its figures keeps those, and saves who last corrected it and when.
 
 **Proved for the call that the page makes,** whenever it succeeds:
 - A count or its correction saves the closing stock that the keeper entered, in the period that they meant (src/counts.stet).
 - A tap adds one cup to your tally in the open period, and none elsewhere (src/cups.stet).
 - A new purchase or repayment moves the right balances by the amount that was entered, and no others (src/purchases.stet and src/repayments.stet).
+- Taking back a cup, or removing a purchase or a repayment, removes the one that was named and no other. Correcting a purchase saves what was entered, in that purchase alone.
 - Your balance is your purchases, less your charges, plus what you've paid coworkers, less what they've paid you. A statement ends at that balance, but its separate lines are only tested (src/balances.stet).
 
-**Proved for a function behind such a call** (src/access.stet and src/changes.stet). What the call passes to it, and does with its answer, is only tested.
+**Proved for a function behind such a call** (src/access.stet, src/changes.stet, src/turns.stet and share/costs.stet). What the call passes to it, and does with its answer, is only tested.
 - All the balances add up to the last count, plus the purchases since, plus any cost that was passed forward.
-- If anyone who can use the fund is below zero, one of those furthest behind is asked to shop. Finding who can use it is only tested, and so are ties, and who is asked when nobody is below zero.
+- Of those who can use the fund, and have had a cup or are below zero, the one with the lowest balance is asked to shop. A tie goes to the first who is listed. Finding who can use it, and listing them in the order that they joined, is only tested.
+- A period is reported with its saved figures and your charge. The price of a cup is within half a cent of its cost divided by its cups.
 - Someone who isn't a keeper gets only their own balance, charges and statement lines.
 - A member's cup or purchase is accepted, up to their limit for the period. So is a keeper's count, or their correction of the latest one, unless it finds more than could be there. Refusing one from a screen that's out of date is tested.
-- A purchase is corrected or removed as asked, and that changes no closing stock.
+- Correcting or removing a purchase changes no closing stock.
 
 **Checked as it runs:** that only a keeper sets someone else's name, and that the books which a new release starts with are valid. If they aren't, it doesn't start.
 
 **Only tested:**
-- That other allowed actions succeed, and that taking back a cup or a repayment removes the right one.
+- That other allowed actions succeed.
 - That balances, refusals and the next shopper match a plain model, through corrections, removals and people leaving (src/model.tests).
 - That no other reply shows a member someone else's cups or money, beyond what NOTES.md admits (src/access.tests).
 - Lost replies, crashes, and cups or corrections that race a count (src/races.tests). Each race is tried in about ten orders, and `stet test --for 1m src/races.tests` tries hundreds.
-- Accounts and roles, the price that's shown, the shopping list, and all that the page does.
+- Accounts and roles, the shopping list, and all that the page does, including where each link leads (src/navigation.tests).
 - Five years of counts for 40 people on the built server, with taps and a correction racing the counts (test/busy_office.mjs).
+- A member who reaches every limit, or sends huge requests (test/greedy_member.mjs). Nothing limits how many counts a keeper saves.
 
 ## Reading the code
 Start with src/state.stet, which has the saved data, and its parts rules.stet, access.stet and changes.stet. The arithmetic is in share/costs.stet, src/shares.stet and src/period.stet. The claims compare the code with the plain sums in src/totals.stet, and src/proofs/ has steps that a reader can skip. Most other files in src/ export what the screens in site/src/ call.
