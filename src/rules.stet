@@ -70,7 +70,9 @@ pub State is saved_state.Stored {
     // The rules above only read the rows that changed. This one reads them all, when there were
     // none before, as at a start. The proof then shows that they stay valid through every change.
     had_rows = before.periods.size() > 0 or before.purchases.size() > 0
-    checks.guard_rule("the books are valid to begin with", had_rows or has_valid_books(after))
+    starts_valid = had_rows or has_valid_books(after)
+    checks.guard_rule("the books are valid to begin with", starts_valid)
+    prove if checks.have_passed() { starts_valid }  // The proof for a start needs this.
     proved require if before.is_valid() and checks.have_passed() { after.is_valid() }
   }
 }
