@@ -1,15 +1,7 @@
 # Notes
 
 ## Open questions
-The brief is silent on these. Each says what the app does until the owner decides.
-
-- **Must balances be secret? Decide this before a release.** Members are shown their own, and keepers everyone's. But a determined member can work out anyone's to the cent, by recording false purchases and repayments, watching who is asked to shop, and removing them again. Being asked can also show that you've had a cup, and in a fund of two the office's totals give everything away. The alternatives are to choose the shopper only at each count, or to show all the balances.
-- **May two people have the same name? Decide this before a release.** They may, and anyone can change theirs. Members see only names, so with two Sams a repayment can be credited to the wrong one, and someone can pass their purchase off as a coworker's. The alternatives are to show members each other's email addresses, or to have a keeper approve each name.
-- **What if a count finds more than the opening stock plus purchases?** The brief's formula would pay people for drinking. The count is refused, and the keeper is told to look for a missing purchase or to correct the last count.
-- **What is the first period's opening stock?** Nothing. Whoever paid for what's already in the cupboard records it as a purchase, and so gets credit for it.
-- **Can a mistake be mended after a count?** A keeper can correct the latest counted period. Older ones are final. A forgotten purchase can't be added to it, so the next period's drinkers pay for that. The alternative is to let a keeper move a purchase back one period.
-- **What if someone records cups that they didn't drink?** That lowers the price for everyone else, and only they can take the cups back, even after they're disabled. The alternative is to let a keeper do so.
-- **Should changes leave a trace?** Only a change to a counted period's figures does. Until the next count, a keeper can rewrite your purchase, and someone you've paid can remove that repayment, and you aren't told. The alternative is to keep both versions on the statement.
+There are none.
 
 ## Rules that always hold
 
@@ -36,6 +28,12 @@ The brief is silent on these. Each says what the app does until the owner decide
 9. Once a period is counted, its cups and repayments are final. Its purchases, count and charges are final once the next one is counted.
 
 ## Other rules
+- Balances are private as a courtesy, and aren't a secret. Members are shown only their own, but the next shopper changes as soon as a balance does.
+- The first period opens with an empty cupboard. Whoever paid for what's already there records it as a purchase.
+- A count above the opening stock plus purchases is refused.
+- Only the latest counted period can be corrected, and a forgotten purchase goes in the open one.
+- Only the drinker can take back a cup, since this is an honor system.
+- Only a change to a counted period's figures leaves a trace.
 - A cup, a purchase or a repayment belongs to the period that's open when the server saves it. Nothing can be backdated.
 - A purchase raises your balance at once. Cups lower it at the next count, and until then are shown as an estimate at the latest price.
 - Spare cents go to the shares that lost most by rounding down, and in a tie to whoever drank first in that period. The price that's shown is rounded to a cent, and charges aren't worked out from it.

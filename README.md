@@ -2,6 +2,8 @@
 
 An honor system coffee fund. Coworkers tap a button for each cup, and record the supplies that they buy. Now and then a keeper enters the value of what's left in the cupboard, and what was used is divided among the cups. Everyone sees their balance and a chart of the price, and whoever is furthest behind is asked to shop next. There's also a shopping list, and a way to settle up in cash. NOTES.md has the rules.
 
+Members are shown only their own balance, but that's a courtesy. A determined member can work out a coworker's, by changing their own and watching who is asked to shop.
+
 ## Starting it
 It's written in Stet, and needs Node 22.15 or later to try or test.
 
