@@ -31,6 +31,11 @@ pub fn signed_in(name: Str) -> TestClient {
   as_user(name).with_login(anonymous().post_call(signing_in))
 }
 
+pub fn change_name(person: TestClient, name: UserName) {
+  old_name = copy person.send(Server.account.me()).name
+  _ = person.send(Server.account.rename(Edit.of(old_name, name)))
+}
+
 pub fn join_by_form(tab: BrowserTab, name: Str) {
   tab.click("Create an account")
   tab.type("Email", "{name}@example.com")

@@ -1,6 +1,6 @@
 import test_tabs { css, open_tab }
 import server/scenarios { TestClient, anonymous, becomes_true, checkpoint }
-import ./account { join_by_form, joined, mailed_code, signed_in }
+import ./account { change_name, join_by_form, joined, mailed_code, signed_in }
 import ./main { play }
 import ./people
 import ./reset
@@ -16,6 +16,13 @@ pub fn invited(name: Str, role: Role = :member) -> (TestClient, Text) {
 
 pub fn member(name: Str) -> TestClient { invited(name).0 }
 pub fn keeper(name: Str) -> TestClient { invited(name, :keeper).0 }
+
+// Returns someone whose address starts with `mailbox`, and who goes by another name.
+pub fn known_as(name: UserName, mailbox: Str, role: Role = :member) -> TestClient {
+  (person, _) = invited(mailbox, role)
+  change_name(person, name)
+  person
+}
 
 pub fn id_of(staff: TestClient, name: Str) -> Text {
   everyone = staff.send(Server.people.list())
