@@ -1,14 +1,21 @@
 // People may share a name, and are then told apart by their addresses.
+import calls { Edit }
 import test_tabs { css }
+import unicode
+import extra/data_table { Query }
 import server/scenarios { TestClient, becomes_true, wait }
-import ../share/money { Money }
-import ./account { change_name, joined }
+import ../share/money { Money, Value }
+import ./account { change_name, joined, signed_in }
 import ./balances
 import ./counts { count }
 import ./cups { drink }
+import ./history
 import ./main { play }
-import ./people { id_of, known_as }
+import ./navigation { follow_every_link }
+import ./people { id_of, invited, known_as }
 import ./purchases { buy, column, newest_purchase }
+import ./repayments
+import ./shopping
 
 with scenarios
 
@@ -118,5 +125,128 @@ test "a newcomer's name counts once they're let in, and still does once they're 
     expect newest_purchase(ann).buyer == "Ann (ann@example.com)"
     kim.send(Server.people.set_disabled(id_of(kim, "new"), true))
     expect newest_purchase(ann).buyer == "Ann (ann@example.com)"
+  })
+}
+
+// ## Any names, anywhere
+
+// Two people have the same name just if they have the same `Name`, however each has typed it.
+table Name | words: Str {
+  sam      | "Sam"
+  sam_roy  | "Sam Roy"
+  samroy   | "SamRoy"
+  accented | "Sám Roy"
+}
+
+type Typing = plain | capitals | padded | spaced_out
+type Status = active | disabled | demoted
+type Newcomer = waiting | turned_away | invited
+
+data Alias { name: Name, typing: Typing }
+
+fn Alias.text(self) -> Text {
+  match @typing {
+    :plain => @name.words
+    :capitals => unicode.upper(@name.words)
+    :padded => "  {@name.words} "
+    :spaced_out => @name.words.replace(" ", " \u{a0} ")
+  }
+}
+
+// Each of the three buys something, drinks, and is paid by the next. The first counts, the second
+// corrects that, and the third is furthest behind.
+fn use_the_fund(keepers: [(TestClient, Text)]) {
+  for i, (person, id) in keepers {
+    buy(person, 10)
+    drink(person, i + 1)
+    person.send(Server.repayments.add(id, keepers[(i + 1) % 3].1, 1))
+  }
+
+  count(keepers[0].0, 0)
+  _ = keepers[1].0.send(Server.counts.correct(1, Edit<Value>.of(0, 6)))
+  for (person, _) in keepers { buy(person, 1) }
+}
+
+fn Newcomer.arrive(self, admin: TestClient, name: Str) {
+  if self is :invited {
+    admin.send(Server.people.invite(name, "new@example.com", :member))
+  } else {
+    change_name(joined("new"), name)
+    if self is :turned_away {
+      admin.send(Server.people.set_disabled(id_of(admin, "new"), true))
+    }
+  }
+}
+
+test "every reply adds an address just when someone else in the fund has that name today" (
+  people: [(Alias, Status); 3],
+  newcomer: (Alias, Newcomer),
+) {
+  set_time_limit(5m)
+  (typed, in_fund) = (people.map(it => it.0.text()), [0, 1, 2].filter(i => people[i].1 != :demoted))
+  full = List.filled_by(3, i => Text("{typed[i]} (p{i}@example.com)"))
+  shown = List.filled_by(3, i => {
+    if in_fund.any(j => j != i and people[j].0.name == people[i].0.name) {
+      full[i]
+    } else {
+      typed[i]
+    }
+  })
+
+  play(() => {
+    (admin, keepers) = (signed_in("admin"), List.filled_by(3, i => invited("p{i}", :keeper)))
+    use_the_fund(keepers)
+    newcomer.1.arrive(admin, newcomer.0.text())
+    for i, (person, id) in keepers {
+      change_name(person, typed[i])
+      match people[i].1 {
+        :active => {}
+        :disabled => admin.send(Server.people.set_disabled(id, true))
+        :demoted => admin.send(Server.people.set_role(id, :waiting))
+      }
+    }
+
+    expect admin.send(Server.repayments.coworkers())[1..].map(it => (it.id, it.name))
+      == in_fund.map(i => (keepers[i].1, full[i]))
+    expect admin.send(Server.shopping.next_shopper())?.name
+      == people.find_last_where(it => it.1 == :active).map(i => shown[i])
+    expect admin.send(Server.purchases.list(Query {})).rows.map(it => it.buyer)
+      == (shown + shown).reversed()
+    expect admin.send(Server.counts.sheet()).purchases.map(it => it.buyer) == shown.reversed()
+    expect admin.send(Server.people.list())[1..4].map(it => it.name) == typed
+
+    report = admin.send(Server.history.report(1))
+    expect report.counted_by == shown[0] and report.correction?.keeper == shown[1]
+    expect report.shares.map(it => it.name) == shown.reversed()
+    expect report.purchases.map(it => it.buyer) == shown.reversed()
+
+    for i, (_, id) in keepers {
+      statement = admin.send(Server.balances.statement(id))
+      expect statement.name == shown[i] and statement.standing.balance.units == 700 - 400 * i
+      lines = statement.lines.map(it => it.text)
+      expect lines.has("Paid back by {shown[(i + 1) % 3]}")
+        and lines.has("Paid {shown[(i + 2) % 3]}")
+    }
+  })
+}
+
+// This covers a screen that's added later, too.
+test "no screen but the People list names a Sam without an address" with test_tabs {
+  set_time_limit(5m)
+  play(() => {
+    keepers = List.filled_by(3, i => invited("p{i}", :keeper))
+    use_the_fund(keepers)
+    for i, name in ["Sam", "SAM", "sam"] { change_name(keepers[i].0, name) }
+    tab = signed_in("admin").open_tab("/")
+    var seen = 0
+    _ = follow_every_link(tab, () => {
+      if tab.address() == "/people" { return }
+      for after_name in tab.screen().lower_ascii().split_text("sam").list()[1..] {
+        expect [0, 1, 2].any(i => after_name.starts_with(" (p{i}@example.com)"))
+        seen += 1
+      }
+    })
+
+    expect seen > 0
   })
 }

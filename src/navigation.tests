@@ -1,5 +1,5 @@
 // Getting from one screen to another.
-import test_tabs { css }
+import test_tabs { BrowserTab, css }
 import server/scenarios
 import ./main { play }
 import ./office { after_three_counts }
@@ -16,23 +16,32 @@ test "the menu leads back to the button for a cup" with test_tabs {
   })
 }
 
-// This finds the screens by following their links, and presses each label once.
+// Finds the screens by following their links, and calls `check_screen` after each. It presses each
+// label once, and returns those labels.
+pub fn follow_every_link(tab: BrowserTab, check_screen: fn()) -> Set<Text> {
+  var pressed = Set<Text>(), to_visit: List<Text> = ["/"]
+  while to_visit.pop() is some(address) {
+    tab.visit(address)
+    for label in tab.texts(css("a")) {
+      if not pressed.add(label) { continue }
+      tab.click(css("a", text: label))
+      check_screen()
+      to_visit.push(tab.address())
+      tab.visit(address)
+    }
+  }
+
+  pressed
+}
+
 test "every link that someone is shown leads to a screen that they may open" with test_tabs {
   set_time_limit(5m)
   play(() => {
     staff = after_three_counts()
     tab = each(staff.kim, staff.bo).open_tab("/")
-    var pressed = Set<Text>(), to_visit: List<Text> = ["/"]
-    while to_visit.pop() is some(address) {
-      tab.visit(address)
-      for label in tab.texts(css("a")) {
-        if not pressed.add(label) { continue }
-        tab.click(css("a", text: label))
-        expect tab.count(css("h1")) == 1 and tab.count(css(".notice-page")) == 0
-        to_visit.push(tab.address())
-        tab.visit(address)
-      }
-    }
+    pressed = follow_every_link(tab, () => {
+      expect tab.count(css("h1")) == 1 and tab.count(css(".notice-page")) == 0
+    })
 
     expect pressed.has("Period 1")  // That's two screens deep.
   })
