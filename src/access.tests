@@ -28,7 +28,8 @@ test "each route keeps users apart" with scenarios {
 
 // The test above lets a `:shared` route send anything. This one plays a scene twice, changing only
 // a secret, and fails if any route then sends an outsider something different.
-test "only keepers can tell what a member's email address is" with scenarios {
+test "only keepers can tell the address of someone who hasn't accepted an invitation"
+    with scenarios {
   set_time_limit(5m)
   two_worlds.run(play, worlds => {
     (admin, (bo, bo_id)) = (signed_in("admin"), invited("bo"))

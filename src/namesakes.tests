@@ -69,6 +69,45 @@ test "a repayment is credited to the Sam who was chosen" with test_tabs {
   })
 }
 
+test "the choice holds, however alike the names and addresses are" with test_tabs {
+  set_time_limit(2m)
+  play(() => {
+    (ann, _) = (known_as("Ann", "ann"), known_as("Sam", "sam.lee"))
+    (name, mailbox) = each(
+      (sam_lee, "mal"),
+      (" sam  ", "sam.le"),
+      ("Sam", "a.sam.lee"),
+      ("Sam", "sám.lee"),
+      ("Sam\nx", "x"),
+    )
+    payer = known_as(name, mailbox)
+    tab = ann.open_tab("/balance")
+    tab.click("I was paid back")
+    tab.type("Who paid", "sam")
+    expect Set.of(tab.texts(css("[role=option]"))).size == 2
+    tab.click(css("[role=option]:last-child"))
+    tab.type("Amount paid", "5")
+    tab.click("Save repayment")
+    expect [payer, ann].map(balance_of) == [5, -5]
+  })
+}
+
+test "a name that changes after it's chosen doesn't send the money to someone else" with test_tabs {
+  play(() => {
+    staff = with_two_sams()
+    tab = staff.ann.open_tab("/balance")
+    tab.click("I was paid back")
+    tab.type("Who paid", "bo")
+    tab.click(css("[role=option]"))
+    change_name(staff.bo, "Bob")
+    change_name(staff.lee, each("Bo", "Bo (bo@example.com)"))
+    wait(5s)
+    tab.type("Amount paid", "5")
+    tab.click("Save repayment")
+    expect [staff.bo, staff.lee].map(balance_of) == [5, 0]
+  })
+}
+
 test "the shopper, a buyer and each charge say which Sam is meant" with test_tabs {
   play(() => {
     staff = after_the_sams_are_charged()

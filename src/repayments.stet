@@ -1,27 +1,21 @@
 // Money that one member has handed to another, as when someone settles up before leaving.
 import calls
 import server/backend { Tx, User }
-import server/members
 import ../share/money { Payment }
 import ./account { name_of }
-import ./roles { Role }
+import ./directory { is_in_fund, with_address }
 import ./state { database, State, viewer }
 
+// A wrong choice moves money, so `name` always has the address too.
 pub data Coworker { id: Text, name: Text }
-
-// Those who have left are included, since they may still owe. Those who are only invited aren't,
-// since an invitation can be withdrawn, and their balance would then be nobody's.
-fn can_settle(person: members.Member) -> Bool {
-  person.role >= Role.member.rank() and not person.invited
-}
 
 export query coworkers(user: User) -> List<Coworker> {
   _ = viewer(user)
   db = database.state()
   database.members()
     .list().items
-    .filter(can_settle)
-    .map(it => Coworker { id: it.id, name: name_of(db, it.id) })
+    .filter(is_in_fund)
+    .map(it => Coworker { id: it.id, name: with_address(name_of(db, it.id), it.name) })
 }
 
 export mutation add(
@@ -48,7 +42,7 @@ export mutation add(
   }
 
   viewer(user).check_may_record_payment_to(payee_id)
-  if not [payee_id, payer_id].all(id => tx.members.get(id) is some(person) and can_settle(person)) {
+  if not [payee_id, payer_id].all(id => tx.members.get(id) is some(person) and is_in_fund(person)) {
     fail calls.invalid("That person isn't in the fund.")
   }
 

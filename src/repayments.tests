@@ -20,8 +20,8 @@ test "whoever is paid back records it, which moves both balances" with test_tabs
     tab = staff.ann.open_tab("/balance")
     tab.click("I was paid back")
     tab.type("Who paid", "b")
-    expect tab.texts(css("[role=option]")) == ["bo"]
-    tab.click(css("[role=option]", text: "bo"))
+    expect tab.texts(css("[role=option]")) == ["bo (bo@example.com)"]
+    tab.click(css("[role=option]", text: "bo (bo@example.com)"))
     tab.type("Amount paid", "5")
     tab.click("Save repayment")
     expect column(tab, 1)[0] == "Paid back by bo" and tab.texts(css(".balance")) == ["+$22.75"]
@@ -41,7 +41,7 @@ test "a keeper settles up for someone who has left" with test_tabs {
     tab = staff.kim.open_tab("/people/{ann_id}")
     tab.click("They were paid back")
     tab.type("Who paid", "b")
-    tab.click(css("[role=option]", text: "bo"))
+    tab.click(css("[role=option]", text: "bo (bo@example.com)"))
     tab.type("Amount paid", "27.75")
     tab.click("Save repayment")
     expect tab.is_visible("All square") and newest_line(staff.bo).balance == 19.43

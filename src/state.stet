@@ -79,7 +79,7 @@ const max_repayments = 2_500
 // A table without `pub` is private, so a query can only get its rows from access.stet. A table of
 // `Private` rows wouldn't do, since anyone can count an owner's rows, and that count is the secret.
 pub type State {
-  // By user id. Show these to others, and not email addresses.
+  // By user id. Two may be the same, so show them to others through directory.stet.
   pub names: store.Table<Text, UserName> = store.Table(),
   cups: store.Table<Text, Cup, store.InMemory, CupIndexes> = store.Table(),
   purchases: store.Table<Text, Purchase, store.InMemory, PurchaseIndexes> = store.Table(),
