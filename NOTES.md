@@ -10,7 +10,7 @@ There are none.
 |-|-|
 | A visitor | Sign in, or create an account |
 | Someone who is waiting to be let in | Change their own name and password. They see nothing of the fund |
-| A member | Record their own cups and purchases, and money that they were paid. Use the shopping list. See their own cups and balance, everyone's purchases, each period's totals and price, and who shops next |
+| A member | Record their own cups and purchases, and money that they were paid. Use the shopping list. See their own cups and balance, the name and email address of everyone in the fund, everyone's purchases, each period's totals and price, and who shops next |
 | A keeper | Also count the cupboard, correct anyone's purchase, record a repayment between any two people, see everyone's balance and number of cups, and let in, invite or disable members |
 | An admin | Also give out roles |
 
@@ -27,7 +27,15 @@ There are none.
 8. Only a keeper can save or correct a count.
 9. Once a period is counted, its cups and repayments are final. Its purchases, count and charges are final once the next one is counted.
 
+### Names
+10. No two choices under "Who paid" read the same, and a repayment credits the person who was chosen.
+
 ## Other rules
+- People may share a name, and change their own. "Who paid" always shows each as "Sam (sam.lee@example.com)", and its search matches either part.
+- Everywhere else, a person is shown with their address just when someone else in the fund has the same name. Your own account's menu and form, and the People list, are exceptions and don't change. This goes by today's names, also for old entries, and a search of the supplies matches the buyer as shown.
+- Names are the same if they differ only in capitals, in spaces at either end, or in the number of spaces between words. Any white space counts as a space, and an accented letter is the same whether it was typed as one character or two.
+- For names, a member who is disabled is still in the fund. Someone who is waiting, was turned away while waiting, or hasn't accepted an invitation isn't.
+- A list or a statement that names people can take two seconds to show what someone else has just changed.
 - Balances are private as a courtesy, and aren't a secret. Members are shown only their own, but the next shopper changes as soon as a balance does.
 - The first period opens with an empty cupboard. Whoever paid for what's already there records it as a purchase.
 - A count above the opening stock plus purchases is refused.

@@ -1,9 +1,9 @@
 // Where each member stands, and how they got there.
 import calls
 import fields
-import server/backend { User }
+import server/backend { Request, User }
 import ../share/money { Money }
-import ./account { name_of }
+import ./directory { Directory, read_with_names }
 import ./ledger { Entry }
 import ./state { Member, State, viewer }
 
@@ -44,25 +44,31 @@ pub Line is fields.Fields
 pub data Statement { member_id: Text, name: Text, standing: Standing, lines: List<Line> }
 
 // With no `member_id`, this gives the user's own. Its oldest line comes first.
-export query statement(user: User, db: State, member_id: Text?) -> Statement {
+export query statement(user: User, request: Request, member_id: Text?) -> Statement {
   // It has that person's balance, and its lines lead up to it.
   claim if succeeds {
-    result.standing.balance.units == db.balance_in_cents(member_id else user.id)
-      and (result.lines.last()?.balance else 0) == result.standing.balance
+    any Statement.new(db, _, _, _) returned _ {
+      result.standing.balance.units == db.balance_in_cents(member_id else user.id)
+        and (result.lines.last()?.balance else 0) == result.standing.balance
+    }
   }
 
   (member, id) = (viewer(user), member_id else user.id)
+  read_with_names(request, member, (db, names) => Statement(db, names, member, id))
+}
+
+fn Statement.new(db: State, names: Directory, member: Member, id: Str) -> Statement {
   entries = db.entries_of(member, id)
-  name = db.names.get(id) else fail calls.not_found("There's no such person.")
+  if not db.names.has(id) { fail calls.not_found("There's no such person.") }
   Statement {
     member_id: id,
-    name,
+    name: names.of(id),
     standing: standing_of(db, member, id),
-    lines: lines_of(db, entries),
+    lines: lines_of(db, names, entries),
   }
 }
 
-fn lines_of(db: State, entries: [Entry]) -> List<Line> {
+fn lines_of(db: State, names: Directory, entries: [Entry]) -> List<Line> {
   claim (result.last()?.balance.units else 0) == entries.sum(entry => entry.amount.units)
 
   var lines = List<Line>(), balance = Money(0)
@@ -71,7 +77,7 @@ fn lines_of(db: State, entries: [Entry]) -> List<Line> {
     var line = Line {
       position,
       at: entry.at,
-      text: describe(db, entry),
+      text: describe(names, entry),
       amount: entry.amount,
       balance,
     }
@@ -88,11 +94,11 @@ fn lines_of(db: State, entries: [Entry]) -> List<Line> {
   lines
 }
 
-fn describe(db: State, entry: Entry) -> Text {
+fn describe(names: Directory, entry: Entry) -> Text {
   match entry.reason {
     :purchase(description) => "Bought: {description}"
     :cups(count) => "{count.with_noun("cup", "cups")} in period {entry.period}"
-    :paid(payee_id) => "Paid {name_of(db, payee_id)}"
-    :was_paid(payer_id, _) => "Paid back by {name_of(db, payer_id)}"
+    :paid(payee_id) => "Paid {names.of(payee_id)}"
+    :was_paid(payer_id, _) => "Paid back by {names.of(payer_id)}"
   }
 }

@@ -1,8 +1,9 @@
 // A keeper's counts of the cupboard.
 import calls { Edit, Seen }
-import server/backend { Tx, User }
+import server/backend { Request, Tx, User }
 import ../share/costs { Books }
 import ../share/money { Payment, Value }
+import ./directory { read_with_names }
 import ./purchases { ListedPurchase }
 import ./state { Member, State, viewer }
 
@@ -18,14 +19,14 @@ fn Basis.new(db: State, member: Member) -> Basis {
 
 pub data CountSheet { basis: Basis, cups: Int, purchases: List<ListedPurchase> }
 
-export query sheet(user: User, db: State) -> CountSheet {
+export query sheet(user: User, request: Request) -> CountSheet {
   member = viewer(user)
   member.check_may_count()
-  CountSheet {
+  read_with_names(request, member, (db, names) => CountSheet {
     basis: Basis(db, member),
     cups: db.office_open_cups(member),
-    purchases: purchases.listed_in(db, member, db.open_period()),
-  }
+    purchases: purchases.listed_in(db, names, member, db.open_period()),
+  })
 }
 
 // The keeper has to have seen the books as they are, or else two keepers could each close a period

@@ -1,9 +1,9 @@
 // The periods that have been counted, and what a cup cost in each.
 import fields
-import server/backend { User }
+import server/backend { Request, User }
 import ../share/costs { Costs }
 import ../share/money { Money }
-import ./account { name_of }
+import ./directory { Directory, read_with_names }
 import ./purchases { ListedPurchase }
 import ./state { Member, State, VisiblePeriod, viewer }
 
@@ -51,22 +51,26 @@ pub data Report {
   may_correct: Bool,
 }
 
-export query report(user: User, db: State, number: Int) -> Report {
+export query report(user: User, request: Request, number: Int) -> Report {
   member = viewer(user)
+  read_with_names(request, member, (db, names) => Report(db, names, member, number))
+}
+
+fn Report.new(db: State, names: Directory, member: Member, number: Int) -> Report {
   period = db.visible_period(member, number)
   Report {
     summary: Summary(period),
     began: db.start_of(member, number),
-    counted_by: name_of(db, period.counted.keeper_id),
+    counted_by: names.of(period.counted.keeper_id),
     correction: period.corrected.map(it => Correction {
-      keeper: name_of(db, it.keeper_id),
+      keeper: names.of(it.keeper_id),
       at: it.at,
     }),
     costs: period.costs,
-    purchases: purchases.listed_in(db, member, number),
+    purchases: purchases.listed_in(db, names, member, number),
     shares: period.shares.sorted_by(share => -share.cups).map(share => NamedShare {
       member_id: share.member_id,
-      name: name_of(db, share.member_id),
+      name: names.of(share.member_id),
       cups: share.cups,
       charge: share.charge,
     }),

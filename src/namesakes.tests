@@ -113,6 +113,7 @@ test "the shopper, a buyer and each charge say which Sam is meant" with test_tab
     staff = after_the_sams_are_charged()
     tab = staff.ann.open_tab("/")
     expect tab.texts(css(".shopper strong")) == ["It's {sam_roy}'s turn"]
+    expect tab.texts(css(".shopper > :first-child")) == ["S"]  // The address adds no initial.
     tab.click("Supplies")
     expect column(tab, 2) == [sam_lee]
     tab.visit("/prices/1")
@@ -280,7 +281,7 @@ test "no screen but the People list names a Sam without an address" with test_ta
     var seen = 0
     _ = follow_every_link(tab, () => {
       if tab.address() == "/people" { return }
-      for after_name in tab.screen().lower_ascii().split_text("sam").list()[1..] {
+      for after_name in tab.texts(css("main"))[0].lower_ascii().split_text("sam").list()[1..] {
         expect [0, 1, 2].any(i => after_name.starts_with(" (p{i}@example.com)"))
         seen += 1
       }

@@ -3,9 +3,9 @@ import calls { Edit, Seen }
 import fields
 import text_search
 import extra/data_table { Query, ServerPage }
-import server/backend { Tx, User }
+import server/backend { Request, Tx, User }
 import ../share/money { Payment }
-import ./account { name_of }
+import ./directory { Directory, read_with_names }
 import ./state { Member, Purchase, State, viewer }
 
 pub type Description = state.Description
@@ -29,33 +29,49 @@ pub data ListedPurchase {
 
 pub ListedPurchase is fields.Fields
 
-fn listed(db: State, member: Member, id: Str, purchase: Purchase) -> ListedPurchase {
+fn listed(
+  db: State,
+  names: Directory,
+  member: Member,
+  id: Str,
+  purchase: Purchase,
+) -> ListedPurchase {
   ListedPurchase {
     id,
     details: Details(purchase),
-    buyer: name_of(db, purchase.buyer_id),
+    buyer: names.of(purchase.buyer_id),
     at: purchase.at,
     may_change: db.purchase_refusal(member, purchase) is none,
   }
 }
 
-pub fn listed_in(db: State, member: Member, number: Int) -> List<ListedPurchase> {
-  db.purchases_in(member, number).map(((id, purchase)) => listed(db, member, id, purchase))
+pub fn listed_in(db: State, names: Directory, member: Member, number: Int) -> List<ListedPurchase> {
+  db.purchases_in(member, number).map(((id, purchase)) => listed(db, names, member, id, purchase))
 }
 
 // A huge search or sort order is slow to read, so this keeps only the start of each. That's still
-// more than a purchase's description and its buyer's name together.
+// more than a purchase's description and its buyer's name and address together.
 fn shortened(query: Query) -> Query {
   Query { search: query.search.first_bytes(1_000), sort: query.sort.first_bytes(1_000) }
 }
 
 // Gives one page of the purchases that match a search. The newest come first, unless the query asks
 // for another order.
-export query list(user: User, db: State, query: Query) -> ServerPage<ListedPurchase> {
+export query list(user: User, request: Request, query: Query) -> ServerPage<ListedPurchase> {
   member = viewer(user)
+  read_with_names(request, member, (db, names) => matching_page(db, names, member, query))
+}
+
+fn matching_page(
+  db: State,
+  names: Directory,
+  member: Member,
+  query: Query,
+) -> ServerPage<ListedPurchase> {
   wanted = shortened(query)
   words = wanted.search_words()
-  var found = db.all_purchases(member).map(((id, purchase)) => listed(db, member, id, purchase))
+  var found =
+    db.all_purchases(member).map(((id, purchase)) => listed(db, names, member, id, purchase))
   found.retain(
     row => words.all(word => text_search.contains("{row.details.description} {row.buyer}", word))
   )

@@ -2,23 +2,29 @@
 import calls
 import unicode
 import server/backend { Tx, User }
+import server/members
 import ./account { name_of }
+import ./directory { Directory }
 import ./purchases { Description }
 import ./roles { Role }
 import ./state { database, State, viewer }
 
-pub data Shopper { name: Text, is_me: Bool }
+// `bare_name` never has an address, and is for their initials.
+pub data Shopper { name: Text, bare_name: Text, is_me: Bool }
 
 // This reads the accounts as well as the State, so it can't take `db`.
 export query next_shopper(user: User) -> Shopper? {
-  (member, db) = (viewer(user), database.state())
-  id = try db.next_shopper_id(member, active_member_ids())
-  Shopper { name: name_of(db, id), is_me: id == member.id }
+  (member, db, accounts) = (viewer(user), database.state(), database.members().list().items)
+  id = try db.next_shopper_id(member, active_member_ids(accounts))
+  Shopper {
+    name: Directory(member, db, accounts).of(id),
+    bare_name: name_of(db, id),
+    is_me: id == member.id,
+  }
 }
 
 // Those who can use the fund today, in the order that they joined.
-fn active_member_ids() -> List<Text> {
-  accounts = database.members().list().items
+fn active_member_ids(accounts: [members.Member]) -> List<Text> {
   accounts.filter(it => it.role >= Role.member.rank() and not it.disabled).map(it => it.id)
 }
 

@@ -19,7 +19,7 @@ pub view ShoppingCard(shopper: Shopper?, needs: List<Need>) {
 
 view ShopperLine(shopper: Shopper) {
   <div class="shopper">
-    <Avatar name={shopper.name}/>
+    <Avatar name={shopper.bare_name}/>
     <p>
       if shopper.is_me {
         <strong>"It's your turn"</strong>
