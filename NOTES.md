@@ -29,6 +29,8 @@ There are none.
 
 ### Names
 10. No two choices under "Who paid" read the same, and a repayment credits the person who was chosen.
+11. A visitor, or someone who is waiting or disabled, is shown nobody else's name or address.
+12. Changing a name never changes a balance, or whose an entry is.
 
 ## Other rules
 - People may share a name, and change their own. "Who paid" always shows each as "Sam (sam.lee@example.com)", and its search matches either part.

@@ -1,7 +1,8 @@
+import calls { Edit }
 import server/access_test { Customer }
 import server/scenarios { TestClient, anonymous }
 import server/two_worlds
-import ./account { joined, signed_in }
+import ./account { UserName, joined, signed_in }
 import ./balances
 import ./counts { count, seen_by }
 import ./cups { drink, newest_cup_id }
@@ -40,6 +41,31 @@ test "only keepers can tell the address of someone who hasn't accepted an invita
       () => admin.post_call(Server.people.invite("Ann", "amy@example.com", :member)),
     )
     try_hard_writes(bo, bo_id)
+  })
+}
+
+// Ann's address is shown with her name in just one of the worlds, so this covers both.
+test "a visitor, or someone who is waiting or disabled, can't tell what a member is called"
+    with scenarios {
+  set_time_limit(5m)
+  two_worlds.run(play, worlds => {
+    (admin, ann, (leaver, leaver_id)) = (signed_in("admin"), member("ann"), invited("left"))
+    (demoted, demoted_id) = invited("bo")
+    buy(ann, 10)
+    drink(ann)
+    for (payee, id) in [(copy leaver, copy leaver_id), (copy demoted, copy demoted_id)] {
+      payee.send(Server.repayments.add(id, id_of(admin, "ann"), 1))
+    }
+
+    count(admin, 0)
+    admin.send(Server.people.set_disabled(leaver_id, true))
+    admin.send(Server.people.set_role(demoted_id, :waiting))
+    _ = worlds.secretly_either(
+      owner: admin,
+      outsiders: [anonymous(), joined("new"), demoted, leaver],
+      () => ann.post_call(Server.account.rename(Edit<UserName>.of("ann", "Amy"))),
+      () => ann.post_call(Server.account.rename(Edit<UserName>.of("ann", "Admin"))),
+    )
   })
 }
 

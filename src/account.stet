@@ -25,6 +25,10 @@ fn own_name(db: State, user: User) -> UserName {
 }
 
 export mutation rename(user: User, edit db: State, name: Edit<UserName>) -> UserName {
+  // Changing a name never changes a balance, or whose an entry is.
+  claim every id: Text { db.balance_in_cents(id) == (old db).balance_in_cents(id) }
+  claim db.differs_only_in_names(old db)
+
   new_name = name.over(own_name(db, user))
   db.names.put(user.id, new_name)
   new_name

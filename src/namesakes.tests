@@ -92,6 +92,18 @@ test "the choice holds, however alike the names and addresses are" with test_tab
   })
 }
 
+// The proof that no two choices read the same takes this for granted.
+test "no account can have another's address, or one with a parenthesis" {
+  play(() => {
+    (admin, address) = (
+      signed_in("admin"),
+      each("ADMIN@example.com", "a(b@example.com", "a@ex(ample.com", "\"a(b\"@example.com"),
+    )
+    expect admin.send(Server.people.invite("Sam", address, :member)) fails _
+    expect admin.send(Server.people.list()).size == 1
+  })
+}
+
 test "a name that changes after it's chosen doesn't send the money to someone else" with test_tabs {
   play(() => {
     staff = with_two_sams()
@@ -165,6 +177,19 @@ test "a newcomer's name counts once they're let in, and still does once they're 
     expect newest_purchase(ann).buyer == "Ann (ann@example.com)"
     kim.send(Server.people.set_disabled(id_of(kim, "new"), true))
     expect newest_purchase(ann).buyer == "Ann (ann@example.com)"
+  })
+}
+
+test "someone who is disabled stops seeing the names on a screen that they had open"
+    with test_tabs {
+  play(() => {
+    staff = with_two_sams()
+    tab = staff.ann.open_tab("/balance")
+    tab.click("I was paid back")
+    tab.type("Who paid", "roy")
+    expect tab.screen().contains(sam_roy)
+    staff.kim.send(Server.people.set_disabled(id_of(staff.kim, "ann"), true))
+    expect becomes_true(15s, () => not tab.screen().contains("Sam"))
   })
 }
 

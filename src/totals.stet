@@ -6,6 +6,10 @@ pub spec fn State.saved_cup(self, id: Str) -> Cup? { @cups.row(id) }
 pub spec fn State.saved_purchase(self, id: Str) -> Purchase? { @purchases.row(id) }
 pub spec fn State.saved_repayment(self, id: Str) -> Repayment? { @repayments.row(id) }
 
+pub spec fn State.differs_only_in_names(self, other: State) -> Bool {
+  identical(self, State { ..other, names: @names })
+}
+
 pub spec fn State.cents_bought_in(self, number: Int) -> Int {
   @purchases.entries().sum(((_, purchase)) => purchase.cents_in(number))
 }
