@@ -243,11 +243,7 @@ fn Newcomer.arrive(self, admin: TestClient, name: Str) {
   }
 }
 
-test "every reply adds an address just when someone else in the fund has that name today" (
-  people: [(Alias, Status); 3],
-  newcomer: (Alias, Newcomer),
-) {
-  set_time_limit(5m)
+fn check_every_reply(people: [(Alias, Status); 3], newcomer: (Alias, Newcomer)) {
   (typed, in_fund) = (people.map(it => it.0.text()), [0, 1, 2].filter(i => people[i].1 != :demoted))
   full = List.filled_by(3, i => Text("{typed[i]} (p{i}@example.com)"))
   shown = List.filled_by(3, i => {
@@ -293,6 +289,23 @@ test "every reply adds an address just when someone else in the fund has that na
         and lines.has("Paid {shown[(i + 2) % 3]}")
     }
   })
+}
+
+test "every reply adds an address just when someone else in the fund has that name today" (
+  people: [(Alias, Status); 3],
+  newcomer: (Alias, Newcomer),
+) {
+  set_time_limit(5m)
+  check_every_reply(people, newcomer)
+}
+
+test "someone outside the fund gives nobody else an address" {
+  set_time_limit(2m)
+  (sam, other) = (Alias { name: :sam, typing: :plain }, Alias { name: :samroy, typing: :plain })
+  check_every_reply(
+    [(sam, :active), (sam, :demoted), (other, :disabled)],
+    (sam, each(:waiting, :turned_away, :invited)),
+  )
 }
 
 // This covers a screen that's added later, too.
