@@ -37,6 +37,7 @@ There are none.
 - Everywhere else, a person is shown with their address just when someone else in the fund has the same name. Your own account's menu and form, and the People list, are exceptions and don't change. This goes by today's names, also for old entries, and a search of the supplies matches the buyer as shown.
 - Names are the same if they differ only in capitals, in spaces at either end, or in the number of spaces between words. Any white space counts as a space, and an accented letter is the same whether it was typed as one character or two.
 - For names, a member who is disabled is still in the fund. Someone who is waiting, was turned away while waiting, or hasn't accepted an invitation isn't.
+- On every screen, a name of up to 100 characters wraps, with its address, and can be read without scrolling sideways. A field has only one line, so whoever is chosen under "Who paid" is spelled out below it.
 - A list or a statement that names people can take two seconds to show what someone else has just changed.
 - Balances are private as a courtesy, and aren't a secret. Members are shown only their own, but the next shopper changes as soon as a balance does.
 - The first period opens with an empty cupboard. Whoever paid for what's already there records it as a purchase.

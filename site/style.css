@@ -14,9 +14,13 @@
 
 .columns { --column-width: 20rem; --gap: 1.5rem }
 
+/* A name or an address can be one long word. It mustn't be cut short, since two may differ only at the end. */
+h1, p, .wrap, .list small, [role=option] { overflow-wrap: anywhere; white-space: normal }
+
 /* A dialog inherits from where it's written, which may be a table's cell. */
 .form-dialog { width: 28rem; text-align: start; white-space: normal }
 .form-dialog [role=combobox] { width: 100% }
+.form-dialog [role=option] { max-width: 24rem }
 
 .notice-page { display: grid; justify-items: center; gap: 1rem; padding: 12vh 1rem; text-align: center }
 .notice-page svg, .masthead svg { width: 3rem; height: 3rem; color: var(--primary-text) }

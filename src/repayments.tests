@@ -33,6 +33,25 @@ test "whoever is paid back records it, which moves both balances" with test_tabs
   })
 }
 
+test "whoever is in the field is spelled out below it, and nobody else" with test_tabs {
+  play(() => {
+    tab = after_three_counts().ann.open_tab("/balance")
+    tab.click("I was paid back")
+    tab.type("Who paid", "b")
+    expect tab.count(css(".chosen-payer")) == 0
+    tab.click(css("[role=option]"))
+    expect tab.texts(css(".chosen-payer")) == ["Paid by bo (bo@example.com)"]
+    tab.type("Who paid", "k")
+    expect tab.count(css(".chosen-payer")) == 0
+    tab.type("Who paid", "kim (kim@example.com)")
+    expect tab.texts(css(".chosen-payer")) == ["Paid by kim (kim@example.com)"]
+
+    // The first closes the list, and the second takes back what was typed.
+    for _ in 0..2 { tab.press("escape") }
+    expect tab.texts(css(".chosen-payer")) == ["Paid by {tab.value("Who paid")}"]
+  })
+}
+
 test "a keeper settles up for someone who has left" with test_tabs {
   play(() => {
     staff = after_three_counts()

@@ -19,6 +19,7 @@ pub view NewRepaymentButton(label: Str, payee_id: Str) {
 view RepaymentDialog(title: Str, payee_id: Str, on.close) {
   live coworkers = Server.repayments.coworkers()
   var search = ""
+  var entered = ""
   live options = @coworkers.map(everyone => possible_payers(everyone, payee_id, @search))
 
   <FormDialog title={title} on.close={on.close()}>
@@ -39,10 +40,16 @@ view RepaymentDialog(title: Str, payee_id: Str, on.close) {
           <combobox.SearchableSelect
             name="payer_id"
             options={@options}
-            on.search={@search = value}
+            on.search={(@search, @entered) = (value, value)}
+            on.change={@entered = value}
+            on.keyup.escape={@entered = value}
             required
           />
         </label>
+        // The field can't wrap, so a long name would hide the address.
+        if @coworkers is some(everyone) and everyone.any(it => it.name == @entered) {
+          <p class="muted chosen-payer">"Paid by {@entered}"</p>
+        }
       </div>
       <MoneyField label="Amount paid" name="amount"/>
       <FormButtons label="Save repayment" on.cancel={on.close()}/>

@@ -22,7 +22,7 @@ view SuppliesScreen(
 
   live columns = [
     data_table.column("details.description", "Supplies", sortable: false, cell_class: "wrap"),
-    data_table.column("buyer", "Bought by", sortable: false),
+    data_table.column("buyer", "Bought by", sortable: false, cell_class: "wrap"),
     data_table.column("at", "Recorded"),
     data_table.column("details.amount", "Amount"),
     data_table.actions_column("Change", width: 96),
