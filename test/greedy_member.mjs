@@ -31,6 +31,22 @@ async function fillAPeriod(keeper, mal, ann) {
   for (const [name, args] of writes(malId, annId)) await mal(name, args);
 }
 
+// Both take the longest name, so each of the full period's rows is sent with that and an address.
+async function shareAName(keeper, mal, ann) {
+  const name = "🫘".repeat(100);
+  for (const member of [mal, ann]) await member("account/rename", { name: { was: (await member("account/me")).name, now: name } });
+  const [malInFull, annInFull] = [0, 1].map((i) => `${name} (person${i}@example.com)`);
+
+  const { purchases } = await ann("history/report", { number: 1 });
+  assert.equal(purchases.filter((purchase) => purchase.buyer === malInFull).length, 500);
+  const { lines } = await mal("balances/statement", { member_id: null });
+  assert.equal(lines.filter((line) => line.text === `Paid back by ${annInFull}`).length, 2501);
+  assert.equal((await ann("purchases/list", { query: { search: malInFull } })).total, 501);
+  assert.equal((await keeper("counts/sheet")).purchases[0].buyer, malInFull);
+  assert.equal((await ann("shopping/next_shopper")).name, malInFull);
+  assert.deepEqual((await ann("repayments/coworkers")).slice(1).map((it) => it.name), [malInFull, annInFull]);
+}
+
 // Expects a call to be answered or refused promptly.
 async function timed(member, name, args) {
   const start = Date.now();
@@ -57,5 +73,6 @@ const callsWith = (text) => [
 await play(async (keeper) => {
   const [mal, ann] = await invite(keeper, 2);
   await fillAPeriod(keeper, mal, ann);
+  await shareAName(keeper, mal, ann);
   for (const [name, args] of longTexts.flatMap(callsWith)) await timed(mal, name, args);
 });
