@@ -1,7 +1,7 @@
 # Notes
 
 ## Open questions
-There are none.
+- **Should a name be allowed to spell out a coworker's address?** Someone can call themselves "Sam (sam.lee@example.com)", and their purchases then read like that Sam's. The app takes this for a name that merely looks alike, and shows it as typed. "Who paid" adds their real address. The alternative is to add it wherever a name has an "@".
 
 ## Rules that always hold
 
@@ -34,7 +34,7 @@ There are none.
 
 ## Other rules
 - People may share a name, and change their own. "Who paid" always shows each as "Sam (sam.lee@example.com)", and its search matches either part.
-- Everywhere else, a person is shown with their address just when someone else in the fund has the same name. Your own account's menu and form, and the People list, are exceptions and don't change. This goes by today's names, also for old entries, and a search of the supplies matches the buyer as shown.
+- Everywhere else, a person is shown with their address just when someone else in the fund has the same name. But your own account's menu and form have just your name, and the People list always has both. This goes by today's names, also for old entries, and a search of the supplies matches the buyer as shown.
 - Names are the same if they differ only in capitals, in spaces at either end, or in the number of spaces between words. Any white space counts as a space, and an accented letter is the same whether it was typed as one character or two.
 - For names, a member who is disabled is still in the fund. Someone who is waiting, was turned away while waiting, or hasn't accepted an invitation isn't.
 - On every screen, a name of up to 100 characters wraps, with its address, and can be read without scrolling sideways. A field has only one line, so whoever is chosen under "Who paid" is spelled out below it.

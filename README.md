@@ -2,10 +2,12 @@
 
 An honor system coffee fund. Coworkers tap a button for each cup, and record the supplies that they buy. Now and then a keeper enters the value of what's left in the cupboard, and what was used is divided among the cups. Everyone sees their balance and a chart of the price, and whoever is furthest behind is asked to shop next. There's also a shopping list, and a way to settle up in cash. NOTES.md has the rules.
 
-Members are shown only their own balance, but that's a courtesy. A determined member can work out a coworker's, by changing their own and watching who is asked to shop.
+Members are shown only their own balance, but that's a courtesy. A determined member can work out a coworker's, by changing their own and watching who is asked to shop. Being asked can also show that you've had a cup, and in a fund of two the office's totals give everything away.
+
+Members can see each other's email addresses, which tell apart people who have the same name. Names that merely look alike aren't detected, such as a "Sam" with a Cyrillic letter or an invisible one, or a name that has a coworker's address typed into it. "Who paid" always ends with each person's real address.
 
 ## Starting it
-It's written in Stet, and needs Node 22.15 or later to try or test.
+It's written in Stet, and needs Node 22.15 or later to try or test. The tests need Chromium too.
 
     ADMIN_EMAIL=you@example.com ADMIN_PASSWORD=… stet run --watch    # then open http://127.0.0.1:8081
     stet prove --thorough && stet test --thorough --scripts          # checks everything
@@ -32,22 +34,27 @@ The proofs rely on Stet's store, which makes one change at a time, and on sign-i
 - A tap adds one cup to your tally in the open period, and none elsewhere (src/cups.stet).
 - A new purchase or repayment moves the right balances by the amount that was entered, and no others (src/purchases.stet and src/repayments.stet).
 - Taking back a cup, or removing a purchase or a repayment, removes the one that was named and no other. Correcting a purchase saves what was entered, in that purchase alone.
+- Changing your name changes no balance, and no cup, purchase, repayment or period (src/account.stet).
 - Your balance is your purchases, less your charges, plus what you've paid coworkers, less what they've paid you. A statement ends at that balance, but its separate lines are only tested (src/balances.stet).
 
-**Proved for a function behind such a call** (src/access.stet, src/changes.stet, src/turns.stet and share/costs.stet). What the call passes to it, and does with its answer, is only tested.
+**Proved for a function behind such a call** (src/access.stet, src/changes.stet, src/directory.stet, src/turns.stet and share/costs.stet). What the call passes to it, and does with its answer, is only tested.
 - All the balances add up to the last count, plus the purchases since, plus any cost that was passed forward.
 - Of those who can use the fund, and have had a cup or are below zero, the one with the lowest balance is asked to shop. A tie goes to the first who is listed. Finding who can use it, and listing them in the order that they joined, is only tested.
 - A period is reported with its saved figures and your charge. The price of a cup is within half a cent of its cost divided by its cups.
 - Someone who isn't a keeper gets only their own balance, charges and statement lines.
 - A member's cup or purchase is accepted, up to their limit for the period. So is a keeper's count, or their correction of the latest one, unless it finds more than could be there. Refusing one from a screen that's out of date is tested.
 - Correcting or removing a purchase changes no closing stock.
+- Two people who are shown with their addresses, as under "Who paid", never get the same text, whatever they call themselves. That relies on no address being shared or having a "(", which is tested.
+- Elsewhere, someone gets their address just when another person in the fund has the same name, so two such members never get the same text. Which names are the same, and who is in the fund, is only tested.
 
 **Checked as it runs:** that only a keeper sets someone else's name, and that the books which a new release starts with are valid. If they aren't, it doesn't start.
 
 **Only tested:**
 - That other allowed actions succeed.
 - That balances, refusals and the next shopper match a plain model, through corrections, removals and people leaving (src/model.tests).
-- That no other reply shows a member someone else's cups or money, beyond what NOTES.md admits (src/access.tests).
+- That no other reply shows a member someone else's cups or money, beyond what's admitted above, and that a visitor, or someone who is waiting or disabled, gets nobody else's name or address (src/access.tests).
+- That each screen names the right person in the right form, and that a repayment goes to whoever was chosen (src/namesakes.tests).
+- That the longest name fits each screen, with its address (src/long_names.tests).
 - Lost replies, crashes, and cups or corrections that race a count (src/races.tests). Each race is tried in about ten orders, and `stet test --for 1m src/races.tests` tries hundreds.
 - Accounts and roles, the shopping list, and all that the page does, including where each link leads (src/navigation.tests).
 - Five years of counts for 40 people on the built server, with taps and a correction racing the counts (test/busy_office.mjs).
