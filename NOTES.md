@@ -1,7 +1,7 @@
 # Notes
 
 ## Open questions
-- **Should a name be allowed to spell out a coworker's address?** Someone can call themselves "Sam (sam.lee@example.com)", and their purchases then read like that Sam's. The app takes this for a name that merely looks alike, and shows it as typed. "Who paid" adds their real address. The alternative is to add it wherever a name has an "@".
+- **Should a keeper be able to move old stock from "Everything else" into an item?** Beans that were bought without packs stay under "Everything else" until they're used up, even beside a row for Beans, so the keeper has to tell the old bags from the new. Only a purchase in the open or the latest counted period can still be given packs.
 
 ## Rules that always hold
 
@@ -10,7 +10,7 @@
 |-|-|
 | A visitor | Sign in, or create an account |
 | Someone who is waiting to be let in | Change their own name and password. They see nothing of the fund |
-| A member | Record their own cups and purchases, and money that they were paid. Use the shopping list. See their own cups and balance, the name and email address of everyone in the fund, everyone's purchases, each period's totals and price, and who shops next |
+| A member | Record their own cups and purchases, and money that they were paid. Use the shopping list. See their own cups and balance, the name and email address of everyone in the fund, everyone's purchases, each period's items, totals and price, and who shops next |
 | A keeper | Also count the cupboard, correct anyone's purchase, record a repayment between any two people, see everyone's balance and number of cups, and let in, invite or disable members |
 | An admin | Also give out roles |
 
@@ -21,34 +21,47 @@
 4. You pay for your share of the cups, to within a cent. Nobody is paid for drinking, charged without drinking, or charged twice for a period.
 5. No money is made or lost. All the balances add up to the last count, plus what's been bought since, plus any cost that was passed forward.
 
+### The packs
+6. Every period's closing stock is exactly "Everything else" plus the packs left, valued oldest used first, also after any correction.
+7. No item is counted at more packs or more value than it started with plus what was bought. If none was used, it adds nothing to the cost.
+
 ### The record
-6. Every cup lands in exactly one period, even if it's recorded while the keeper saves a count. It never moves to another.
-7. Nobody can record or take back a cup for you, or record a purchase on your account.
-8. Only a keeper can save or correct a count.
-9. Once a period is counted, its cups and repayments are final. Its purchases, count and charges are final once the next one is counted.
+8. Every cup lands in exactly one period, even if it's recorded while the keeper saves a count. It never moves to another.
+9. Nobody can record or take back a cup for you, or record a purchase on your account.
+10. Only a keeper can save or correct a count.
+11. Once a period is counted, its cups and repayments are final. Its purchases, count and charges are final once the next one is counted.
 
 ### Names
-10. No two choices under "Who paid" read the same, and a repayment credits the person who was chosen.
-11. A visitor, or someone who is waiting or disabled, is shown nobody else's name or address.
-12. Changing a name never changes a balance, or whose an entry is.
+12. No two choices under "Who paid" read the same, and a repayment credits the person who was chosen.
+13. A visitor, or someone who is waiting or disabled, is shown nobody else's name or address.
+14. Changing a name never changes a balance, or whose an entry is.
 
 ## Other rules
 - People may share a name, and change their own. "Who paid" always shows each as "Sam (sam.lee@example.com)", and its search matches either part.
 - Everywhere else, a person is shown with their address just when someone else in the fund has the same name. But your own account's menu and form have just your name, and the People list always has both. This goes by today's names, also for old entries, and a search of the supplies matches the buyer as shown.
 - Names are the same if they differ only in capitals, in spaces at either end, or in the number of spaces between words. Any white space counts as a space, and an accented letter is the same whether it was typed as one character or two.
+- A name may spell out a coworker's address, and is shown as typed.
 - For names, a member who is disabled is still in the fund. Someone who is waiting, was turned away while waiting, or hasn't accepted an invitation isn't.
 - On every screen, a name of up to 100 characters wraps, with its address, and can be read without scrolling sideways. A field has only one line, so whoever is chosen under "Who paid" is spelled out below it.
 - A list or a statement that names people can take two seconds to show what someone else has just changed.
 - Balances are private as a courtesy, and aren't a secret. Members are shown only their own, but the next shopper changes as soon as a balance does.
 - The first period opens with an empty cupboard. Whoever paid for what's already there records it as a purchase.
-- A count above the opening stock plus purchases is refused.
+- A purchase may have from 1 to 999 whole packs, and its amount is still the total paid. Every list of purchases shows the packs, and so does a statement.
+- With packs, a purchase's description names an item, and descriptions match as names do. The form suggests the open period's items. A purchase without packs belongs to "Everything else", whatever it's called, and so does all that was saved before there were packs.
+- A period's items are those left at the count before it, or bought in it. Each is spelled as in its newest purchase with packs up to that period. They're listed alphabetically, ignoring capitals and accents, with "Pods 2" before "Pods 10".
+- Any change that would give a period over 100 items is refused. That includes a correction of the last count that would bring an item back into the open period.
+- A count gives each item's packs left, with up to two decimals, from 0 to the packs left last time plus those bought since. "Everything else" is in dollars, up to its value last time plus its purchases since. It isn't asked for if there are items and it could only be $0.00, and it's the whole count if there are none. A blank row is refused, and each refusal names its row.
+- The oldest packs are used first, in the order that purchases were recorded, across periods. What's left of a purchase is worth its amount, times its packs left, divided by its packs, to the nearest cent, with a half going up.
+- Whoever may correct a purchase may add, change or clear its packs, and it keeps its place in the order.
+- When a counted purchase is corrected or removed, what the keeper entered stays, and the packs are valued afresh. The closing stock, the charges and the next opening stock follow. That's refused if any row would then hold more than could be there. An item that's new to the period has 0 left, until the count is corrected.
+- A period's page shows each item's packs at the start, bought, used and left, the cost of those used, and the value of those left. "Everything else" shows dollars only, and is left out when it wasn't asked for.
 - Only the latest counted period can be corrected, and a forgotten purchase goes in the open one.
 - Only the drinker can take back a cup, since this is an honor system.
-- Only a change to a counted period's figures leaves a trace.
+- Only a change to a counted period's figures leaves a trace. Its packs are among them, and so is which item they belong to, but not how that's spelled.
 - A cup, a purchase or a repayment belongs to the period that's open when the server saves it. Nothing can be backdated.
 - A purchase raises your balance at once. Cups lower it at the next count, and until then are shown as an estimate at the latest price.
 - Spare cents go to the shares that lost most by rounding down, and in a tie to whoever drank first in that period. The price that's shown is rounded to a cent, and charges aren't worked out from it.
-- A count is refused if a purchase has been added, removed or given a new amount since the keeper saw them, or if the opening stock or the cost that was passed forward has changed. New cups never hold it up. If another keeper counts first, the figure that was typed is cleared.
+- A count is refused if a purchase has been added, removed or given a new amount, packs or item since the keeper saw them. That covers the open period's purchases, and earlier ones that have packs left. It's also refused if any row of the last count, the opening stock or the cost that was passed forward has changed. New cups and new spellings never hold it up. What was typed stays, unless another keeper counted first.
 - A tap is ignored while the one before it is being saved. If the page says that a tap may not have been saved, the next tap on that screen is another try of the same cup, even hours later, and the page says so.
 - The next shopper has the lowest balance, even if that's above zero. A tie goes to whoever joined first. People who have never recorded a cup and owe nothing aren't asked, and nor is anyone who can't use the fund any more.
 - A repayment is recorded by the person who got the money, since it lowers their balance, or by a keeper.
