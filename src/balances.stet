@@ -96,7 +96,9 @@ fn lines_of(db: State, names: Directory, entries: [Entry]) -> List<Line> {
 
 fn describe(names: Directory, entry: Entry) -> Text {
   match entry.reason {
-    :purchase(description) => "Bought: {description}"
+    :purchase(description, none) => "Bought: {description}"
+    :purchase(description, some(packs)) =>
+      "Bought: {description} ({packs.with_noun("pack", "packs")})"
     :cups(count) => "{count.with_noun("cup", "cups")} in period {entry.period}"
     :paid(payee_id) => "Paid {names.of(payee_id)}"
     :was_paid(payer_id, _) => "Paid back by {names.of(payer_id)}"

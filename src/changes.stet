@@ -35,6 +35,7 @@ pub fn State.add_purchase(
   edit tx: saved_state.Tx,
   description: Description,
   amount: Payment,
+  packs: Packs?,
 ) {
   claim if succeeds and old @is_valid() { @is_valid() }
   spec recorded = old @purchases.rows_with(it => it.buyer, (@open_period(), tx.user_id)).size()
@@ -47,6 +48,7 @@ pub fn State.add_purchase(
     buyer_id: buyer.id,
     description,
     amount,
+    packs,
     period: @open_period(),
     at: tx.now,
   }
@@ -61,16 +63,17 @@ pub fn State.correct_purchase(
   id: Str,
   description: Description,
   amount: Payment,
+  packs: Packs?,
 ) {
   claim if succeeds and old @is_valid() { @is_valid() }
   claim every number: Int { @closing_stock(number) == old @closing_stock(number) }
   claim if succeeds {
     old @purchases.row(id) is some(was)
-      and @purchases.row(id) == Purchase { ..was, description, amount }
+      and @purchases.row(id) == Purchase { ..was, description, amount, packs }
   }
 
   purchase = @purchase_to_change(actor(tx), id)
-  @purchases.put(id, Purchase { ..purchase, description, amount })
+  @purchases.put(id, Purchase { ..purchase, description, amount, packs })
   @recalculate(tx, purchase.period)
   proof if (old self).is_valid() { stays_valid(old self, self) }
 }

@@ -15,7 +15,7 @@ fn State.purchase_entries(self) -> List<Entry> {
   @purchases.all().values().map(purchase => Entry {
     member_id: purchase.buyer_id,
     amount: purchase.amount,
-    reason: :purchase(purchase.description),
+    reason: :purchase(purchase.description, purchase.packs),
     period: purchase.period,
     at: purchase.at,
   })

@@ -1,8 +1,9 @@
 // Balances aren't saved. They're added up from the entries, so they can't drift from them.
 import ../share/money { Money }
+import ../share/stock { Packs }
 
 pub type Reason =
-  | purchase(description: Text)
+  | purchase(description: Text, packs: Packs?)
   | cups(count: Int)
   | paid(payee_id: Text)
   | was_paid(payer_id: Text, repayment_id: Text)

@@ -5,18 +5,19 @@ import text_search
 import extra/data_table { Query, ServerPage }
 import server/backend { Request, Tx, User }
 import ../share/money { Payment }
+import ../share/stock { Packs }
 import ./directory { Directory, read_with_names }
 import ./state { Member, Purchase, State, viewer }
 
 pub type Description = state.Description
 
 // What a buyer enters.
-pub data Details { description: Description, amount: Payment }
+pub data Details { description: Description, amount: Payment, packs: Packs? = none }
 
 pub Details is fields.Fields
 
 fn Details.new(purchase: Purchase) -> Details {
-  Details { description: purchase.description, amount: purchase.amount }
+  Details { description: purchase.description, amount: purchase.amount, packs: purchase.packs }
 }
 
 pub data ListedPurchase {
@@ -89,7 +90,7 @@ export mutation add(edit db: State, edit tx: Tx, details: Details) {
     db.balance_in_cents(id) == (old db).balance_in_cents(id) + credit
   }
 
-  db.add_purchase(edit tx, details.description, details.amount)
+  db.add_purchase(edit tx, details.description, details.amount, details.packs)
 }
 
 export mutation correct(
@@ -106,8 +107,13 @@ export mutation correct(
         (old db).saved_purchase(id) is some(was)
           and was.description == shown.description
           and was.amount == shown.amount
-          and db.saved_purchase(id)
-            == Purchase { ..was, description: entered.description, amount: entered.amount }
+          and was.packs == shown.packs
+          and db.saved_purchase(id) == Purchase {
+            ..was,
+            description: entered.description,
+            amount: entered.amount,
+            packs: entered.packs,
+          }
       }
     }
   }
@@ -117,7 +123,7 @@ export mutation correct(
   }
 
   details = change.over(Details(db.purchase_to_change(viewer(user), id)))
-  db.correct_purchase(tx, id, details.description, details.amount)
+  db.correct_purchase(tx, id, details.description, details.amount, details.packs)
   details
 }
 

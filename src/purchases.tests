@@ -9,6 +9,10 @@ pub fn buy(buyer: TestClient, amount: Payment, description: Description = "Beans
   buyer.send(Server.purchases.add(Details { description, amount }))
 }
 
+pub fn buy_packs(buyer: TestClient, packs: Packs, description: Description, amount: Payment) {
+  buyer.send(Server.purchases.add(Details { description, amount, packs }))
+}
+
 pub fn newest_purchase(reader: TestClient) -> ListedPurchase {
   copy reader.send(Server.purchases.list(Query {})).rows[0]
 }
@@ -91,5 +95,43 @@ test "a purchase can't be changed from a screen that's out of date" {
     expect ann.send(Server.purchases.correct(id, late)) fails e and e.code == "changed_elsewhere"
     expect ann.send(Server.purchases.remove(id, Seen.of(details))) fails e
       and e.code == "changed_elsewhere"
+  })
+}
+
+// ## Packs
+
+test "a purchase has from 1 to 999 whole packs, which can be changed or cleared" with test_tabs {
+  play(() => {
+    tab = member("ann").open_tab("/supplies")
+    tab.click("Record a purchase")
+    tab.type("What it is", "Beans")
+    tab.type("Amount paid", "20")
+    for packs in ["0", "1.5", "1000", "1,000"] {
+      tab.type("Packs", packs)
+      tab.click("Save purchase")
+      expect tab.attribute("Packs", "aria-invalid") == "true"
+      expect tab.has_text(css("main"), "Nothing has been bought yet.")
+    }
+
+    tab.type("Packs", "999")
+    tab.click("Save purchase")
+    expect column(tab, 1) == ["Beans (999 packs)"]
+    for (packs, shown) in [("", "Beans"), ("1", "Beans (1 pack)")] {
+      tab.click("Correct Beans")
+      tab.type("Packs", packs)
+      tab.click("Save correction")
+      expect column(tab, 1) == [shown] and column(tab, 4) == ["$20.00"]
+    }
+  })
+}
+
+test "a period's purchases and a statement show the packs" with test_tabs {
+  play(() => {
+    kim = keeper("kim")
+    buy_packs(kim, 2, "Beans", 20)
+    tab = kim.open_tab("/count")
+    expect tab.texts(css(".purchases li")) == ["Beans (2 packs) kim, Mar 1 $20.00"]
+    tab.click("Balance")
+    expect column(tab, 1) == ["Bought: Beans (2 packs)"] and column(tab, 3) == ["+$20.00"]
   })
 }

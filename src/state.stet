@@ -15,6 +15,7 @@ import server/saved_state
 import server/store
 import ../share/costs { Books, Costs }
 import ../share/money { Money, Payment, Value }
+import ../share/stock { Packs }
 import ./ledger { Entry }
 import ./period { Period, Signature }
 import ./proofs/sums
@@ -41,10 +42,12 @@ pub CupIndexes is store.Indexes<Text, Cup> {
 pub type Description = Text
   where not it.is_blank() and it.char_count() <= 80, "Say what it is, in up to 80 characters."
 
+// With packs, its description names an item. Without, it belongs to "Everything else".
 pub data Purchase {
   buyer_id: Text,
   description: Description,
   amount: Payment,
+  packs: Packs? = none,
   period: Int,
   at: Moment,
 }

@@ -95,4 +95,14 @@ view PurchaseFields(edit details: Draft<Details>) {
     autofocus
   />
   <MoneyField label="Amount paid" value={edit @details.amount}/>
+  <Field
+    label="Packs"
+    inputmode="numeric"
+    placeholder="Optional"
+    autocomplete="off"
+    value={edit @details.packs}
+  />
+  <p class="muted">
+    "With packs, the keeper can just count what's left. The amount is for all of them."
+  </p>
 }

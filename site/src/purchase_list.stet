@@ -1,6 +1,6 @@
 // One period's purchases.
 import locale
-import ../../src/purchases { ListedPurchase }
+import ../../src/purchases { Details, ListedPurchase }
 import ./amounts { money_text }
 import ./purchase_forms { PurchaseButtons }
 
@@ -10,7 +10,7 @@ pub view PurchaseList(listed: List<ListedPurchase>) {
     for purchase in listed {
       <li>
         <div>
-          {purchase.details.description}
+          <WhatWasBought details={purchase.details}/>
           <small>"{purchase.buyer}, {locale.moment_date(purchase.at, :month_and_day)}"</small>
         </div>
         <span class="number">{money_text(purchase.details.amount)}</span>
@@ -18,4 +18,11 @@ pub view PurchaseList(listed: List<ListedPurchase>) {
       </li>
     }
   </ul>
+}
+
+pub view WhatWasBought(details: Details) {
+  {details.description}
+  if details.packs is some(packs) {
+    <span class="muted">" ({packs.with_noun("pack", "packs")})"</span>
+  }
 }

@@ -5,6 +5,7 @@ import ../../src/purchases { ListedPurchase }
 import ./amounts { money_text }
 import ./layout { Shell }
 import ./purchase_forms { NewPurchaseButton, PurchaseButtons }
+import ./purchase_list { WhatWasBought }
 
 view SuppliesScreen(
   edit search: Text = "",
@@ -60,7 +61,7 @@ view SuppliesScreen(
 
 view PurchaseCell(purchase: ListedPurchase, field: Text) {
   match field {
-    "details.description" => "{purchase.details.description}"
+    "details.description" => <WhatWasBought details={purchase.details}/>
     "buyer" => "{purchase.buyer}"
     "at" => "{locale.moment_date(purchase.at)}"
     "details.amount" => "{money_text(purchase.details.amount)}"
