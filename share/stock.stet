@@ -68,3 +68,68 @@ pub fn Item.counted(self, left: Quantity) -> Item? {
 pub fn Item.leftovers(self) -> List<Lot> {
   @lots.filter(lot => lot.left > 0).map(lot => Lot { ..lot, is_new: false, had: lot.left, left: 0 })
 }
+
+// ## The whole cupboard
+
+// What a keeper enters. None is a blank, and `other` is "Everything else".
+pub data Count { rows: List<Row> = [], other: Value? = none }
+pub data Row { key item_id: Text, left: Quantity? }
+
+// Why a count doesn't fit.
+pub type Misfit = item(position: Int) | other_is_blank | too_much_other | extra_rows
+
+// What a period had to use, and what was left of it. Nothing is left until it has been counted.
+pub data Cupboard { items: List<Item>, other_had: Value, other_left: Value = 0 }
+  where other_left <= other_had
+
+pub fn Cupboard.value_had(self) -> Value {
+  Money.units(@other_had.units + @items.sum(item => item.value_had().units))
+}
+
+pub fn Cupboard.value_left(self) -> Value {
+  Money.units(@other_left.units + @items.sum(item => item.value_left().units))
+}
+
+pub fn Cupboard.asks_for_other(self) -> Bool { @items.is_empty() or @other_had > 0 }
+
+pub fn Count.left_of(self, item_id: Str) -> Quantity? {
+  (try @rows.first_where(row => row.item_id == item_id)).left
+}
+
+pub fn Cupboard.counted(self, count: Count) -> Cupboard {
+  var items = List<Item>()
+  for position, item in @items {
+    left = count.left_of(item.id) else fail Misfit.item(position)
+    items.push(item.counted(left) else fail Misfit.item(position))
+  }
+
+  if count.rows.size > items.size { fail Misfit.extra_rows }
+  if count.other is none and @asks_for_other() { fail Misfit.other_is_blank }
+  other_left = count.other else 0
+  if other_left > @other_had { fail Misfit.too_much_other }
+  Cupboard { items, other_had: @other_had, other_left }
+}
+
+// Counts the cupboard as `earlier` was counted, before its purchases changed. Returns none if a row
+// would hold more than could be there.
+pub fn Cupboard.counted_as(self, earlier: Cupboard) -> Cupboard? {
+  has_lost_packs =
+    earlier.items.any(was => was.left() > 0 and not @items.any(it => it.id == was.id))
+  if has_lost_packs or earlier.other_left > @other_had { return none }
+  var items = List<Item>()
+  for item in @items {
+    // An item that's new to the period has none left.
+    left = earlier.items.first_where(was => was.id == item.id)?.left() else 0
+    items.push(try item.counted(left))
+  }
+
+  Cupboard { items, other_had: @other_had, other_left: earlier.other_left }
+}
+
+// What the keeper entered.
+pub fn Cupboard.count(self) -> Count {
+  Count {
+    rows: @items.map(item => Row { item_id: item.id, left: item.left() }),
+    other: if @asks_for_other() { @other_left } else { none },
+  }
+}

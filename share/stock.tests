@@ -41,3 +41,45 @@ test "a count in between doesn't change what the packs are worth later" (
   left = Quantity.units(second % (next.had().units + 1))
   expect next.counted(left)?.value_left() == item.counted(left)?.value_left()
 }
+
+// ## The whole cupboard
+
+fn beans_and(other_had: Value) -> Cupboard {
+  Cupboard { items: [bought([(2, 20), (3, 36)])], other_had }
+}
+
+fn beans_left(left: Quantity?, other: Value? = none) -> Count {
+  Count { rows: [Row { item_id: "beans", left }], other }
+}
+
+test "the closing stock is the sum of the rows" {
+  counted = beans_and(4).counted(beans_left(3.5, other: 3))
+  expect counted.value_left() == 44 and counted.count() == beans_left(3.5, other: 3)
+  expect beans_and(0).counted(beans_left(3.5)).value_left() == 41
+}
+
+test "a count has one row for each item, and none is blank or too much" {
+  expect beans_and(0).counted(each(Count {}, beans_left(none), beans_left(5.01))) fails :item(0)
+  expect beans_and(4).counted(beans_left(1)) fails :other_is_blank
+  expect beans_and(4).counted(beans_left(1, other: 4.01)) fails :too_much_other
+  expect Cupboard { items: [], other_had: 0 }.counted(Count {}) fails :other_is_blank
+
+  extra = Row { item_id: each("beans", "tea"), left: 1 }
+  expect beans_and(0).counted(Count { rows: beans_left(1).rows + [extra] }) fails :extra_rows
+}
+
+test "when the purchases change, what was entered stays, if it still fits" {
+  earlier = beans_and(4).counted(beans_left(3.5, other: 3))
+  tea = Item { ..bought([(1, 5)]), id: "tea" }
+  cheaper = Cupboard { items: [bought([(2, 20), (3, 30)]), tea], other_had: 3 }
+  expect cheaper.counted_as(earlier) is some(now)
+    and now.items.map(it => it.left()) == [3.5, 0]
+    and now.value_left() == 38
+
+  too_little = each(
+    Cupboard { ..cheaper, other_had: 2.99 },
+    Cupboard { ..cheaper, items: [bought([(3, 30)])] },
+    Cupboard { ..cheaper, items: [tea] },
+  )
+  expect too_little.counted_as(earlier) is none
+}
