@@ -96,6 +96,32 @@ pub fn Count.left_of(self, item_id: Str) -> Quantity? {
   (try @rows.first_where(row => row.item_id == item_id)).left
 }
 
+// No row is blank or left over, and each is from zero to what could be there.
+pub spec fn Cupboard.fits(self, count: Count) -> Bool {
+  count.rows.size <= @items.size
+    and (every item in @items {
+      count.left_of(item.id) is some(left)
+        and 0 <= left.units <= item.lots.sum(lot => lot.had.units)
+    })
+    and if count.other is some(other) {
+      other <= @other_had
+    } else {
+      @other_had == 0 and not @items.is_empty()
+    }
+}
+
+// Each row has what was entered.
+pub spec fn Cupboard.holds(self, count: Count) -> Bool {
+  @other_left == (count.other else 0) and every item in @items {
+    count.left_of(item.id)?.units == item.lots.sum(lot => lot.left.units)
+  }
+}
+
+pub spec fn Cupboard.hundredths_left(self, item_id: Str) -> Int {
+  item = @items.first_where(it => it.id == item_id) else return 0
+  item.lots.sum(lot => lot.left.units)
+}
+
 pub fn Cupboard.counted(self, count: Count) -> Cupboard {
   var items = List<Item>()
   for position, item in @items {
@@ -132,4 +158,18 @@ pub fn Cupboard.count(self) -> Count {
     rows: @items.map(item => Row { item_id: item.id, left: item.left() }),
     other: if @asks_for_other() { @other_left } else { none },
   }
+}
+
+// `names` has each item's spelling, by its id.
+pub data NamedCupboard { cupboard: Cupboard, names: Map<Text, Text> }
+
+// Gives 3.5 and 2, and not 3.50 and 2.00.
+pub fn quantity_text(quantity: Quantity) -> Text {
+  text = quantity.text()
+  Text(text.strip_suffix(".00") else text.strip_suffix("0") else text)
+}
+
+// What a keeper is told when an item's row is refused.
+pub fn Item.refusal(self, name: Str) -> Text {
+  "Enter the packs of {name.trim()} that are left, from 0 to {quantity_text(@had())}, with up to two decimals."
 }

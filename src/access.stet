@@ -94,6 +94,24 @@ fn State.repayment_to_remove(self, member: Member, id: Str) -> Repayment {
 // What the open period has to account for so far.
 pub fn State.open_books(self, _member: Member) -> Books { @books_of(@open_period()) }
 
+// What the open period has to use so far.
+pub fn State.open_cupboard(self, _member: Member) -> NamedCupboard {
+  @with_names(@cupboard_of(@open_period()))
+}
+
+pub fn State.counted_cupboard(self, _member: Member, number: Int) -> NamedCupboard {
+  @with_names(@counted_period(number).cupboard())
+}
+
+fn State.with_names(self, take cupboard: Cupboard) -> NamedCupboard {
+  names = Map.of(cupboard.items, item => (item.id, @item_name(item)))
+  NamedCupboard { cupboard, names }
+}
+
+fn State.counted_period(self, number: Int) -> Period {
+  @periods.get(number) else fail calls.not_found("That period hasn't been counted.")
+}
+
 // A period, with only the shares that one member may see. `cups` is the whole office's.
 pub data VisiblePeriod {
   number: Int,
@@ -119,7 +137,7 @@ pub fn State.visible_period(self, member: Member, number: Int) -> VisiblePeriod 
       }
   }
 
-  saved = @periods.get(number) else fail calls.not_found("That period hasn't been counted.")
+  saved = @counted_period(number)
   VisiblePeriod {
     number,
     costs: saved.costs,

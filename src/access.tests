@@ -4,7 +4,7 @@ import server/scenarios { TestClient, anonymous }
 import server/two_worlds
 import ./account { UserName, joined, signed_in }
 import ./balances
-import ./counts { count, seen_by }
+import ./counts { count, seen_by, worth }
 import ./cups { drink, newest_cup_id }
 import ./main { play }
 import ./people { id_of, invited, member }
@@ -124,7 +124,7 @@ test "a member can't tell how much one coworker has paid another" with scenarios
 fn try_hard_writes(outsider: TestClient, outsider_id: Str) {
   admin = signed_in("admin")
   outsider.send(Server.repayments.add(outsider_id, id_of(admin, "admin"), 1))
-  _ = outsider.post_call(Server.counts.save(seen_by(admin), 0))
+  _ = outsider.post_call(Server.counts.save(seen_by(admin), worth(0)))
 }
 
 // List what a lower role may use after `except`, so that a route that's added later is refused too.

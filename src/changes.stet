@@ -66,7 +66,7 @@ pub fn State.correct_purchase(
   packs: Packs?,
 ) {
   claim if succeeds and old @is_valid() { @is_valid() }
-  claim every number: Int { @closing_stock(number) == old @closing_stock(number) }
+  claim every number: Int { @has_same_count(old self, number) }
   claim if succeeds {
     old @purchases.row(id) is some(was)
       and @purchases.row(id) == Purchase { ..was, description, amount, packs }
@@ -74,18 +74,18 @@ pub fn State.correct_purchase(
 
   purchase = @purchase_to_change(actor(tx), id)
   @purchases.put(id, Purchase { ..purchase, description, amount, packs })
-  @recalculate(tx, purchase.period)
+  @revalue(tx, purchase)
   proof if (old self).is_valid() { stays_valid(old self, self) }
 }
 
 pub fn State.remove_purchase(edit self, tx: saved_state.Tx, id: Str) {
   claim if succeeds and old @is_valid() { @is_valid() }
-  claim every number: Int { @closing_stock(number) == old @closing_stock(number) }
+  claim every number: Int { @has_same_count(old self, number) }
   claim if succeeds { @purchases.row(id) is none }
 
   purchase = @purchase_to_change(actor(tx), id)
   @purchases.remove(id)
-  @recalculate(tx, purchase.period)
+  @revalue(tx, purchase)
   proof if (old self).is_valid() { stays_valid(old self, self) }
 }
 
@@ -135,26 +135,25 @@ pub fn State.remove_need(edit self, tx: saved_state.Tx, id: Str) {
 
 // Closes the open period, and so opens the next. The store makes one change at a time, so a cup
 // that's recorded meanwhile is either among these, or is saved afterward with the next number.
-pub fn State.save_count(edit self, tx: saved_state.Tx, closing: Value) {
+pub fn State.save_count(edit self, tx: saved_state.Tx, count: Count) {
   claim if succeeds and old @is_valid() { @is_valid() }
 
-  // A keeper's count is only refused if it finds too much.
-  claim succeeds == (is_by_keeper(tx) and closing.units <= old @cents_available(@open_period()))
+  // A keeper's count is only refused if a row is blank, or finds too much.
+  claim succeeds == (is_by_keeper(tx) and old @cupboard_of(@open_period()).fits(count))
 
   actor(tx).check_may_count()
   number = @open_period()
   counted = Signature { keeper_id: tx.user_id, at: tx.now }
-  @periods.insert(number, period.settle(@costs_of(number, closing), @drinkers_in(number), counted))
+  @periods.insert(number, @settled(number, @cupboard_after(number, count), counted))
   proof if (old self).is_valid() { stays_valid(old self, self) }
 }
 
-pub fn State.correct_count(edit self, tx: saved_state.Tx, number: Int, closing: Value) {
+pub fn State.correct_count(edit self, tx: saved_state.Tx, number: Int, count: Count) {
   claim if succeeds and old @is_valid() { @is_valid() }
 
   // A keeper can correct the latest count to anything that could have been there.
   spec is_latest = number == old @periods.size() and old @closing_stock(number) is not none
-  claim succeeds
-    == (is_by_keeper(tx) and is_latest and closing.units <= old @cents_available(number))
+  claim succeeds == (is_by_keeper(tx) and is_latest and old @cupboard_of(number).fits(count))
 
   keeper = actor(tx)
   keeper.check_may_count()
@@ -162,24 +161,48 @@ pub fn State.correct_count(edit self, tx: saved_state.Tx, number: Int, closing: 
     fail calls.invalid("The cupboard has been counted again since, so that count is final.")
   }
 
-  @recalculate(tx, number, new_closing: closing)
+  @recalculate(tx, number, @cupboard_after(number, count))
   proof if (old self).is_valid() { stays_valid(old self, self) }
 }
 
-// If a period has been counted, this works out its charges again, for the same cups.
-fn State.recalculate(edit self, tx: saved_state.Tx, number: Int, new_closing: Value? = none) {
-  if number == @open_period() { return }
-  saved = @periods.get(number) else fail calls.not_found("That period hasn't been counted.")
-  new_costs = @costs_of(number, new_closing else saved.costs.closing)
-  if new_costs == saved.costs { return }
+// If a purchase that has just changed had been counted, this values its period's count afresh. Only
+// the row that it was in can have shrunk.
+fn State.revalue(edit self, tx: saved_state.Tx, was: Purchase) {
+  if was.period == @open_period() { return }
+  row = if was.packs is none { "Everything else" } else { was.description.trim() }
+  cupboard = @cupboard_of(was.period).counted_as(@counted_period(was.period).cupboard())
+    else fail calls.invalid("{row}: {finds_too_much}")
 
-  var mended = period.settle(new_costs, @drinkers_in(number), saved.counted)
+  @recalculate(tx, was.period, cupboard)
+}
+
+// Works out a counted period's charges again, for the same cups.
+fn State.recalculate(edit self, tx: saved_state.Tx, number: Int, cupboard: Cupboard) {
+  saved = @counted_period(number)
+  var mended = @settled(number, cupboard, saved.counted)
+  if mended.costs == saved.costs and cupboard == saved.cupboard() { return }
+
   mended.corrected = Signature { keeper_id: tx.user_id, at: tx.now }
   @periods.put(number, mended)
 }
 
-fn State.costs_of(self, number: Int, closing: Value) -> Costs {
-  @books_of(number).close(closing) else fail calls.invalid(
-    "A count can't find more than the count before it plus the purchases in between. Look for a missing purchase, or a mistake in a count."
-  )
+fn State.settled(self, number: Int, cupboard: Cupboard, counted: Signature) -> Period {
+  figures = @books_of(number).close(cupboard.value_left())
+    else panic("no row finds too much, so nor does their sum")
+  Period { ..period.settle(figures, @drinkers_in(number), counted), stock: Frozen.of(cupboard) }
+}
+
+const finds_too_much = "A count can't find more than the count before it plus the purchases in between. Look for a missing purchase, or a mistake in a count."
+
+fn State.cupboard_after(self, number: Int, count: Count) -> Cupboard {
+  cupboard = @cupboard_of(number)
+  cupboard.counted(count) catch misfit {
+    fail calls.invalid(match misfit {
+      :item(position) => cupboard.items[position].refusal(@item_name(cupboard.items[position]))
+      :other_is_blank => "Everything else: Enter the value of what's left."
+      :too_much_other if cupboard.items.is_empty() => finds_too_much
+      :too_much_other => "Everything else: {finds_too_much}"
+      :extra_rows => "A count has just one row for each of the period's items."
+    })
+  }
 }

@@ -1,29 +1,59 @@
 // A keeper's counts of the cupboard.
 import calls { Edit, Seen }
+import codec
+import sha256
 import server/backend { Request, Tx, User }
 import ../share/costs { Books }
-import ../share/money { Payment, Value }
+import ../share/money { Payment }
+import ../share/stock { Count, Cupboard, NamedCupboard }
 import ./directory { read_with_names }
 import ./purchases { ListedPurchase }
 import ./state { Member, State, viewer }
 
 // What a count depends on. It has each purchase's id and amount, since one purchase can take
-// another's place and leave the total as it was.
-pub data Basis { books: Books, amounts: List<(Text, Payment)> }
+// another's place and leave the total as it was. It has only a digest of the packs, since the page
+// sends it back, and a busy period's wouldn't fit in a request.
+pub data Basis { books: Books, amounts: List<(Text, Payment)>, packs_digest: Text }
 
 fn Basis.new(db: State, member: Member) -> Basis {
   books = db.open_books(member)
   amounts = db.purchases_in(member, books.number).map(((id, purchase)) => (id, purchase.amount))
-  Basis { books, amounts }
+  last = if books.number > 1 {
+    db.counted_cupboard(member, books.number - 1).cupboard.count()
+  } else {
+    Count {}
+  }
+
+  Basis { books, amounts, packs_digest: digest_of(last, db.open_cupboard(member).cupboard) }
 }
 
-pub data CountSheet { basis: Basis, cups: Int, purchases: List<ListedPurchase> }
+// Neither has an item's spelling, so mending that doesn't hold up a count. An id has no newline.
+fn digest_of(last: Count, cupboard: Cupboard) -> Text {
+  var hash = sha256.Sha256()
+  for row in last.rows { hash.add("row {row.left else 0} {row.item_id}\n") }
+  for item in cupboard.items {
+    hash.add("item {item.id}\n")
+    for lot in item.lots {
+      hash.add("lot {lot.purchase_id} {lot.amount} {lot.packs} {lot.had}\n")
+    }
+  }
+
+  codec.hex(hash.digest())
+}
+
+pub data CountSheet {
+  basis: Basis,
+  stock: NamedCupboard,
+  cups: Int,
+  purchases: List<ListedPurchase>,
+}
 
 export query sheet(user: User, request: Request) -> CountSheet {
   member = viewer(user)
   member.check_may_count()
   read_with_names(request, member, (db, names) => CountSheet {
     basis: Basis(db, member),
+    stock: db.open_cupboard(member),
     cups: db.office_open_cups(member),
     purchases: purchases.listed_in(db, names, member, db.open_period()),
   })
@@ -32,10 +62,11 @@ export query sheet(user: User, request: Request) -> CountSheet {
 // The keeper has to have seen the books as they are, or else two keepers could each close a period
 // with one count, or a count could miss what has just been put in the cupboard. The cups aren't
 // part of that, so a busy coffee machine can't hold up a count.
-export mutation save(user: User, edit db: State, edit tx: Tx, seen: Seen<Basis>, closing: Value) {
+export mutation save(user: User, edit db: State, edit tx: Tx, seen: Seen<Basis>, count: Count) {
   // What the keeper entered is saved, for the period that they were counting.
   claim if succeeds {
-    db.closing_stock(seen.value.books.number) == closing
+    db.saved_cupboard(seen.value.books.number) is some(saved)
+      and saved.holds(count)
       and db.open_period() == seen.value.books.number + 1
   }
 
@@ -49,7 +80,7 @@ export mutation save(user: User, edit db: State, edit tx: Tx, seen: Seen<Basis>,
   }
 
   seen.check_unchanged(basis, message: reason)
-  db.save_count(tx, closing)
+  db.save_count(tx, count)
 }
 
 export mutation correct(
@@ -57,14 +88,16 @@ export mutation correct(
   edit db: State,
   edit tx: Tx,
   number: Int,
-  change: Edit<Value>,
-) -> Value {
+  change: Edit<Count>,
+) -> Count {
   // What the keeper entered is saved, and only in place of the count that they saw.
-  claim every shown: Value {
-    every entered: Value {
+  claim every shown: Count {
+    every entered: Count {
       if succeeds and identical(change, Edit.of(shown, entered)) {
-        (old db).closing_stock(number) == shown
-          and db.closing_stock(number) == entered
+        (old db).saved_cupboard(number) is some(was)
+          and was.holds(shown)
+          and db.saved_cupboard(number) is some(saved)
+          and saved.holds(entered)
           and result == entered
       }
     }
@@ -72,7 +105,7 @@ export mutation correct(
 
   member = viewer(user)
   member.check_may_count()
-  closing = change.over(db.visible_period(member, number).costs.closing)
-  db.correct_count(tx, number, closing)
-  closing
+  count = change.over(db.counted_cupboard(member, number).cupboard.count())
+  db.correct_count(tx, number, count)
+  count
 }

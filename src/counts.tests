@@ -1,5 +1,6 @@
 import test_tabs { css }
 import server/scenarios { TestClient, wait }
+import ../share/money { Value }
 import ./main { play }
 import ./office { after_three_counts }
 import ./people { keeper, member }
@@ -18,8 +19,11 @@ pub fn seen_by(counter: TestClient) -> Seen<Basis> {
   Seen.of(counter.send(Server.counts.sheet()).basis)
 }
 
+// A count of a cupboard that has no items.
+pub fn worth(closing: Value) -> Count { Count { other: closing } }
+
 pub fn count(counter: TestClient, closing: Value) {
-  counter.send(Server.counts.save(seen_by(counter), closing))
+  counter.send(Server.counts.save(seen_by(counter), worth(closing)))
 }
 
 test "a cost is passed forward until a period has cups" {
@@ -47,14 +51,15 @@ test "a count can't find more than the last count plus purchases" {
 test "only a keeper can count" {
   play(() => {
     (ann, seen) = (member("ann"), seen_by(keeper("kim")))
-    expect ann.send(Server.counts.save(seen, 0)) fails e and e.message.contains("Only a keeper")
+    expect ann.send(Server.counts.save(seen, worth(0))) fails e
+      and e.message.contains("Only a keeper")
   })
 }
 
 test "a count is refused if a purchase or another count has come first" {
   play(() => {
     (kim, lee) = (keeper("kim"), keeper("lee"))
-    saving = Server.counts.save(seen_by(kim), 0)
+    saving = Server.counts.save(seen_by(kim), worth(0))
     buy(lee, 12)
     expect kim.send(saving) fails e and e.message.contains("changed while you were counting")
     count(lee, 0)
@@ -66,7 +71,7 @@ test "a count is refused if one purchase has replaced another of the same amount
   play(() => {
     (kim, ann) = (keeper("kim"), member("ann"))
     buy(ann, 12)
-    (saving, mistake) = (Server.counts.save(seen_by(kim), 0), newest_purchase(ann))
+    (saving, mistake) = (Server.counts.save(seen_by(kim), worth(0)), newest_purchase(ann))
     ann.send(Server.purchases.remove(mistake.id, Seen.of(mistake.details)))
     buy(member("bo"), 12, "Tea")
     expect kim.send(saving) fails e and e.message.contains("changed while you were counting")
@@ -96,7 +101,7 @@ test "whichever two things happen during a count, it's saved just if the purchas
   play(() => {
     kim = keeper("kim")
     for _ in 0..2 { buy(kim, 5) }
-    (shown, saving) = (kim.send(Server.counts.sheet()), Server.counts.save(seen_by(kim), 0))
+    (shown, saving) = (kim.send(Server.counts.sheet()), Server.counts.save(seen_by(kim), worth(0)))
     for _ in 0..2 { Meanwhile.all[each(0..Meanwhile.all.size)].happen(kim) }
     are_as_seen = kim.send(Server.counts.sheet()).purchases == shown.purchases
     expect (kim.post_call(saving).status() == 200) == are_as_seen
@@ -246,7 +251,7 @@ test "a member can't correct a period, and nor can a keeper after the next count
     staff = after_three_counts()
     milk = newest_purchase(staff.bo)
     removing = Server.purchases.remove(milk.id, Seen.of(milk.details))
-    recounting = Server.counts.correct(3, Edit<Value>.of(18, 17))
+    recounting = Server.counts.correct(3, Edit.of(worth(18), worth(17)))
     expect not milk.may_change
     expect staff.bo.send(removing) fails e and e.message.contains("has been counted")
     expect staff.bo.send(recounting) fails e and e.kind is :forbidden
@@ -266,7 +271,8 @@ test "a correction that would leave stock unexplained is refused, and changes no
     beans = newest_purchase(kim)
     expect kim.send(Server.purchases.remove(beans.id, Seen.of(beans.details))) fails e
       and e.message.contains("can't find more")
-    expect kim.send(Server.counts.correct(1, Edit<Value>.of(20, 31))) fails e and e.kind is :invalid
+    expect kim.send(Server.counts.correct(1, Edit.of(worth(20), worth(31)))) fails e
+      and e.kind is :invalid
     expect newest_purchase(kim) == beans and books_seen_by(kim).opening == 20
   })
 }

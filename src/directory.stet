@@ -26,7 +26,7 @@ pub proof fn addresses_tell_people_apart(name: Str, address: Str, other_name: St
 }
 
 // Two names are the same if their keys are, so capitals and extra spaces don't count.
-fn name_key(name: Str) -> Text { unicode.name_key(unicode.words(name).join(" ")) }
+pub fn name_key(name: Str) -> Text { unicode.name_key(unicode.words(name).join(" ")) }
 
 data Person { id: Text, name: Text, name_key: Text, address: Text, is_in_fund: Bool }
 

@@ -3,6 +3,7 @@ import fields
 import server/backend { Request, User }
 import ../share/costs { Costs }
 import ../share/money { Money }
+import ../share/stock { NamedCupboard }
 import ./directory { Directory, read_with_names }
 import ./purchases { ListedPurchase }
 import ./state { Member, State, VisiblePeriod, viewer }
@@ -45,6 +46,7 @@ pub data Report {
   counted_by: Text,
   correction: Correction?,
   costs: Costs,
+  stock: NamedCupboard,
   purchases: List<ListedPurchase>,
   shares: List<NamedShare>,
   shows_every_share: Bool,
@@ -67,6 +69,7 @@ fn Report.new(db: State, names: Directory, member: Member, number: Int) -> Repor
       at: it.at,
     }),
     costs: period.costs,
+    stock: db.counted_cupboard(member, number),
     purchases: purchases.listed_in(db, names, member, number),
     shares: period.shares.sorted_by(share => -share.cups).map(share => NamedShare {
       member_id: share.member_id,

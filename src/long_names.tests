@@ -2,9 +2,8 @@
 import calls { Edit }
 import test_tabs { BrowserTab, css, role }
 import server/scenarios { TestClient }
-import ../share/money { Value }
 import ./account { change_name, joined, signed_in }
-import ./counts { count }
+import ./counts { count, worth }
 import ./cups { drink }
 import ./main { play }
 import ./navigation { follow_every_link }
@@ -95,7 +94,7 @@ test "every screen fits the longest name, with a long address" with test_tabs {
 
     drink(shopper, 9)
     count(shopper, 8)
-    _ = shopper.send(Server.counts.correct(1, Edit<Value>.of(8, 7)))
+    _ = shopper.send(Server.counts.correct(1, Edit.of(worth(8), worth(7))))
     buy(shopper, 2, "Milk")
     tab = kim.open_tab("/")
     tab.resize(width, 800)

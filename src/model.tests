@@ -5,7 +5,7 @@ import server/scenarios { TestClient }
 import ../share/money { Money, Value }
 import ./account { signed_in }
 import ./balances
-import ./counts { books_seen_by, count }
+import ./counts { books_seen_by, count, worth }
 import ./cups { drink, newest_cup_id }
 import ./main { play }
 import ./people { invited }
@@ -218,7 +218,7 @@ fn Model.take_step(edit self, step: Step, edit staff: List<Player>) {
     }
     :recount(percent) => {
       (mistake, closing) = (@counted[position - 1].closing, @stock_found(position - 1, percent))
-      change = Edit<Value>.of(Money.units(mistake), Money.units(closing))
+      change = Edit.of(worth(Money.units(mistake)), worth(Money.units(closing)))
       _ = client.send(Server.counts.correct(position, change))
       @counted[position - 1].closing = closing
     }

@@ -7,7 +7,7 @@ import server/scenarios { TestClient, becomes_true, wait }
 import ../share/money { Money, Value }
 import ./account { change_name, joined, signed_in }
 import ./balances
-import ./counts { count }
+import ./counts { count, worth }
 import ./cups { drink }
 import ./history
 import ./main { play }
@@ -228,7 +228,7 @@ fn use_the_fund(keepers: [(TestClient, Text)]) {
   }
 
   count(keepers[0].0, 0)
-  _ = keepers[1].0.send(Server.counts.correct(1, Edit<Value>.of(0, 6)))
+  _ = keepers[1].0.send(Server.counts.correct(1, Edit.of(worth(0), worth(6))))
   for (person, _) in keepers { buy(person, 1) }
 }
 

@@ -1,6 +1,7 @@
 // A period runs from one count of the cupboard to the next.
 import ../share/costs { Costs }
 import ../share/money { Value }
+import ../share/stock { Cupboard }
 import ./shares { Share }
 
 // Which keeper did something, and when.
@@ -12,10 +13,15 @@ pub data Period {
   shares: List<Share>,
   counted: Signature,
   corrected: Signature? = none,
+
+  // None if it was saved before there were packs. It's frozen since each balance copies the
+  // periods.
+  stock: Frozen<Cupboard>? = none,
 }
   where shares.is_empty()
-    or shares.sum(share => share.charge)
-      == costs.opening + costs.bought - costs.closing + costs.carried_in
+      or shares.sum(share => share.charge)
+        == costs.opening + costs.bought - costs.closing + costs.carried_in,
+    stock is not some(cupboard) or cupboard.value.value_left() == costs.closing
 
 // `drinkers` has a member's id for each cup.
 pub fn settle(costs: Costs, drinkers: [Text], counted: Signature) -> Period {
@@ -26,6 +32,12 @@ pub fn settle(costs: Costs, drinkers: [Text], counted: Signature) -> Period {
   claim result.shares.sum(share => share.charge) + result.carried_out() == cost
 
   Period { costs, shares: shares.divide(costs.total(), drinkers), counted }
+}
+
+// Before there were packs, it was all "Everything else".
+pub fn Period.cupboard(self) -> Cupboard {
+  if @stock is some(cupboard) { return cupboard.value }
+  Cupboard { items: [], other_had: @costs.opening + @costs.bought, other_left: @costs.closing }
 }
 
 pub fn Period.cups(self) -> Int { @shares.sum(share => share.cups) }

@@ -5,7 +5,7 @@ import test_tabs { css }
 import server/scenarios { Call, Reply, TestClient, kill, start, wait }
 import ../share/money { Money, Value }
 import ./balances
-import ./counts { books_seen_by, count, seen_by }
+import ./counts { books_seen_by, count, seen_by, worth }
 import ./cups { drink, newest_cup_id }
 import ./history
 import ./main { play }
@@ -27,7 +27,7 @@ test "cups that race a count each land in exactly one period" {
     drinkers = ["ann", "bo", "cy"].map(name => member(name))
     buy(kim, 10)
     drink(kim)
-    saving = Server.counts.save(seen_by(kim), 3)
+    saving = Server.counts.save(seen_by(kim), worth(3))
     simulate(only: [], () => {
       _ = tasks.map_index(4, i => if i == 3 { kim.send(saving) } else { drink(drinkers[i], 3) })
     })
@@ -47,7 +47,7 @@ test "a cup that's taken back during a count is either charged or gone" {
     drink(ann)
     racing = [
       ann.new_call(Server.cups.take_back(newest_cup_id(ann))),
-      kim.new_call(Server.counts.save(seen_by(kim), 0)),
+      kim.new_call(Server.counts.save(seen_by(kim), worth(0))),
     ]
     replies = simulate(only: [], () => tasks.map_index(2, i => racing[i].send()))
     expect cups_of(ann) == if replies[0].status() == 200 { (0, 0) } else { (1, 0) }
@@ -57,7 +57,7 @@ test "a cup that's taken back during a count is either charged or gone" {
 test "two keepers who save at once close one period" {
   play(() => {
     keepers = [keeper("kim"), keeper("lee")]
-    saving = Server.counts.save(seen_by(keepers[0]), 0)
+    saving = Server.counts.save(seen_by(keepers[0]), worth(0))
     replies = simulate(only: [], () => tasks.map_index(2, i => keepers[i].post_call(saving)))
     expect replies.count(reply => reply.status() == 200) == 1
     expect books_seen_by(keepers[0]).number == 2
@@ -99,7 +99,7 @@ test "a count is saved once and whole, even if the server crashes or its disk fa
     (kim, ann) = (keeper("kim"), member("ann"))
     buy(kim, 10)
     drink(ann)
-    saving = Server.counts.save(seen_by(kim), 3)
+    saving = Server.counts.save(seen_by(kim), worth(3))
     same_press = kim.with_header("idempotency-key", "first-count")
     _ = simulate(() => same_press.post_call(saving))
     same_press.send(saving)
@@ -154,11 +154,11 @@ fn after_one_count(cups: Int) -> (TestClient, TestClient) {
 }
 
 fn counting(counter: TestClient, closing: Value) -> Call {
-  counter.new_call(Server.counts.save(seen_by(counter), closing))
+  counter.new_call(Server.counts.save(seen_by(counter), worth(closing)))
 }
 
 fn recounting(counter: TestClient, closing: Value) -> Call {
-  counter.new_call(Server.counts.correct(1, Edit<Value>.of(20, closing)))
+  counter.new_call(Server.counts.correct(1, Edit.of(worth(20), worth(closing))))
 }
 
 // Corrects the newest purchase, or removes it if `amount` is zero.

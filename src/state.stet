@@ -3,19 +3,22 @@
 part access
 part accounting
 part changes
+part cupboard
 part entries
 part proofs/accounting
 part rules
 part totals
 
 import calls
+import extra/text_order
 import server/backend { Staff, User }
 import server/members
 import server/saved_state
 import server/store
 import ../share/costs { Books, Costs }
 import ../share/money { Money, Payment, Value }
-import ../share/stock { Packs }
+import ../share/stock { Count, Cupboard, Item, Lot, Misfit, NamedCupboard, Packs, Quantity }
+import ./directory { name_key }
 import ./ledger { Entry }
 import ./period { Period, Signature }
 import ./proofs/sums

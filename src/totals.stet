@@ -39,9 +39,17 @@ spec fn State.cents_passed_forward(self, number: Int) -> Int {
   opening.units + bought.units - closing.units + carried_in.units
 }
 
-// The most that a period's count may find.
-pub spec fn State.cents_available(self, number: Int) -> Int {
-  @cents_left(number - 1) + @cents_bought_in(number)
+// What was entered for a period's count, or none if that period hasn't been counted.
+pub spec fn State.saved_cupboard(self, number: Int) -> Cupboard? {
+  @periods.row(number)?.cupboard()
+}
+
+spec fn State.has_same_count(self, other: State, number: Int) -> Bool {
+  @saved_cupboard(number)?.other_left == other.saved_cupboard(number)?.other_left
+    and every id: Text {
+      @saved_cupboard(number)?.hundredths_left(id)
+        == other.saved_cupboard(number)?.hundredths_left(id)
+    }
 }
 
 // What someone has bought, less what they've been charged, plus what they've paid to coworkers,

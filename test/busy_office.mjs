@@ -10,8 +10,8 @@ const [people, weeks] = [40, 260];
 async function playWeek(keeper, members, week) {
   await members[week % people]("purchases/add", { details: { description: "Beans", amount: 19.99 } });
   const { basis } = await keeper("counts/sheet");
-  const count = () => keeper("counts/save", { seen: basis, closing: 5 }, "changed while you were counting");
-  const correct = () => keeper("counts/correct", { number: week, change: { was: 5, now: 4 } }, "that count is final");
+  const count = () => keeper("counts/save", { seen: basis, count: { other: 5 } }, "changed while you were counting");
+  const correct = () => keeper("counts/correct", { number: week, change: { was: { other: 5 }, now: { other: 4 } } }, "that count is final");
   const calls = members.map((member) => () => member("cups/add"));
   calls.splice(week % people, 0, count);
   if (week > 0) calls.splice((week % people) + (week % 2), 0, correct);
@@ -21,7 +21,7 @@ async function playWeek(keeper, members, week) {
   // Whichever of the two came second is refused, and a refused count is saved again.
   assert.equal(results.filter((result) => result === refused).length, 1);
   const wasCorrected = results[calls.indexOf(count)] === refused;
-  if (wasCorrected) await keeper("counts/save", { seen: (await keeper("counts/sheet")).basis, closing: 5 });
+  if (wasCorrected) await keeper("counts/save", { seen: (await keeper("counts/sheet")).basis, count: { other: 5 } });
   const { costs } = await keeper("history/report", { number: week + 1 });
   assert.equal(Number(costs.opening), wasCorrected ? 4 : 5);
 }

@@ -25,7 +25,7 @@ async function fillAPeriod(keeper, mal, ann) {
   for (const [name, args, limit] of writes(malId, annId)) await flood(mal, name, args, limit);
   for (const [name, args] of writes(annId, malId)) await ann(name, args);
 
-  await keeper("counts/save", { seen: (await keeper("counts/sheet")).basis, closing: 0 });
+  await keeper("counts/save", { seen: (await keeper("counts/sheet")).basis, count: { other: 0 } });
   const { summary } = await ann("history/report", { number: 1 });
   assert.deepEqual([summary.cups, summary.cost], [5001, 5_010_000]);
   for (const [name, args] of writes(malId, annId)) await mal(name, args);

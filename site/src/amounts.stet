@@ -4,7 +4,7 @@ import ../../share/money { Money }
 
 // An office that uses another currency changes these two.
 const currency = "USD"
-const currency_sign = "$"
+pub const currency_sign = "$"
 
 pub fn money_text(amount: Money) -> Text { locale.money(amount, currency).replace("-", "−") }
 

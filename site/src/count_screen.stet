@@ -4,8 +4,10 @@ import editing { Draft }
 import router
 import ../../share/costs { Books }
 import ../../share/money { Value }
+import ../../share/stock { Count, Cupboard, Row }
 import ../../src/counts { CountSheet }
 import ./amounts { MoneyField, money_text }
+import ./count_rows { CountRows, closing_stock, drop_rows_not_in }
 import ./layout { Shell }
 import ./purchase_list { PurchaseList }
 import ./receipt { Receipt }
@@ -14,8 +16,23 @@ view CountScreen() at "/count" in Shell {
   live sheet = await Server.counts.sheet()
   live books = @sheet.basis.books
   live decision = calls.deciding_on(@sheet.basis)
-  var draft = Draft<Value>.blank()
-  live preview = if @draft.value() is some(closing) { @books.close(closing) } else { none }
+  live cupboard = @sheet.stock.cupboard
+  var draft = Draft<Count>.blank().preset((edit new) => fit_rows(edit new, @cupboard))
+  live total = if @cupboard.items.is_empty() {
+    @draft.other.value()
+  } else {
+    closing_stock(@cupboard, @draft.value())
+  }
+
+  live preview = if @total is some(closing) { @books.close(closing) } else { none }
+
+  // Rows can come and go while the keeper types.
+  task follow_the_rows {
+    restart on @cupboard
+
+    now = copy @cupboard
+    fit_rows(edit @draft, now)
+  }
 
   <title>"Count the cupboard"</title>
   <hgroup>
@@ -36,17 +53,34 @@ view CountScreen() at "/count" in Shell {
           router.push("/prices/{number}")
         }
       >
-        <hgroup>
-          <h2>"2. Add up what's left"</h2>
-          <p>"Value each thing at what it cost, so half a bag is worth half its price."</p>
-        </hgroup>
-        <MoneyField label="Value of what's left" value={edit @draft}/>
-        <p class="alert" role="status">{outcome(@books, @sheet.cups, @draft.value())}</p>
+        if @cupboard.items.is_empty() {
+          <hgroup>
+            <h2>"2. Add up what's left"</h2>
+            <p>"Value each thing at what it cost, so half a bag is worth half its price."</p>
+          </hgroup>
+          <MoneyField label="Value of what's left" value={edit @draft.other}/>
+        } else {
+          <hgroup>
+            <h2>"2. Count what's left"</h2>
+            <p>"Half a pack is 0.5. The oldest packs are taken to be used first."</p>
+          </hgroup>
+          <CountRows stock={@sheet.stock} count={edit @draft}/>
+        }
+        <p class="alert" role="status">{outcome(@books, @sheet.cups, @total)}</p>
         <button class="primary">"Save the count"</button>
       </form>
     </div>
     <Receipt books={@books} closed={@preview} cups={@sheet.cups}/>
   </div>
+}
+
+// Gives the draft just the cupboard's rows, and keeps what was typed in those.
+fn fit_rows(edit count: Draft<Count>, cupboard: Cupboard) {
+  drop_rows_not_in(edit count, cupboard)
+  for item in cupboard.items {
+    if count.rows.any(row => row.item_id.text() == item.id) { continue }
+    count.rows.push(Draft.of(Row { item_id: item.id, left: none }))
+  }
 }
 
 view PurchasesToCheck(sheet: CountSheet) {

@@ -3,10 +3,11 @@ import editing { Draft }
 import icons { Icon }
 import locale
 import ../../share/costs { Books, Costs }
-import ../../share/money { Value }
+import ../../share/stock { NamedCupboard }
 import ../../src/counts
 import ../../src/history { Report }
 import ./amounts { MoneyField, money_text }
+import ./count_rows { CountRows, drop_rows_not_in }
 import ./form_dialog { FormButtons, FormDialog }
 import ./layout { Shell }
 import ./purchase_list { PurchaseList }
@@ -44,11 +45,7 @@ view PeriodScreen(number: Int) at "/prices/{number}" in Shell {
     </div>
   </div>
   if @is_correcting {
-    <RecountDialog
-      number={number}
-      closing={@report.costs.closing}
-      on.close={@is_correcting = false}
-    />
+    <RecountDialog number={number} stock={@report.stock} on.close={@is_correcting = false}/>
   }
 }
 
@@ -87,8 +84,15 @@ view Charges(report: Report) {
   </section>
 }
 
-view RecountDialog(number: Int, closing: Value, on.close) {
-  var draft = Draft.of(closing)
+view RecountDialog(number: Int, stock: NamedCupboard, on.close) {
+  var draft = Draft.of(stock.cupboard.count())
+
+  // Another keeper's correction can take away a row.
+  task follow_the_rows {
+    restart on stock, @draft
+
+    drop_rows_not_in(edit @draft, stock.cupboard)
+  }
 
   <FormDialog title="What was really left?" on.close={on.close()}>
     <form
@@ -99,7 +103,11 @@ view RecountDialog(number: Int, closing: Value, on.close) {
         on.close()
       }
     >
-      <MoneyField label="Value at the time of the count" value={edit @draft} autofocus/>
+      if stock.cupboard.items.is_empty() {
+        <MoneyField label="Value at the time of the count" value={edit @draft.other} autofocus/>
+      } else {
+        <CountRows stock={stock} count={edit @draft}/>
+      }
       <p class="muted">
         "The same cups are charged afresh, and everyone can see that you corrected it."
       </p>
