@@ -13,6 +13,16 @@ pub fn buy_packs(buyer: TestClient, packs: Packs, description: Description, amou
   buyer.send(Server.purchases.add(Details { description, amount, packs }))
 }
 
+pub fn correct_purchase(
+  person: TestClient,
+  purchase: ListedPurchase,
+  change: fn(Details) -> Details,
+) {
+  _ = person.send(
+    Server.purchases.correct(purchase.id, Edit.of(purchase.details, change(purchase.details)))
+  )
+}
+
 pub fn newest_purchase(reader: TestClient) -> ListedPurchase {
   copy reader.send(Server.purchases.list(Query {})).rows[0]
 }

@@ -10,8 +10,9 @@ import ./cups { drink, newest_cup_id }
 import ./history
 import ./main { play }
 import ./office { after_three_counts }
+import ./packs { count_packs, in_packs }
 import ./people { keeper, member }
-import ./purchases { Details, ListedPurchase, buy, newest_purchase }
+import ./purchases { Details, ListedPurchase, buy, buy_packs, newest_purchase }
 
 with scenarios
 
@@ -256,5 +257,52 @@ test "a counted purchase and its charges change together, even if the server cra
     amount = newest_purchase(kim).details.amount
     expect amount == 9 or (amount == 6 and reply.end is not :status(200))
     expect kim.send(Server.history.report(1)).shares[0].charge == 10 + amount
+  })
+}
+
+// ## Packs
+
+// Kim has bought four packs for 20, had a cup, and counted two.
+fn after_counting_packs() -> (TestClient, TestClient) {
+  (kim, lee) = (keeper("kim"), keeper("lee"))
+  buy_packs(kim, 4, "Beans", 20)
+  drink(kim)
+  count_packs(kim, [("beans", 2)])
+  (kim, lee)
+}
+
+fn halving_the_packs(counter: TestClient) -> Call {
+  ListedPurchase { id, details, .. } = newest_purchase(counter)
+  counter.new_call(Server.purchases.correct(id, Edit.of(details, Details { ..details, packs: 2 })))
+}
+
+test "packs that are left over can't change their value under the next count" {
+  play(() => {
+    (kim, lee) = after_counting_packs()
+    saving = lee.new_call(Server.counts.save(seen_by(lee), in_packs([("beans", 1)])))
+    (corrected, counted) = race(halving_the_packs(kim), saving)
+    if corrected.status() == 200 {
+      expect counted.contains("changed while you were counting")
+      expect balance_of(kim) == 20 and books_seen_by(kim).opening == 20
+    } else {
+      expect counted.status() == 200 and corrected.contains("only until the next count")
+      expect balance_of(kim) == 10 and books_seen_by(kim).opening == 5
+    }
+  })
+}
+
+test "two corrections that would together leave packs unexplained aren't both saved" {
+  play(() => {
+    (kim, lee) = after_counting_packs()
+    change = Edit.of(in_packs([("beans", 2)]), in_packs([("beans", 3)]))
+    (recounted, corrected) =
+      race(kim.new_call(Server.counts.correct(1, change)), halving_the_packs(lee))
+    if recounted.status() == 200 {
+      expect corrected.contains("can't find more") and balance_of(kim) == 15
+    } else {
+      expect corrected.status() == 200
+        and recounted.contains("from 0 to 2")
+        and balance_of(kim) == 20
+    }
   })
 }
