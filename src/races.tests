@@ -136,7 +136,7 @@ test "a tap that can't be saved says so, and adds no mark" with test_tabs {
 
 // ## Corrections
 
-fn race(first: Call, second: Call) -> (Reply, Reply) {
+pub fn race(first: Call, second: Call) -> (Reply, Reply) {
   racing = [first, second]
   replies = simulate(only: [], () => tasks.map_index(2, i => racing[i].send()))
   (replies[0], replies[1])

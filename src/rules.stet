@@ -49,6 +49,18 @@ pub State is saved_state.Stored {
 
     kept_limits = tx.keeps_rule("nobody floods a period", is_within_limits(before, after))
     proved require kept_limits
+
+    // Several kinds of change can add an item, so they're all refused here, with a message.
+    tx.guard_rule(
+      "no purchase gives its period too many items",
+      purchases_fit_items(before, after),
+      message: "A period can't have more than 100 items. Use the name of one that it has, or leave out the packs.",
+    )
+    tx.guard_rule(
+      "no count gives the next period too many items",
+      counts_fit_items(before, after),
+      message: "A period can't have more than 100 items, and the open one would, with what this count leaves over.",
+    )
   }
 
   // A new release also tests these on all the rows that it starts with. That a period's charges add
@@ -189,6 +201,22 @@ fn is_within_limits(before: State, after: State) -> Bool {
   )
 
   cups_fit and purchases_fit and repayments_fit
+}
+
+// ## How many items a period may have
+
+fn purchases_fit_items(before: State, after: State) -> Bool {
+  after.purchases.all_changes(before.purchases, (_, _, new_row) => {
+    purchase = new_row else return true
+    purchase.packs is none or after.cupboard_of(purchase.period).items.size <= max_items
+  })
+}
+
+fn counts_fit_items(before: State, after: State) -> Bool {
+  after.periods.all_changes(
+    before.periods,
+    (number, _, _) => after.cupboard_of(number + 1).items.size <= max_items,
+  )
 }
 
 // ## How a period agrees with the other rows

@@ -82,6 +82,9 @@ const max_cups = 5_000
 const max_purchases = 500
 const max_repayments = 2_500
 
+// The most items that a period may have. The refusals in rules.stet spell it out.
+const max_items = 100
+
 // A table without `pub` is private, so a query can only get its rows from access.stet. A table of
 // `Private` rows wouldn't do, since anyone can count an owner's rows, and that count is the secret.
 pub type State {
