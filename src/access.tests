@@ -19,6 +19,7 @@ test "each route keeps users apart" with scenarios {
     :shared("/_calls/account/join"),
     :shared("/_calls/reset/*"),
     :shared("/_calls/history/*"),
+    :shared("/_calls/purchases/item_names"),
     :shared("/_calls/purchases/list"),
     :shared("/_calls/repayments/coworkers"),
     :shared_input("/_calls/repayments/add", "payer_id"),

@@ -9,7 +9,7 @@ import ./cups { drink }
 import ./main { play }
 import ./office { Office }
 import ./people { keeper, member }
-import ./purchases { buy, buy_packs, newest_purchase }
+import ./purchases { Details, buy, buy_packs, newest_purchase }
 
 with scenarios
 
@@ -208,5 +208,29 @@ test "what was typed survives a look elsewhere or a reload, unless another keepe
     if way == "link" { tab.click("Count") }
     if way == "reload" { tab.reload() }
     expect tab.value("Beans") == if is_counted { "" } else { "1.5" }
+  })
+}
+
+test "the form suggests the open period's items, and still takes anything else" with test_tabs {
+  play(() => {
+    (kim, ann) = (keeper("kim"), member("ann"))
+    for description in ["Tea", "Decaf"] { buy_packs(kim, 1, description, 5) }
+    count_packs(kim, [("decaf", 0), ("tea", 1)])
+    buy_packs(kim, 1, "Beans", 5)
+    buy(kim, 1, "Sweetener")
+
+    tab = ann.open_tab("/supplies")
+    tab.click("Record a purchase")
+    tab.press_in("What it is", "down")
+    expect tab.texts(css("[role=option]")) == ["Beans", "Tea"]
+    tab.type("What it is", "x".repeat(81))
+    tab.type("Amount paid", "3")
+    tab.click("Save purchase")
+    expect tab.texts(css(".field-error")) == ["Say what it is, in up to 80 characters."]
+
+    tab.type("What it is", "TE")
+    tab.click(css("[role=option]"))
+    tab.click("Save purchase")
+    expect newest_purchase(ann).details == Details { description: "Tea", amount: 3 }
   })
 }

@@ -83,6 +83,11 @@ fn matching_page(
   query.page_of(found)
 }
 
+// The open period's items, for the form to suggest.
+export query item_names(user: User, db: State) -> List<Text> {
+  db.open_cupboard(viewer(user)).names.values()
+}
+
 export mutation add(edit db: State, edit tx: Tx, details: Details) {
   // The buyer is credited with what they entered, and no other balance moves.
   claim every id: Text {

@@ -2,9 +2,11 @@
 import calls
 import editing { Draft }
 import icons { Icon }
+import text_search
+import widgets/combobox
 import widgets/dialog
 import widgets/toasts
-import ../../src/purchases { Details, ListedPurchase }
+import ../../src/purchases { Description, Details, ListedPurchase }
 import ./amounts { MoneyField, money_text }
 import ./form_dialog { FormButtons, FormDialog }
 import ./layout { Field }
@@ -87,13 +89,7 @@ view CorrectionDialog(purchase: ListedPurchase, on.close) {
 }
 
 view PurchaseFields(edit details: Draft<Details>) {
-  <Field
-    label="What it is"
-    placeholder="Beans, 1 kg"
-    value={edit @details.description}
-    required
-    autofocus
-  />
+  <DescriptionField description={edit @details.description}/>
   <MoneyField label="Amount paid" value={edit @details.amount}/>
   <Field
     label="Packs"
@@ -105,4 +101,29 @@ view PurchaseFields(edit details: Draft<Details>) {
   <p class="muted">
     "With packs, the keeper can just count what's left. The amount is for all of them."
   </p>
+}
+
+// Suggests the open period's items, so that one isn't recorded under two names.
+view DescriptionField(edit description: Draft<Description>) {
+  live names = Server.purchases.item_names()
+  live typed = Text(@description.text())
+
+  <div>
+    <label>
+      "What it is"
+      <combobox.Combobox
+        text={@typed}
+        options={(@names else []).filter(name => text_search.contains(name, @typed.trim()))}
+        no_options=""
+        on.input={editing.enter(edit @description, value)}
+        on.pick={editing.enter(edit @description, value)}
+        form-part={edit @description}
+        placeholder="Beans, 1 kg"
+        required
+        autofocus
+      >
+        view row(name) { {name} }
+      </combobox.Combobox>
+    </label>
+  </div>
 }
