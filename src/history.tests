@@ -1,11 +1,12 @@
-import test_tabs { css }
+import test_tabs { BrowserTab, css }
 import server/scenarios
 import ./counts { count }
 import ./cups { drink }
 import ./main { play }
 import ./office { after_three_counts }
+import ./packs { after_counting_beans, count_packs }
 import ./people { keeper, member }
-import ./purchases { column }
+import ./purchases { buy, buy_packs, column }
 
 with scenarios
 
@@ -78,5 +79,38 @@ test "the first screen charts the last twelve periods, even if every cup was fre
     tab = kim.open_tab("/")
     expect tab.texts(css(".price-chart .figure")) == List.filled(12, Text("$0.00"))
     expect tab.attribute(css(".price-chart li:first-child a"), "href") == "/prices/2"
+  })
+}
+
+// ## The cupboard
+
+fn item_cells(tab: BrowserTab, row: Int) -> List<Text> {
+  tab.texts(css(".items tbody tr:nth-child({row}) > *"))
+}
+
+test "every member sees what became of each item, and of everything else" with test_tabs {
+  play(() => {
+    staff = after_counting_beans()
+    buy(staff.ann, 4, "Sugar")
+    count_packs(staff.kim, [("beans", 3.5)], other: 3)
+    buy_packs(staff.ann, 10, "BEANS", 150)
+    buy(staff.ann, 2, "Filters")
+    count_packs(staff.kim, [("beans", 10.25)], other: 0.50)
+
+    tab = staff.ann.open_tab("/prices/1")
+    expect item_cells(tab, 1) == ["Beans", "0", "5", "1.5", "3.5", "$15.00", "$41.00"]
+    expect item_cells(tab, 2).is_empty()
+    tab.visit("/prices/2")
+    expect item_cells(tab, 1) == ["Beans", "3.5", "0", "0", "3.5", "$0.00", "$41.00"]
+    tab.visit("/prices/3")
+    expect item_cells(tab, 1) == ["BEANS", "3.5", "10", "3.25", "10.25", "$38.00", "$153.00"]
+    expect item_cells(tab, 2) == ["Everything else", "$3.00", "$2.00", "—", "—", "$4.50", "$0.50"]
+  })
+}
+
+test "a period without items is all everything else" with test_tabs {
+  play(() => {
+    tab = after_three_counts().ann.open_tab("/prices/3")
+    expect item_cells(tab, 1) == ["Everything else", "$23.00", "$4.00", "—", "—", "$9.00", "$18.00"]
   })
 }

@@ -9,6 +9,7 @@ import ../../src/history { Report }
 import ./amounts { MoneyField, money_text }
 import ./count_rows { CountRows, drop_rows_not_in }
 import ./form_dialog { FormButtons, FormDialog }
+import ./item_table { ItemTable }
 import ./layout { Shell }
 import ./purchase_list { PurchaseList }
 import ./receipt { Receipt }
@@ -44,6 +45,7 @@ view PeriodScreen(number: Int) at "/prices/{number}" in Shell {
       </section>
     </div>
   </div>
+  <ItemTable stock={@report.stock} opening={@report.costs.opening}/>
   if @is_correcting {
     <RecountDialog number={number} stock={@report.stock} on.close={@is_correcting = false}/>
   }
