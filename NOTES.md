@@ -51,6 +51,7 @@
 - A period's items are those left at the count before it, or bought in it. Each is spelled as in its newest purchase with packs up to that period. They're listed alphabetically, ignoring capitals and accents, with "Pods 2" before "Pods 10".
 - Any change that would give a period over 100 items is refused. That includes a correction of the last count that would bring an item back into the open period.
 - A count gives each item's packs left, with up to two decimals, from 0 to the packs left last time plus those bought since. "Everything else" is in dollars, up to its value last time plus its purchases since. It isn't asked for if there are items and it could only be $0.00, and it's the whole count if there are none. A blank row is refused, and each refusal names its row.
+- As the keeper types, each row shows its value, and the total is of the rows that fit so far. The price shows once they all do.
 - The oldest packs are used first, in the order that purchases were recorded, across periods. What's left of a purchase is worth its amount, times its packs left, divided by its packs, to the nearest cent, with a half going up.
 - Whoever may correct a purchase may add, change or clear its packs, and it keeps its place in the order.
 - When a counted purchase is corrected or removed, what the keeper entered stays, and the packs are valued afresh. The closing stock, the charges and the next opening stock follow. That's refused if any row would then hold more than could be there. An item that's new to the period has 0 left, until the count is corrected.

@@ -49,7 +49,7 @@ pub fn refusals_of(tab: BrowserTab) -> List<Text> { tab.texts(css(".field-error,
 test "a keeper enters the packs left, and sees their value and the price" with test_tabs {
   play(() => {
     tab = with_five_packs().kim.open_tab("/count")
-    expect rows_of(tab) == ["Beans At most 5"] and values_of(tab) == ["…", "…"]
+    expect rows_of(tab) == ["Beans At most 5"] and values_of(tab) == ["…", "$0.00"]
     tab.type("Beans", "3.5")
     expect values_of(tab) == ["$41.00", "$41.00"] and tab.is_visible("That makes a cup $0.38.")
     expect tab.texts(css(".receipt dd")) == ["$0.00", "$56.00", "$41.00", "$15.00", "40", "$0.38"]
@@ -72,7 +72,7 @@ test "a row that's blank or can't be right is refused by name" with test_tabs {
     for typed in ["4.51", "1.255", "-1", "−1", ""] {
       tab.type("Beans", typed)
       tab.click("Save the count")
-      expect refusals_of(tab) == [for_beans] and values_of(tab) == ["…", "$3.00", "…"]
+      expect refusals_of(tab) == [for_beans] and values_of(tab) == ["…", "$3.00", "$3.00"]
     }
 
     tab.type("Beans", "1.25")
@@ -109,8 +109,10 @@ test "packs that weren't used cost nothing, and an item goes once it's used up" 
     for _ in 0..2 {
       expect tab.value("Milk") == "" and tab.value("Tea") == ""
       tab.type("Milk", "0.5")
+      expect tab.texts(css(".count-total")) == ["So far $0.51"]
       tab.type("Tea", "2")
       expect values_of(tab) == ["$0.51", "$6.67", "$7.18"]
+        and tab.has_text(css(".count-total"), "Closing stock")
       tab.click("Save the count")
       expect tab.texts(css(".receipt .total > *")) == ["Passed forward", "$3.83"]
       tab.click("Count")

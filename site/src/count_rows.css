@@ -1,5 +1,5 @@
 /* The name gets the room that's left beside the field, and the value goes under the field. */
-.count-row label { grid-template-columns: minmax(0, 1fr) 8.5rem; gap: 0.25rem 0.75rem }
+.count-row label { grid-template: auto 1fr / minmax(0, 1fr) 8.5rem; gap: 0.25rem 0.75rem }
 .count-row .wrap { grid-area: 1 / 1 / 3; align-self: start }
 .count-row .input { grid-area: 1 / 2; width: 100%; min-height: 2.75rem }
 .count-row .number { grid-area: 2 / 2; text-align: end }

@@ -14,8 +14,31 @@ pub view CountRows(stock: NamedCupboard, edit count: Draft<Count>) {
     <OtherRow most={stock.cupboard.other_had} left={edit @count.other}/>
   }
   <p class="count-total">
-    "Closing stock " <Worth amount={closing_stock(stock.cupboard, @count.value())}/>
+    if closing_stock(stock.cupboard, @count.value()) is some(total) {
+      "Closing stock " <Worth amount={total}/>
+    } else {
+      "So far " <Worth amount={sum_so_far(stock.cupboard, @count)}/>
+    }
   </p>
+}
+
+// The sum of the rows that fit.
+fn sum_so_far(cupboard: Cupboard, count: Draft<Count>) -> Value {
+  var total: Value = other_worth(cupboard.other_had, count.other) else 0
+  for item in cupboard.items {
+    row = count.rows.first_where(it => it.item_id.text() == item.id) else continue
+    total += item_worth(item, row.left) else 0
+  }
+
+  total
+}
+
+fn item_worth(item: Item, left: Draft<Quantity?>) -> Value? {
+  item.counted(try left.value())?.value_left()
+}
+
+fn other_worth(most: Value, left: Draft<Value?>) -> Value? {
+  if left.value() is some(amount) and amount <= most { amount } else { none }
 }
 
 // The sum of the rows, or none until they all fit.
@@ -30,13 +53,11 @@ pub fn drop_rows_not_in(edit count: Draft<Count>, cupboard: Cupboard) {
 }
 
 view ItemRow(item: Item, title: Str, edit left: Draft<Quantity?>) {
-  live worth = if @left.value() is some(packs) { item.counted(packs)?.value_left() } else { none }
-
   <CountRow
     label={title}
     most={quantity_text(item.had())}
     unit="packs"
-    worth={@worth}
+    worth={item_worth(item, @left)}
     refusal={item.refusal(title)}
     value={edit @left}
   />
@@ -47,7 +68,7 @@ view OtherRow(most: Value, edit left: Draft<Value?>) {
     label="Everything else"
     most={money_text(most)}
     sign={currency_sign}
-    worth={if @left.value() is some(amount) and amount <= most { amount } else { none }}
+    worth={other_worth(most, @left)}
     refusal="Enter the value of “Everything else”, from {money_text(0)} to {money_text(most)}."
     value={edit @left}
   />

@@ -23,6 +23,6 @@ pub view PurchaseList(listed: List<ListedPurchase>) {
 pub view WhatWasBought(details: Details) {
   {details.description}
   if details.packs is some(packs) {
-    <span class="muted">" ({packs.with_noun("pack", "packs")})"</span>
+    " " <span class="muted" style.white-space="nowrap">"({packs.with_noun("pack", "packs")})"</span>
   }
 }
