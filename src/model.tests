@@ -2,14 +2,16 @@
 // that shares no code with it. People also try what they aren't allowed to do.
 import calls { CallErrorKind, Edit, Seen }
 import server/scenarios { TestClient }
-import ../share/money { Money, Value }
+import ../share/money { Money }
+import ../share/stock { Count, Packs, Quantity, Row }
 import ./account { signed_in }
 import ./balances
-import ./counts { books_seen_by, count, worth }
+import ./counts { books_seen_by, seen_by }
 import ./cups { drink, newest_cup_id }
+import ./history
 import ./main { play }
 import ./people { invited }
-import ./purchases { Details, buy, newest_purchase }
+import ./purchases { Details, newest_purchase }
 import ./repayments { newest_line }
 import ./shopping
 
@@ -21,7 +23,14 @@ type Person = Int where 0 <= it <= 2
 type Coworker = Int where 1 <= it <= 2
 type Cents = Int where 1 <= it <= 1_000_000
 
-// A count says how much is left, as a percentage of what could be.
+const item_ids: List<Text> = ["beans", "tea"]
+const other = 2  // The row for "Everything else" follows the items'.
+
+type ItemNumber = Int where 0 <= it <= 1
+
+data Goods { item: ItemNumber, is_shouted: Bool, cents: Cents, packs: Packs? }
+
+// A count says how much is left in each row, as a percentage of what could be.
 type Percent = Int where 0 <= it <= 101
 
 // This picks a purchase or a repayment, by how many have been recorded since.
@@ -30,19 +39,21 @@ type Age = Int where 0 <= it <= 3
 type Step =
   | drink(Person)
   | take_back(Person)
-  | buy(Person, Cents)
-  | correct_purchase(Person, Age, Cents)
+  | buy(Person, Goods)
+  | correct_purchase(Person, Age, Goods)
+  | reprice(Person, Age, Cents)
   | remove_purchase(Person, Age)
   | pay_next_person(Person, Cents)
   | remove_repayment(Person, Age)
-  | count(Percent)
-  | recount(Percent)
+  | count([Percent; 3])
+  | recount([Percent; 3])
   | leave_or_return(Coworker)
 
 // ## The model
 
-data ModelPeriod { cups: List<Person> = [], closing: Int = 0 }
-data ModelPurchase { id: Text, buyer: Person, cents: Cents, position: Int }
+// An item's row has hundredths of a pack, and the other row has cents.
+data ModelPeriod { cups: List<Person> = [], left: [Int; 3] = [0; 3] }
+data ModelPurchase { id: Text, buyer: Person, goods: Goods, position: Int }
 data ModelRepayment { id: Text, payer: Person, payee: Person, cents: Cents, position: Int }
 
 // A row's `position` is its period's, counting from 0.
@@ -54,22 +65,65 @@ data Model {
   has_left: [Bool; 3] = [false; 3],
 }
 
+fn Goods.row(self) -> Int {
+  if @packs is none { other } else { @item }
+}
+
+fn Goods.size(self) -> Int {
+  if @packs is some(packs) { packs * 100 } else { @cents }
+}
+
+fn Model.most(self, position: Int, row: Int) -> Int {
+  bought = @purchases
+    .filter(it => it.position == position and it.goods.row() == row)
+    .sum(it => it.goods.size())
+  (@counted.get(position - 1)?.left[row] else 0) + bought
+}
+
+fn Model.items(self, position: Int) -> List<Int> {
+  [0, 1].filter(item => @most(position, item) > 0)
+}
+
+fn Model.newest_first(self, position: Int, item: Int) -> List<Goods> {
+  @purchases
+    .filter(it => it.position <= position and it.goods.row() == item)
+    .map(it => it.goods)
+    .reversed()
+}
+
+// The packs that are left are the newest that had ever been bought, whatever earlier counts found.
+fn Model.worth(self, position: Int, item: Int) -> Int {
+  var to_find = @counted[position].left[item], cents = 0
+  for goods in @newest_first(position, item) {
+    found = min(to_find, goods.size())
+    cents += (2 * goods.cents * found + goods.size()) / (2 * goods.size())
+    to_find -= found
+  }
+
+  cents
+}
+
+fn Model.closing(self, position: Int) -> Int {
+  if position < 0 { return 0 }
+  @worth(position, 0) + @worth(position, 1) + @counted[position].left[other]
+}
+
 fn Model.available(self, position: Int) -> Int {
-  bought = @purchases.filter(it => it.position == position).sum(it => it.cents)
-  (@counted.get(position - 1)?.closing else 0) + bought
+  @closing(position - 1)
+    + @purchases.filter(it => it.position == position).sum(it => it.goods.cents)
 }
 
 // Gives each person's balance, and the cost that has been passed forward to the open period.
 fn Model.settle(self) -> ([Int; 3], Int) {
   var totals = [0; 3], cost = 0
-  for purchase in @purchases { totals[purchase.buyer] += purchase.cents }
+  for purchase in @purchases { totals[purchase.buyer] += purchase.goods.cents }
   for repayment in @repayments {
     totals[repayment.payer] += repayment.cents
     totals[repayment.payee] -= repayment.cents
   }
 
   for position, period in @counted {
-    cost += @available(position) - period.closing
+    cost += @available(position) - @closing(position)
     if period.cups.is_empty() { continue }
     charge(edit totals, cost, period.cups)
     cost = 0
@@ -112,8 +166,8 @@ fn pick(size: Int, age: Age) -> Int? {
 fn Step.actor(self) -> Person {
   match self {
     :drink(person) | :take_back(person) | :buy(person, _) => person
-    :correct_purchase(person, _, _) | :remove_purchase(person, _) | :remove_repayment(person, _) =>
-      person
+    :correct_purchase(person, _, _) | :reprice(person, _, _) => person
+    :remove_purchase(person, _) | :remove_repayment(person, _) => person
     :pay_next_person(payer, _) => (payer + 1) % 3
     :count(_) | :recount(_) | :leave_or_return(_) => kim
   }
@@ -123,24 +177,43 @@ fn Step.actor(self) -> Person {
 fn Model.refusal(self, step: Step) -> CallErrorKind? {
   if @has_left[step.actor()] { return :signed_out }
   match step {
-    :correct_purchase(person, age, cents) => @purchase_refusal(person, age, cents)
-    :remove_purchase(person, age) => @purchase_refusal(person, age, 0)
+    :correct_purchase(person, age, _) | :reprice(person, age, _) | :remove_purchase(person, age) =>
+      @purchase_refusal(person, age, step)
     :remove_repayment(person, age) => {
       repayment = @repayments[try pick(@repayments.size, age)]
       if person != kim and person != repayment.payee { return :not_found }
       if repayment.position < @counted.size { :invalid } else { none }
     }
-    :count(percent) | :recount(percent) if percent > 100 => :invalid
+    :count(percents) | :recount(percents) if percents.has(101) => :invalid
     else => none
   }
 }
 
-fn Model.purchase_refusal(self, person: Person, age: Age, new_cents: Int) -> CallErrorKind? {
-  ModelPurchase { buyer, cents, position, .. } = @purchases[try pick(@purchases.size, age)]
+// What a step makes of a purchase, or none if it removes it.
+fn Step.corrected(self, was: Goods) -> Goods? {
+  match self {
+    :correct_purchase(_, _, goods) => goods
+    :reprice(_, _, cents) => Goods { ..was, cents }
+    else => none
+  }
+}
+
+fn Model.change_purchase(edit self, at: Int, step: Step) {
+  match step.corrected(@purchases[at].goods) {
+    some(goods) => @purchases[at].goods = goods
+    none => _ = @purchases.remove(at)
+  }
+}
+
+fn Model.purchase_refusal(self, person: Person, age: Age, step: Step) -> CallErrorKind? {
+  at = try pick(@purchases.size, age)
+  ModelPurchase { buyer, position, .. } = @purchases[at]
   match @counted.size - position {
     0 if person == kim or person == buyer => none
     1 if person == kim => {
-      if @available(position) - cents + new_cents < @counted[position].closing {
+      var after = copy self
+      after.change_purchase(at, step)
+      if [0, 1, other].any(row => @counted[position].left[row] > after.most(position, row)) {
         :invalid
       } else {
         none
@@ -154,23 +227,45 @@ fn Model.purchase_refusal(self, person: Person, age: Age, new_cents: Int) -> Cal
 fn Model.can_try(self, step: Step) -> Bool {
   match step {
     :take_back(person) => @open.cups.has(person)
-    :correct_purchase(_, _, _) | :remove_purchase(_, _) => not @purchases.is_empty()
+    :correct_purchase(_, _, _) | :reprice(_, _, _) | :remove_purchase(_, _) =>
+      not @purchases.is_empty()
     :remove_repayment(_, _) => not @repayments.is_empty()
     :recount(_) => not @counted.is_empty()
     else => true
   }
 }
 
-// 101 percent is just one cent too much.
-fn Model.stock_found(self, position: Int, percent: Percent) -> Int {
-  if percent > 100 { @available(position) + 1 } else { @available(position) * percent / 100 }
+// 101 percent is just one cent, or a hundredth of a pack, too much.
+fn Model.stock_found(self, position: Int, percents: [Percent; 3]) -> [Int; 3] {
+  var left = [0; 3]
+  for row, percent in percents {
+    left[row] = if percent > 100 {
+      @most(position, row) + 1
+    } else {
+      @most(position, row) * percent / 100
+    }
+  }
+
+  left
 }
 
 // ## Playing it against the server
 
 data Player { client: TestClient, id: Text }
 
-fn beans(cents: Cents) -> Details { Details { description: "Beans", amount: Money.units(cents) } }
+fn Goods.details(self) -> Details {
+  description: Text = if @is_shouted { " {item_ids[@item].upper_ascii()}" } else { item_ids[@item] }
+  Details { description, amount: Money.units(@cents), packs: @packs }
+}
+
+fn Model.entered(self, position: Int, left: [Int; 3]) -> Count {
+  items = [0, 1].filter(item => @most(position, item) > 0 or left[item] > 0)
+  has_other = items.is_empty() or @most(position, other) > 0 or left[other] > 0
+  Count {
+    rows: items.map(item => Row { item_id: item_ids[item], left: Quantity.units(left[item]) }),
+    other: if has_other { Money.units(left[other]) } else { none },
+  }
+}
 
 // Takes a step on the server and then in the model, so a refusal leaves the model as it was.
 fn Model.take_step(edit self, step: Step, edit staff: List<Player>) {
@@ -184,21 +279,20 @@ fn Model.take_step(edit self, step: Step, edit staff: List<Player>) {
       client.send(Server.cups.take_back(newest_cup_id(client)))
       _ = @open.cups.remove(@open.cups.find_last_where(it => it == person) else never)
     }
-    :buy(buyer, cents) => {
-      buy(client, Money.units(cents))
-      @purchases.push(ModelPurchase { id: newest_purchase(client).id, buyer, cents, position })
+    :buy(buyer, goods) => {
+      client.send(Server.purchases.add(goods.details()))
+      @purchases.push(ModelPurchase { id: newest_purchase(client).id, buyer, goods, position })
     }
-    :correct_purchase(_, age, cents) => {
-      edit purchase = @purchases[pick(@purchases.size, age) else never]
-      _ = client.send(
-        Server.purchases.correct(purchase.id, Edit.of(beans(purchase.cents), beans(cents)))
-      )
-      purchase.cents = cents
-    }
-    :remove_purchase(_, age) => {
+    :correct_purchase(_, age, _) | :reprice(_, age, _) | :remove_purchase(_, age) => {
       at = pick(@purchases.size, age) else never
-      client.send(Server.purchases.remove(@purchases[at].id, Seen.of(beans(@purchases[at].cents))))
-      _ = @purchases.remove(at)
+      ModelPurchase { id, goods: was, .. } = @purchases[at]
+      match step.corrected(was) {
+        some(goods) =>
+          _ = client.send(Server.purchases.correct(id, Edit.of(was.details(), goods.details())))
+        none => client.send(Server.purchases.remove(id, Seen.of(was.details())))
+      }
+
+      @change_purchase(at, step)
     }
     :pay_next_person(payer, cents) => {
       payee = step.actor()
@@ -211,16 +305,16 @@ fn Model.take_step(edit self, step: Step, edit staff: List<Player>) {
       client.send(Server.repayments.remove(@repayments[at].id))
       _ = @repayments.remove(at)
     }
-    :count(percent) => {
-      closing = @stock_found(position, percent)
-      count(client, Money.units(closing))
-      @counted.push(ModelPeriod { ..replace(edit @open, ModelPeriod {}), closing })
+    :count(percents) => {
+      left = @stock_found(position, percents)
+      client.send(Server.counts.save(seen_by(client), @entered(position, left)))
+      @counted.push(ModelPeriod { ..replace(edit @open, ModelPeriod {}), left })
     }
-    :recount(percent) => {
-      (mistake, closing) = (@counted[position - 1].closing, @stock_found(position - 1, percent))
-      change = Edit.of(worth(Money.units(mistake)), worth(Money.units(closing)))
+    :recount(percents) => {
+      (mistake, left) = (@counted[position - 1].left, @stock_found(position - 1, percents))
+      change = Edit.of(@entered(position - 1, mistake), @entered(position - 1, left))
       _ = client.send(Server.counts.correct(position, change))
-      @counted[position - 1].closing = closing
+      @counted[position - 1].left = left
     }
     :leave_or_return(person) => {
       client.send(Server.people.set_disabled(staff[person].id, not @has_left[person]))
@@ -247,6 +341,22 @@ fn Model.compare(self, staff: [Player]) {
   expect books.carried_in.units == passed_forward
   expect listed.sum(row => row.balance) == books.opening + books.bought + books.carried_in
   expect keeper.send(Server.shopping.next_shopper())?.name == @next_shopper()
+  if not @counted.is_empty() { @compare_items(keeper, @counted.size - 1) }
+}
+
+fn Model.compare_items(self, keeper: TestClient, position: Int) {
+  shown = copy keeper.send(Server.history.report(position + 1)).stock
+  expect shown.cupboard.items.map(
+    it => (shown.names[it.id], it.had().units, it.left().units, it.value_left().units)
+  )
+    == @items(position).map(
+      item => (
+        Text(@newest_first(position, item)[0].details().description),
+        @most(position, item),
+        @counted[position].left[item],
+        @worth(position, item),
+      )
+    )
 }
 
 fn play_against_model(steps: [Step]) {
@@ -277,5 +387,31 @@ test "balances match a plain model, and add up to what's unspent" (steps: List<S
 // Most generated lists are too short to correct something that has been counted.
 test "a long history matches the model too" (steps: [Step; 60]) {
   set_time_limit(5m)
+  play_against_model(steps)
+}
+
+data Month {
+  bought: [Goods; 3],
+  found: [Percent; 3],
+  repriced: (Age, Cents),
+  corrected: (Age, Goods),
+  removed: Age,
+}
+
+// Few random steps are a keeper's change to packs that have just been counted.
+test "months that each end in corrections match the model" (months: [Month; 4]) {
+  set_time_limit(5m)
+  var steps = List<Step>()
+  for Month { bought, found, repriced, corrected, removed } in months {
+    for goods in bought { steps.push(:buy(1, goods)) }
+    steps.extend([
+      :drink(2),
+      :count(found),
+      :reprice(kim, repriced.0, repriced.1),
+      :correct_purchase(kim, corrected.0, corrected.1),
+      :remove_purchase(kim, removed),
+    ])
+  }
+
   play_against_model(steps)
 }
