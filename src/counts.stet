@@ -15,7 +15,7 @@ import ./state { Member, State, viewer }
 // sends it back, and a busy period's wouldn't fit in a request.
 pub data Basis { books: Books, amounts: List<(Text, Payment)>, packs_digest: Text }
 
-fn Basis.new(db: State, member: Member) -> Basis {
+fn Basis.new(db: State, member: Member, cupboard: Cupboard) -> Basis {
   books = db.open_books(member)
   amounts = db.purchases_in(member, books.number).map(((id, purchase)) => (id, purchase.amount))
   last = if books.number > 1 {
@@ -24,7 +24,7 @@ fn Basis.new(db: State, member: Member) -> Basis {
     Count {}
   }
 
-  Basis { books, amounts, packs_digest: digest_of(last, db.open_cupboard(member).cupboard) }
+  Basis { books, amounts, packs_digest: digest_of(last, cupboard) }
 }
 
 // Neither has an item's spelling, so mending that doesn't hold up a count. An id has no newline.
@@ -51,11 +51,14 @@ pub data CountSheet {
 export query sheet(user: User, request: Request) -> CountSheet {
   member = viewer(user)
   member.check_may_count()
-  read_with_names(request, member, (db, names) => CountSheet {
-    basis: Basis(db, member),
-    stock: db.open_cupboard(member),
-    cups: db.office_open_cups(member),
-    purchases: purchases.listed_in(db, names, member, db.open_period()),
+  read_with_names(request, member, (db, names) => {
+    stock = db.open_cupboard(member)
+    CountSheet {
+      basis: Basis(db, member, stock.cupboard),
+      stock,
+      cups: db.office_open_cups(member),
+      purchases: purchases.listed_in(db, names, member, db.open_period()),
+    }
   })
 }
 
@@ -72,7 +75,7 @@ export mutation save(user: User, edit db: State, edit tx: Tx, seen: Seen<Basis>,
 
   member = viewer(user)
   member.check_may_count()
-  basis = Basis(db, member)
+  basis = Basis(db, member, db.open_cupboard(member).cupboard)
   reason = if seen.value.books.number == basis.books.number {
     "The figures changed while you were counting. Check that your count still fits them, and save it again."
   } else {
