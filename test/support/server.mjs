@@ -39,7 +39,7 @@ async function post(name, args, cookie = "", excuse = "") {
 }
 
 // Returns a function that makes calls as that person.
-async function signIn(email) {
+export async function signIn(email) {
   const { cookie } = await post("account/sign_in", { email, password });
   return async (name, args = {}, excuse) => (await post(name, args, cookie, excuse)).result;
 }

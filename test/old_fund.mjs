@@ -1,0 +1,36 @@
+#!/usr/bin/env node
+// Opens a fund that was saved before there were packs. The build of commit 36ff64d wrote the files in
+// support/before_packs, when Ann had bought Beans for $12, Bo had had a cup, and Kim had counted $8.
+import assert from "node:assert/strict";
+import { mkdirSync, readFileSync, writeFileSync } from "node:fs";
+import { gunzipSync } from "node:zlib";
+
+mkdirSync("data", { mode: 0o700 });
+for (const name of ["state.0", "state.1", "state.end"]) {
+  const packed = readFileSync(new URL(`support/before_packs/${name}.gz`, import.meta.url));
+  writeFileSync(`data/${name}`, gunzipSync(packed), { mode: 0o600 });
+}
+
+// Importing this starts the server.
+const { play, signIn } = await import("./support/server.mjs");
+
+await play(async (kim) => {
+  const balances = async () => (await kim("people/list")).map((person) => [person.name, person.balance]);
+  assert.deepEqual(await balances(), [["Admin", 0], ["Ann", 12], ["Bo", -4]]);
+
+  // The old count is all "Everything else", and saving it again isn't a correction.
+  const report = await kim("history/report", { number: 1 });
+  assert.deepEqual(report.stock.cupboard, { items: [], other_had: 12, other_left: 8 });
+  await kim("counts/correct", { number: 1, change: { was: { other: 8 }, now: { other: 8 } } });
+  assert.deepEqual(await kim("history/report", { number: 1 }), report);
+
+  const ann = await signIn("person0@example.com");
+  await ann("purchases/add", { details: { description: "Beans", amount: 20, packs: 2 } });
+  const { basis, stock } = await kim("counts/sheet");
+  assert.deepEqual(stock.cupboard.items.map((item) => [stock.names[item.id], item.lots.map((lot) => lot.had)]), [["Beans", [2]]]);
+  assert.equal(stock.cupboard.other_had, 8);
+
+  await ann("cups/add");
+  await kim("counts/save", { seen: basis, count: { rows: [{ item_id: "beans", left: 1.5 }], other: 1 } });
+  assert.deepEqual(await balances(), [["Admin", 0], ["Ann", 20], ["Bo", -4]]);
+});
