@@ -24,16 +24,15 @@ pub data Lot {
 fn Lot.worth(self, quantity: Quantity) -> Value {
   require 0 <= quantity.units <= @packs * 100
 
-  // It's that part of the amount, to the nearest cent, with a half going up.
-  spec whole = @packs * 100
-  claim -whole < 2 * (result.units * whole - @amount.units * quantity.units) <= whole
-
   Money(@amount).mul_div(quantity.units, @packs * 100, :half_up) else never
 }
 
 pub fn Lot.value_had(self) -> Value { @worth(@had) }
 
 pub fn Lot.value_left(self) -> Value {
+  // It's that part of the amount, to the nearest cent, with a half going up.
+  spec whole = @packs * 100
+  claim -whole < 2 * (result.units * whole - @amount.units * @left.units) <= whole
   claim result <= @value_had()
 
   @worth(@left)
@@ -49,13 +48,44 @@ pub data Item { key id: Text, lots: List<Lot> }
 pub fn Item.had(self) -> Quantity { Quantity.units(@lots.sum(lot => lot.had.units)) }
 pub fn Item.left(self) -> Quantity { Quantity.units(@lots.sum(lot => lot.left.units)) }
 pub fn Item.value_had(self) -> Value { Money.units(@lots.sum(lot => lot.value_had().units)) }
-pub fn Item.value_left(self) -> Value { Money.units(@lots.sum(lot => lot.value_left().units)) }
+
+pub fn Item.value_left(self) -> Value {
+  // No item is counted at more packs or value than it had, and one that wasn't used costs nothing.
+  spec had = @lots.sum(lot => lot.had.units)
+  spec left = @lots.sum(lot => lot.left.units)
+  claim left <= had and result.units <= @cents_had()
+  claim if left == had { result.units == @cents_had() }
+
+  Money.units(@lots.sum(lot => lot.value_left().units))
+}
+
+pub spec fn Item.cents_had(self) -> Int { @lots.sum(lot => lot.value_had().units) }
+
+// Whether they differ only in what's left.
+fn Item.is_count_of(self, other: Item) -> Bool {
+  @id == other.id and @lots.size == other.lots.size and every i in 0..@lots.size {
+    Lot { ..@lots[i], left: 0 } == Lot { ..other.lots[i], left: 0 }
+  }
+}
 
 // The same item with `left` packs left, or none if that many couldn't be.
 pub fn Item.counted(self, left: Quantity) -> Item? {
+  claim (result is none) == (left < 0 or left.units > @lots.sum(lot => lot.had.units))
+  claim if result is some(item) {
+    item.is_count_of(self) and item.lots.sum(lot => lot.left.units) == left.units
+  }
+
   if not (0 <= left <= @had()) { return none }
   var lots = List<Lot>(), to_use = @had() - left
-  for lot in @lots {
+  for done, lot in @lots {
+    // These show that the oldest are used first, so Item's own test of that can't fail.
+    invariant to_use == 0 or every it in lots { it.left == 0 }
+    invariant every i in 1..lots.size { lots[i - 1].left == 0 or lots[i].left == lots[i].had }
+
+    invariant lots.size == done and 0 <= to_use.units <= @lots[done..].sum(it => it.had.units)
+    invariant lots.sum(it => it.left.units) + @lots[done..].sum(it => it.had.units)
+      == left.units + to_use.units
+
     used = min(to_use, lot.had)
     lots.push(Lot { ..lot, left: lot.had - used })
     to_use -= used
@@ -66,6 +96,10 @@ pub fn Item.counted(self, left: Quantity) -> Item? {
 
 // What the next period starts with.
 pub fn Item.leftovers(self) -> List<Lot> {
+  // No pack and no cent goes missing between two periods.
+  claim result.sum(lot => lot.had.units) == @lots.sum(lot => lot.left.units)
+  claim result.sum(lot => lot.value_had().units) == @lots.sum(lot => lot.value_left().units)
+
   @lots.filter(lot => lot.left > 0).map(lot => Lot { ..lot, is_new: false, had: lot.left, left: 0 })
 }
 
@@ -82,12 +116,26 @@ pub type Misfit = item(position: Int) | other_is_blank | too_much_other | extra_
 pub data Cupboard { items: List<Item>, other_had: Value, other_left: Value = 0 }
   where other_left <= other_had
 
-pub fn Cupboard.value_had(self) -> Value {
-  Money.units(@other_had.units + @items.sum(item => item.value_had().units))
+pub spec fn Cupboard.cents_had(self) -> Int {
+  @other_had.units + @items.sum(item => item.cents_had())
+}
+
+pub spec fn Cupboard.cents_left(self) -> Int {
+  @other_left.units + @items.sum(item => item.lots.sum(lot => lot.value_left().units))
 }
 
 pub fn Cupboard.value_left(self) -> Value {
+  claim result.units == @cents_left()
+  claim result.units <= @cents_had()
+
   Money.units(@other_left.units + @items.sum(item => item.value_left().units))
+}
+
+// Whether they differ only in what's left.
+pub fn Cupboard.is_count_of(self, other: Cupboard) -> Bool {
+  @other_had == other.other_had
+    and @items.size == other.items.size
+    and every i in 0..@items.size { @items[i].is_count_of(other.items[i]) }
 }
 
 pub fn Cupboard.asks_for_other(self) -> Bool { @items.is_empty() or @other_had > 0 }
@@ -123,6 +171,9 @@ pub spec fn Cupboard.hundredths_left(self, item_id: Str) -> Int {
 }
 
 pub fn Cupboard.counted(self, count: Count) -> Cupboard {
+  claim succeeds == @fits(count)
+  claim if succeeds { result.is_count_of(self) and result.holds(count) }
+
   var items = List<Item>()
   for position, item in @items {
     left = count.left_of(item.id) else fail Misfit.item(position)
@@ -139,6 +190,12 @@ pub fn Cupboard.counted(self, count: Count) -> Cupboard {
 // Counts the cupboard as `earlier` was counted, before its purchases changed. Returns none if a row
 // would hold more than could be there.
 pub fn Cupboard.counted_as(self, earlier: Cupboard) -> Cupboard? {
+  claim if result is some(now) {
+    now.is_count_of(self)
+      and now.other_left == earlier.other_left
+      and every id: Text { now.hundredths_left(id) == earlier.hundredths_left(id) }
+  }
+
   has_lost_packs =
     earlier.items.any(was => was.left() > 0 and not @items.any(it => it.id == was.id))
   if has_lost_packs or earlier.other_left > @other_had { return none }
@@ -154,6 +211,12 @@ pub fn Cupboard.counted_as(self, earlier: Cupboard) -> Cupboard? {
 
 // What the keeper entered.
 pub fn Cupboard.count(self) -> Count {
+  claim (result.other else 0) == @other_left and result.rows.size == @items.size
+  claim every i, item in @items {
+    result.rows[i].item_id == item.id
+      and result.rows[i].left?.units == item.lots.sum(lot => lot.left.units)
+  }
+
   Count {
     rows: @items.map(item => Row { item_id: item.id, left: item.left() }),
     other: if @asks_for_other() { @other_left } else { none },

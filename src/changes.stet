@@ -187,6 +187,8 @@ fn State.recalculate(edit self, tx: saved_state.Tx, number: Int, cupboard: Cupbo
 }
 
 fn State.settled(self, number: Int, cupboard: Cupboard, counted: Signature) -> Period {
+  claim if result.is_fair() returns is_fair { is_fair }
+
   figures = @books_of(number).close(cupboard.value_left())
     else panic("no row finds too much, so nor does their sum")
   Period { ..period.settle(figures, @drinkers_in(number), counted), stock: Frozen.of(cupboard) }

@@ -98,7 +98,7 @@ export mutation correct(
     every entered: Count {
       if succeeds and identical(change, Edit.of(shown, entered)) {
         (old db).saved_cupboard(number) is some(was)
-          and was.holds(shown)
+          and was.count() == shown
           and db.saved_cupboard(number) is some(saved)
           and saved.holds(entered)
           and result == entered

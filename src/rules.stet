@@ -72,6 +72,12 @@ pub State is saved_state.Stored {
     )
     proved require kept_books
 
+    kept_packs = checks.keeps_rule(
+      "a period counts just the packs that it had",
+      packs_are_right(before, after),
+    )
+    proved require kept_packs
+
     kept_shares =
       checks.keeps_rule("a period charges for exactly its cups", shares_match_cups(before, after))
     proved require kept_shares
@@ -256,6 +262,20 @@ fn purchases_are_counted(before: State, after: State) -> Bool {
     purchase.period == after.open_period()
       or after.periods.get(purchase.period)?.costs.bought == after.bought_in(purchase.period)
   })
+}
+
+// A period's packs are those left at the last count and those bought since, also once one of its
+// purchases has changed. How they're used up and valued is a rule of their types.
+fn packs_are_right(before: State, after: State) -> Bool {
+  after.periods.all_changes(before.periods, (number, _, _) => has_right_packs(after, number))
+    and after.purchases.all_old_rows(
+      before.purchases,
+      purchase => purchase.period == after.open_period() or has_right_packs(after, purchase.period),
+    )
+}
+
+fn has_right_packs(db: State, number: Int) -> Bool {
+  db.periods.get(number) is some(closed) and closed.cupboard().is_count_of(db.cupboard_of(number))
 }
 
 fn shares_match_cups(before: State, after: State) -> Bool {

@@ -187,6 +187,29 @@ test "a counted purchase only changes along with its period, and by a keeper" {
   expect is_mended == (user_id == "kim")
 }
 
+fn packs_of(description: Description, number: Int) -> Purchase {
+  Purchase { ..beans_for("ann", number), description, packs: 2 }
+}
+
+test "a period counts just the packs that it had" {
+  var before = sample_state()
+  before.purchases.put("3", packs_of("Beans", 3))
+  honest = before.settled(3, before.cupboard_of(3), signed_by("kim"))
+  expect is_allowed_from(before, "kim", db => db.periods.put(3, honest))
+
+  // These all leave the period's totals right, so no other rule would refuse them.
+  expect not is_allowed_from(before, "kim", db => db.periods.put(3, Period {
+    ..honest,
+    stock: none,
+  }))
+
+  before.periods.put(3, honest)
+  changed =
+    each(packs_of("Tea", 3), beans_for("ann", 3), Purchase { ..beans_for("ann", 3), packs: 3 })
+  expect not is_allowed_from(before, "kim", db => db.purchases.put("3", changed))
+  expect is_allowed_from(before, "kim", db => db.purchases.put("3", packs_of("BEANS", 3)))
+}
+
 test "a period charges for exactly its cups" {
   drinkers: List<Text> = each([], ["bo"], ["ann", "ann"])
   expect not is_allowed("kim", db => db.periods.put(3, period_with(usual_costs, drinkers)))
