@@ -167,6 +167,15 @@ test "capitals and spaces don't make a name different, and a search matches the 
   })
 }
 
+test "a name that spells out a coworker's address is shown as typed" {
+  play(() => {
+    Office { ann, bo, .. } = with_two_sams()
+    buy(bo, 3, "Tea")
+    change_name(bo, sam_lee)
+    expect newest_purchase(ann).buyer == sam_lee
+  })
+}
+
 test "a newcomer's name counts once they're let in, and still does once they're disabled" {
   play(() => {
     Office { kim, ann, .. } = with_two_sams()
