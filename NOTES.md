@@ -63,6 +63,7 @@
 - A purchase raises your balance at once. Cups lower it at the next count, and until then are shown as an estimate at the latest price.
 - Spare cents go to the shares that lost most by rounding down, and in a tie to whoever drank first in that period. The price that's shown is rounded to a cent, and charges aren't worked out from it.
 - A count is refused if a purchase has been added, removed or given a new amount, packs or item since the keeper saw them. That covers the open period's purchases, and earlier ones that have packs left. It's also refused if any row of the last count, the opening stock or the cost that was passed forward has changed. New cups and new spellings never hold it up. What was typed stays, unless another keeper counted first.
+- A count's correction is stopped if someone else has changed that count's rows. If only a purchase has changed, the packs that were entered are valued as it is now.
 - A tap is ignored while the one before it is being saved. If the page says that a tap may not have been saved, the next tap on that screen is another try of the same cup, even hours later, and the page says so.
 - The next shopper has the lowest balance, even if that's above zero. A tie goes to whoever joined first. People who have never recorded a cup and owe nothing aren't asked, and nor is anyone who can't use the fund any more.
 - A repayment is recorded by the person who got the money, since it lowers their balance, or by a keeper.
