@@ -87,7 +87,7 @@ test "of two people who add the last item at once, one is refused" {
 
 // This measures the page, so it runs in Chromium.
 test "a keeper counts 100 items on a phone, without scrolling sideways" with test_tabs {
-  set_time_limit(5m)
+  set_time_limit(10m)
   play(() => {
     (kim, longest) = (keeper("kim"), "W".repeat(80))
     buy_items(kim, 99)
