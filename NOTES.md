@@ -1,7 +1,7 @@
 # Notes
 
 ## Open questions
-- **Should a keeper be able to move old stock from "Everything else" into an item?** Beans that were bought without packs stay under "Everything else" until they're used up, even beside a row for Beans, so the keeper has to tell the old bags from the new. Only a purchase in the open or the latest counted period can still be given packs.
+- **Should a keeper be able to move a purchase that has already been counted?** The move was asked for wherever a keeper can correct a purchase, which includes the latest counted period. But the period before that one is final (rule 11), so only the open period's purchases can be moved. A receipt that's two counts late stays where it is.
 
 ## Rules that always hold
 
@@ -11,7 +11,7 @@
 | A visitor | Sign in, or create an account |
 | Someone who is waiting to be let in | Change their own name and password. They see nothing of the fund |
 | A member | Record their own cups and purchases, and money that they were paid. Use the shopping list. See their own cups and balance, the name and email address of everyone in the fund, everyone's purchases, each period's items, totals and price, and who shops next |
-| A keeper | Also count the cupboard, correct anyone's purchase, record a repayment between any two people, see everyone's balance and number of cups, and let in, invite or disable members |
+| A keeper | Also count the cupboard, correct anyone's purchase or move it to the period before, record a repayment between any two people, see everyone's balance and number of cups, and let in, invite or disable members |
 | An admin | Also give out roles |
 
 ### The money
@@ -19,7 +19,7 @@
 2. A period without cups charges nobody, and passes its whole cost forward.
 3. A period opens with the stock that the one before it closed with.
 4. You pay for your share of the cups, to within a cent. Nobody is paid for drinking, charged without drinking, or charged twice for a period.
-5. No money is made or lost. All the balances add up to the last count, plus what's been bought since, plus any cost that was passed forward.
+5. No money is made or lost. All the balances add up to the last count, plus what's been bought since, plus any cost that was passed forward. This and rule 1 also hold after a move.
 
 ### The packs
 6. Every period's closing stock is exactly "Everything else" plus the packs left, valued oldest used first, also after any correction.
@@ -30,11 +30,12 @@
 9. Nobody can record or take back a cup for you, or record a purchase on your account.
 10. Only a keeper can save or correct a count.
 11. Once a period is counted, its cups and repayments are final. Its purchases, count and charges are final once the next one is counted.
+12. A purchase is in exactly one period, and its buyer is credited for it exactly once, even if it has been moved.
 
 ### Names
-12. No two choices under "Who paid" read the same, and a repayment credits the person who was chosen.
-13. A visitor, or someone who is waiting or disabled, is shown nobody else's name or address.
-14. Changing a name never changes a balance, or whose an entry is.
+13. No two choices under "Who paid" read the same, and a repayment credits the person who was chosen.
+14. A visitor, or someone who is waiting or disabled, is shown nobody else's name or address.
+15. Changing a name never changes a balance, or whose an entry is.
 
 ## Other rules
 - People may share a name, and change their own. "Who paid" always shows each as "Sam (sam.lee@example.com)", and its search matches either part.
@@ -48,21 +49,25 @@
 - The first period opens with an empty cupboard. Whoever paid for what's already there records it as a purchase.
 - A purchase may have from 1 to 999 whole packs, and its amount is still the total paid. Every list of purchases shows the packs, and so does a statement.
 - With packs, a purchase's description names an item, and descriptions match as names do. The form suggests the open period's items. A purchase without packs belongs to "Everything else", whatever it's called, and so does all that was saved before there were packs.
-- A period's items are those left at the count before it, or bought in it. Each is spelled as in its newest purchase with packs up to that period. They're listed alphabetically, ignoring capitals and accents, with "Pods 2" before "Pods 10".
+- Old stock stays under "Everything else" until it's used up, even beside an item of the same name. There's no way to move it into an item, apart from giving packs to a purchase that can still be corrected.
+- A period's items are those left at the count before it, or bought in it. Each is spelled as in its newest purchase with packs up to that period, where a moved purchase counts as older than those of the period that it left. They're listed alphabetically, ignoring capitals and accents, with "Pods 2" before "Pods 10".
 - Any change that would give a period over 100 items is refused. That includes a correction of the last count that would bring an item back into the open period.
 - A count gives each item's packs left, with up to two decimals, from 0 to the packs left last time plus those bought since. "Everything else" is in dollars, up to its value last time plus its purchases since. It isn't asked for if there are items and it could only be $0.00, and it's the whole count if there are none. A blank row is refused, and each refusal names its row.
 - As the keeper types, each row shows its value, and the total is of the rows that fit so far. The price shows once they all do.
-- The oldest packs are used first, in the order that purchases were recorded, across periods. What's left of a purchase is worth its amount, times its packs left, divided by its packs, to the nearest cent, with a half going up.
+- The oldest packs are used first: period by period, and within a period in the order that purchases were recorded. So a moved purchase's packs are used before any that were bought in the period that it left. What's left of a purchase is worth its amount, times its packs left, divided by its packs, to the nearest cent, with a half going up.
 - Whoever may correct a purchase may add, change or clear its packs, and it keeps its place in the order.
-- When a counted purchase is corrected or removed, what the keeper entered stays, and the packs are valued afresh. The closing stock, the charges and the next opening stock follow. That's refused if any row would then hold more than could be there. An item that's new to the period has 0 left, until the count is corrected.
+- When a counted purchase is corrected or removed, or a purchase is moved into a counted period, what the keeper entered stays, and the packs are valued afresh. The closing stock, the charges, any cost that's passed forward and the next opening stock follow. That's refused if any row would then hold more than could be there. An item that's new to the period has 0 left, until the count is corrected.
 - A period's page shows each item's packs at the start, bought, used and left, the cost of those used, and the value of those left. "Everything else" shows dollars only, and is left out when it wasn't asked for.
-- Only the latest counted period can be corrected, and a forgotten purchase goes in the open one.
+- Only the latest counted period can be corrected. A forgotten purchase is recorded in the open one, and a keeper can then "Move to the period before". Its buyer can't, unless they're a keeper. There's no period before the first.
+- A move asks first, naming the purchase and the period that it's going to. The purchase keeps its buyer, description, amount, packs and date, and is then like any other counted purchase, so it can't be moved again, or back. The button fits on a phone, beside those that correct and remove.
+- A move is refused if the purchase has changed since the keeper saw it, or if the period before would have over 100 items, or over 500 of that buyer's purchases. A refusal says why, and changes nothing.
+- A moved purchase is listed in its new period. A statement goes period by period, and each ends with its charge, so a moved purchase comes before that charge, though its date is later. Supplies is still in the order of recording.
 - Only the drinker can take back a cup, since this is an honor system.
 - Only a change to a counted period's figures leaves a trace. Its packs are among them, and so is which item they belong to, but not how that's spelled.
-- A cup, a purchase or a repayment belongs to the period that's open when the server saves it. Nothing can be backdated.
+- A cup, a purchase or a repayment belongs to the period that's open when the server saves it. Nothing can be backdated, and only a purchase can be moved.
 - A purchase raises your balance at once. Cups lower it at the next count, and until then are shown as an estimate at the latest price.
 - Spare cents go to the shares that lost most by rounding down, and in a tie to whoever drank first in that period. The price that's shown is rounded to a cent, and charges aren't worked out from it.
-- A count is refused if a purchase has been added, removed or given a new amount, packs or item since the keeper saw them. That covers the open period's purchases, and earlier ones that have packs left. It's also refused if any row of the last count, the opening stock or the cost that was passed forward has changed. New cups and new spellings never hold it up. What was typed stays, unless another keeper counted first.
+- A count is refused if a purchase has been added, removed, moved or given a new amount, packs or item since the keeper saw them. That covers the open period's purchases, and earlier ones that have packs left. It's also refused if any row of the last count, the opening stock or the cost that was passed forward has changed. New cups and new spellings never hold it up. What was typed stays, unless another keeper counted first.
 - A count's correction is stopped if someone else has changed that count's rows. If only a purchase has changed, the packs that were entered are valued as it is now.
 - A tap is ignored while the one before it is being saved. If the page says that a tap may not have been saved, the next tap on that screen is another try of the same cup, even hours later, and the page says so.
 - The next shopper has the lowest balance, even if that's above zero. A tie goes to whoever joined first. People who have never recorded a cup and owe nothing aren't asked, and nor is anyone who can't use the fund any more.
