@@ -70,9 +70,31 @@ pub fn State.purchase_refusal(self, member: Member, purchase: Purchase) -> Liter
 }
 
 pub fn State.purchase_to_change(self, member: Member, id: Str) -> Purchase {
-  purchase = @purchases.get(id) else fail calls.not_found("That purchase has been removed.")
+  purchase = @recorded_purchase(id)
   if @purchase_refusal(member, purchase) is some(reason) { fail calls.forbidden(reason) }
   purchase
+}
+
+// Returns why a member may not move a purchase to the period before, or none if they may. Only the
+// open period's can move, since the period before any other is final.
+pub fn State.move_refusal(self, member: Member, purchase: Purchase) -> Literal? {
+  if not member.is_keeper { return "Only a keeper can move a purchase." }
+  if purchase.period == 1 {
+    return "That purchase is in the first period, and there's no period before that."
+  }
+
+  if @may_correct(member, purchase.period - 1) { return none }
+  "That purchase has been counted, and the period before it is final."
+}
+
+pub fn State.purchase_to_move(self, member: Member, id: Str) -> Purchase {
+  purchase = @recorded_purchase(id)
+  if @move_refusal(member, purchase) is some(reason) { fail calls.forbidden(reason) }
+  purchase
+}
+
+fn State.recorded_purchase(self, id: Str) -> Purchase {
+  @purchases.get(id) else fail calls.not_found("That purchase has been removed.")
 }
 
 // ## Repayments

@@ -15,7 +15,7 @@ import ./repayments { newest_line }
 // each export by itself. What the whole office is meant to share is listed here.
 test "each route keeps users apart" with scenarios {
   set_time_limit(5m)
-  access_test.run(play, set_up_users, [
+  access_test.run(play_after_a_count, set_up_users, [
     :shared("/_calls/account/join"),
     :shared("/_calls/reset/*"),
     :shared("/_calls/history/*"),
@@ -128,6 +128,14 @@ fn try_hard_writes(outsider: TestClient, outsider_id: Str) {
   _ = outsider.post_call(Server.counts.save(seen_by(admin), worth(0)))
 }
 
+// A purchase can only be moved once there's a period before.
+fn play_after_a_count(scene: fn()) {
+  play(() => {
+    count(signed_in("admin"), 0)
+    scene()
+  })
+}
+
 // List what a lower role may use after `except`, so that a route that's added later is refused too.
 const only_for_admins = """
   /_calls/people/* except /_calls/people/list /_calls/people/invite /_calls/people/withdraw
@@ -152,7 +160,7 @@ fn set_up_users(name: Str) -> Customer {
   Customer {
     people: [user],
     staff: [copy admin, copy keeper],  // They may see every user's data.
-    staff_only: ["/_calls/people/*", "/_calls/counts/*"],
+    staff_only: ["/_calls/people/*", "/_calls/counts/*", "/_calls/purchases/move"],
     refused: [
       (signed_out, "/_calls/account/me"),
       (keeper, only_for_admins),

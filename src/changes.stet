@@ -89,6 +89,24 @@ pub fn State.remove_purchase(edit self, tx: saved_state.Tx, id: Str) {
   proof if (old self).is_valid() { stays_valid(old self, self) }
 }
 
+// Moves a purchase from the open period to the latest counted one.
+pub fn State.move_purchase(edit self, tx: saved_state.Tx, id: Str) {
+  claim if succeeds and old @is_valid() { @is_valid() }
+  claim every number: Int { @has_same_count(old self, number) }
+
+  purchase = @purchase_to_move(actor(tx), id)
+  moved = Purchase { ..purchase, period: purchase.period - 1 }
+  if @purchases.count_by(it => it.buyer, (moved.period, moved.buyer_id)) >= max_purchases {
+    fail calls.invalid(
+      "One person can't have more than {max_purchases} purchases between two counts, and its buyer has that many in period {moved.period}."
+    )
+  }
+
+  @purchases.put(id, moved)
+  @revalue(tx, moved)
+  proof if (old self).is_valid() { stays_valid(old self, self) }
+}
+
 // ## Repayments
 
 pub fn State.add_repayment(
@@ -165,8 +183,8 @@ pub fn State.correct_count(edit self, tx: saved_state.Tx, number: Int, count: Co
   proof if (old self).is_valid() { stays_valid(old self, self) }
 }
 
-// If a purchase that has just changed had been counted, this values its period's count afresh. Only
-// the row that it was in can have shrunk.
+// If a purchase has just changed in a counted period, or arrived there, this values that period's
+// count afresh. Only the row that it was in can have shrunk.
 fn State.revalue(edit self, tx: saved_state.Tx, was: Purchase) {
   if was.period == @open_period() { return }
   row = if was.packs is none { "Everything else" } else { was.description.trim() }

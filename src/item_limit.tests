@@ -4,10 +4,11 @@ import server/scenarios { TestClient }
 import ../share/stock { Quantity }
 import ./counts { books_seen_by }
 import ./main { play }
+import ./moves { check_refused }
 import ./pack_corrections { recount_packs }
 import ./packs { count_packs, refusals_of, values_of }
 import ./people { keeper, member }
-import ./purchases { Details, buy, buy_packs, correct_purchase, newest_purchase }
+import ./purchases { Details, buy, buy_packs, correct_purchase, move_purchase, newest_purchase }
 import ./races { race }
 
 with scenarios
@@ -68,6 +69,21 @@ test "no correction gives a counted period, or the one after it, a 101st item" {
     expect recount_packs(kim, 1, rows_for(100, 100), other: 0) fails e
       and e.message.contains(too_many)
     expect books_seen_by(kim).opening == 99
+  })
+}
+
+test "a 101st item can't be moved into a period, but more of an old one can" {
+  set_time_limit(2m)
+  play(() => {
+    (kim, ann, bo) = (keeper("kim"), member("ann"), member("bo"))
+    buy_items(ann, 100)
+    count_packs(kim, rows_for(100, 0))
+    buy_packs(bo, 1, "Cocoa", 1)
+    check_refused(kim, too_many, () => move_purchase(kim, newest_purchase(kim)))
+
+    buy_packs(bo, 1, "TEA 1", 1)
+    move_purchase(kim, newest_purchase(kim))
+    expect kim.send(Server.counts.sheet()).purchases.map(it => it.details.description) == ["Cocoa"]
   })
 }
 

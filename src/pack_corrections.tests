@@ -26,7 +26,7 @@ pub fn recount_packs(
   _ = counter.send(Server.counts.correct(number, Edit.of(shown, in_packs(rows, other: other))))
 }
 
-fn charges_in(number: Int, reader: TestClient) -> List<Money> {
+pub fn charges_in(number: Int, reader: TestClient) -> List<Money> {
   reader.send(Server.history.report(number)).shares.map(share => share.charge)
 }
 

@@ -143,3 +143,9 @@ export mutation remove(user: User, edit db: State, edit tx: Tx, id: Text, seen: 
   seen.check_unchanged(Details(db.purchase_to_change(viewer(user), id)))
   db.remove_purchase(tx, id)
 }
+
+// For a purchase that was already in the cupboard at the last count.
+export mutation move(user: User, edit db: State, edit tx: Tx, id: Text, seen: Seen<Details>) {
+  seen.check_unchanged(Details(db.purchase_to_move(viewer(user), id)))
+  db.move_purchase(tx, id)
+}

@@ -23,6 +23,10 @@ pub fn correct_purchase(
   )
 }
 
+pub fn move_purchase(person: TestClient, purchase: ListedPurchase) {
+  person.send(Server.purchases.move(purchase.id, Seen.of(purchase.details)))
+}
+
 pub fn newest_purchase(reader: TestClient) -> ListedPurchase {
   copy reader.send(Server.purchases.list(Query {})).rows[0]
 }

@@ -172,7 +172,7 @@ fn repricing(buyer: TestClient, amount: Value) -> Call {
   buyer.new_call(Server.purchases.correct(id, Edit.of(details, Details { ..details, amount })))
 }
 
-fn balance_of(person: TestClient) -> Money { person.send(Server.balances.mine()).balance }
+pub fn balance_of(person: TestClient) -> Money { person.send(Server.balances.mine()).balance }
 
 test "of a count's correction and the next count, only the first to arrive is saved" {
   play(() => {

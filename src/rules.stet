@@ -169,12 +169,22 @@ fn periods_are_final(before: State, after: State) -> Bool {
   )
 }
 
+// A purchase is recorded in the open period. It can only leave for the one before, moved by a
+// keeper and otherwise as it was.
 fn purchases_are_final(before: State, after: State, tx: saved_state.Tx) -> Bool {
   open = after.open_period()
-  after.purchases.all_new_values(before.purchases, it => it.period, number => number == open)
-    and after.purchases.all_old_rows(before.purchases, purchase => {
-      purchase.period == open or (purchase.period == open - 1 and is_by_keeper(tx))
-    })
+  are_in_place = after.purchases.all_changes(before.purchases, (_, old_row, new_row) => {
+    purchase = new_row else return true
+    was = old_row else return purchase.period == open
+    purchase.period == was.period
+      or (is_by_keeper(tx)
+        and was.period == open
+        and purchase == Purchase { ..was, period: open - 1 })
+  })
+
+  are_in_place and after.purchases.all_old_rows(before.purchases, purchase => {
+    purchase.period == open or (purchase.period == open - 1 and is_by_keeper(tx))
+  })
 }
 
 fn repayments_are_final(before: State, after: State) -> Bool {
@@ -256,22 +266,31 @@ fn has_valid_books(db: State) -> Bool {
   db.purchases.all().values().all(purchase => 1 <= purchase.period <= open)
 }
 
-// A counted period's purchases can't change unless its total does too.
+// A counted period can't gain, lose or change a purchase unless its total follows.
 fn purchases_are_counted(before: State, after: State) -> Bool {
-  after.purchases.all_old_rows(before.purchases, purchase => {
-    purchase.period == after.open_period()
-      or after.periods.get(purchase.period)?.costs.bought == after.bought_in(purchase.period)
-  })
+  all_touched_periods(
+    before,
+    after,
+    number => after.periods.get(number)?.costs.bought == after.bought_in(number),
+  )
+}
+
+// Tests each counted period that a purchase has left, entered or changed in.
+fn all_touched_periods(before: State, after: State, is_right: fn(Int) -> Bool) -> Bool {
+  open = after.open_period()
+  after.purchases.all_old_rows(before.purchases, it => it.period == open or is_right(it.period))
+    and after.purchases.all_new_values(
+      before.purchases,
+      it => it.period,
+      number => number == open or is_right(number),
+    )
 }
 
 // A period's packs are those left at the last count and those bought since, also once one of its
 // purchases has changed. How they're used up and valued is a rule of their types.
 fn packs_are_right(before: State, after: State) -> Bool {
   after.periods.all_changes(before.periods, (number, _, _) => has_right_packs(after, number))
-    and after.purchases.all_old_rows(
-      before.purchases,
-      purchase => purchase.period == after.open_period() or has_right_packs(after, purchase.period),
-    )
+    and all_touched_periods(before, after, number => has_right_packs(after, number))
 }
 
 fn has_right_packs(db: State, number: Int) -> Bool {

@@ -187,6 +187,33 @@ test "a counted purchase only changes along with its period, and by a keeper" {
   expect is_mended == (user_id == "kim")
 }
 
+// Saves `purchase` as `id`, and corrects the latest counted period to match.
+fn put_and_recount(edit db: State, id: Str, purchase: Purchase, keeper_id: Str = "kim") {
+  db.purchases.put(id, purchase)
+  db.periods.put(2, corrected_to(Costs { ..usual_costs, bought: db.bought_in(2) }, keeper_id))
+}
+
+test "a purchase only moves from the open period to the one before, whole, and by a keeper" {
+  moved = beans_for("ann", 2)
+  expect is_allowed("kim", db => put_and_recount(edit db, "3", moved))
+  expect not is_allowed("ann", db => put_and_recount(edit db, "3", moved, keeper_id: "ann"))
+
+  // The period has to follow.
+  expect not is_allowed("kim", db => db.purchases.put("3", moved))
+
+  // These all leave the latest period's total right.
+  (id, wrong) = each(
+    ("3", Purchase { ..moved, amount: 21 }),
+    ("3", Purchase { ..moved, description: "Tea" }),
+    ("3", Purchase { ..moved, at: Moment.epoch() + 1s }),
+    ("3", beans_for("ann", 1)),
+    ("2", beans_for("ann", 1)),
+    ("2", beans_for("ann", 3)),
+    ("4", beans_for("kim", 2)),
+  )
+  expect not is_allowed("kim", db => put_and_recount(edit db, id, wrong))
+}
+
 fn packs_of(description: Description, number: Int) -> Purchase {
   Purchase { ..beans_for("ann", number), description, packs: 2 }
 }
