@@ -71,8 +71,10 @@ fn Statement.new(db: State, names: Directory, member: Member, id: Str) -> Statem
 fn lines_of(db: State, names: Directory, entries: [Entry]) -> List<Line> {
   claim (result.last()?.balance.units else 0) == entries.sum(entry => entry.amount.units)
 
+  // A charge ends its period, though a purchase that was moved there has a later date.
+  in_order = entries.sorted_by(it => (it.period, it.reason is :cups(_), it.at))
   var lines = List<Line>(), balance = Money(0)
-  for position, entry in entries.sorted_by(it => (it.period, it.at)) {
+  for position, entry in in_order {
     balance += entry.amount
     var line = Line {
       position,

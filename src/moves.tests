@@ -1,6 +1,7 @@
 // Moving a late purchase to the period before. The figures were worked out by hand.
 import calls { CallError, Seen }
 import server/scenarios { TestClient, wait }
+import ./balances
 import ./counts { books_seen_by, count }
 import ./cups { drink }
 import ./history
@@ -68,6 +69,28 @@ test "within their new period, packs are used in the order of recording, and not
     expect books_seen_by(kim).opening == 15 and ann.send(Server.purchases.item_names()) == ["beans"]
     move_purchase(kim, earlier)
     expect books_seen_by(kim).opening == 15 and ann.send(Server.purchases.item_names()) == ["BEANS"]
+  })
+}
+
+test "a statement has a moved purchase in its new period, before that period's charge" {
+  play(() => {
+    (kim, bo) = (keeper("kim"), member("bo"))
+    buy(bo, 5, "Milk")
+    drink(bo)
+    count(kim, 0)
+    wait(24h)
+    buy(bo, 4, "Sugar")
+    buy(bo, 30, "Beans")
+    beans = newest_purchase(kim)
+    move_purchase(kim, beans)
+    lines = copy bo.send(Server.balances.statement(none)).lines
+    expect lines.map(line => (line.text, line.balance)) == [
+      ("Bought: Milk", 5),
+      ("Bought: Beans", 35),
+      ("1 cup in period 1", 0),
+      ("Bought: Sugar", 4),
+    ]
+    expect lines[1].at == beans.at
   })
 }
 
