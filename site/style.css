@@ -15,7 +15,7 @@
 .columns { --column-width: 20rem; --gap: 1.5rem }
 
 /* A name or an address can be one long word. It mustn't be cut short, since two may differ only at the end. */
-h1, p, .wrap, .list small, [role=option], .field-error, .form-error { overflow-wrap: anywhere; white-space: normal }
+h1, dialog h2, p, .wrap, .list small, [role=option], .field-error, .form-error { overflow-wrap: anywhere; white-space: normal }
 
 /* A dialog inherits from where it's written, which may be a table's cell. */
 .form-dialog { width: 28rem; text-align: start; white-space: normal }

@@ -4,7 +4,7 @@ import server/scenarios { TestClient }
 import ../share/stock { Quantity }
 import ./counts { books_seen_by }
 import ./main { play }
-import ./moves { check_refused }
+import ./moves { ask_to_move, check_refused, confirm_move }
 import ./pack_corrections { recount_packs }
 import ./packs { count_packs, refusals_of, values_of }
 import ./people { keeper, member }
@@ -72,7 +72,7 @@ test "no correction gives a counted period, or the one after it, a 101st item" {
   })
 }
 
-test "a 101st item can't be moved into a period, but more of an old one can" {
+test "a 101st item can't be moved into a period, but more of an old one can" with test_tabs {
   set_time_limit(2m)
   play(() => {
     (kim, ann, bo) = (keeper("kim"), member("ann"), member("bo"))
@@ -80,6 +80,10 @@ test "a 101st item can't be moved into a period, but more of an old one can" {
     count_packs(kim, rows_for(100, 0))
     buy_packs(bo, 1, "Cocoa", 1)
     check_refused(kim, too_many, () => move_purchase(kim, newest_purchase(kim)))
+    tab = kim.open_tab("/count")
+    ask_to_move(tab, "Cocoa")
+    confirm_move(tab)
+    expect tab.has_text(css("body"), too_many)
 
     buy_packs(bo, 1, "TEA 1", 1)
     move_purchase(kim, newest_purchase(kim))

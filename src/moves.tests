@@ -1,5 +1,6 @@
 // Moving a late purchase to the period before. The figures were worked out by hand.
 import calls { CallError, Seen }
+import test_tabs { BrowserTab, css, role }
 import server/scenarios { TestClient, wait }
 import ./balances
 import ./counts { books_seen_by, count }
@@ -7,7 +8,7 @@ import ./cups { drink }
 import ./history
 import ./main { play }
 import ./pack_corrections { charges_in }
-import ./packs { count_packs }
+import ./packs { count_packs, refusals_of, rows_of, values_of }
 import ./people { keeper, member }
 import ./purchases { Details, buy, buy_packs, correct_purchase, move_purchase, newest_purchase }
 import ./races { balance_of }
@@ -169,5 +170,164 @@ test "a move can give a buyer 500 purchases in a period, but no more" {
     buy(kim, 1)
     move_purchase(kim, newest_purchase(kim))
     expect kim.send(Server.history.report(1)).costs.bought == 501
+  })
+}
+
+// ## Through the page
+
+pub fn ask_to_move(tab: BrowserTab, description: Str) {
+  tab.click("Move {description} to the period before")
+}
+
+pub fn confirm_move(tab: BrowserTab) {
+  tab.click(css("dialog button", text: "Move to the period before"))
+}
+
+test "a keeper is asked first, and the late receipt is then charged to the right drinkers"
+    with test_tabs {
+  set_time_limit(2m)
+  play(() => {
+    (kim, ann, bo) = (keeper("kim"), member("ann"), member("bo"))
+    buy(ann, 5, "Milk")
+    drink(ann, 100)
+    count(kim, 0)
+    expect kim.send(Server.history.report(1)).summary.price == 0.05
+    wait(24h)
+    buy(bo, 30)
+
+    tab = kim.open_tab(each("/count", "/supplies"))
+    ask_to_move(tab, "Beans")
+    expect tab.has_text(css("dialog"), "Move “Beans” to period 1?")
+      and tab.has_text(css("dialog"), "The $30.00 that bo paid")
+    tab.click("Cancel")
+    expect books_seen_by(kim).bought == 30
+
+    ask_to_move(tab, "Beans")
+    confirm_move(tab)
+    expect tab.is_visible("Moved to period 1.")
+      and not tab.is_visible("Move Beans to the period before")
+    tab.visit("/prices/1")
+    expect tab.texts(css(".purchases li")) == ["Beans bo, Mar 2 $30.00", "Milk ann, Mar 1 $5.00"]
+    expect tab.texts(css(".receipt dd")) == ["$0.00", "$35.00", "$0.00", "$35.00", "100", "$0.35"]
+    expect tab.has_text(css("main"), "Corrected by kim on Mar 2")
+    expect balance_of(ann) == -30 and balance_of(bo) == 30
+    tab.visit("/count")
+    expect tab.is_visible("No purchases in this period.")
+  })
+}
+
+test "the packs that were counted are valued afresh, and the count can then be corrected"
+    with test_tabs {
+  play(() => {
+    (kim, ann, bo) = (keeper("kim"), member("ann"), member("bo"))
+    buy_packs(ann, 2, "Beans", 20)
+    drink(ann, 10)
+    drink(bo, 30)
+    count_packs(kim, [("beans", 1.5)])
+    expect books_seen_by(kim).opening == 15
+    buy_packs(bo, 3, "Beans", 36)
+
+    tab = kim.open_tab("/count")
+    ask_to_move(tab, "Beans")
+    confirm_move(tab)
+    expect rows_of(tab) == ["Beans At most 1.5"] and books_seen_by(kim).opening == 18
+    tab.visit("/prices/1")
+    expect tab.texts(css(".items tbody tr > *"))
+      == ["Beans", "0", "5", "3.5", "1.5", "$38.00", "$18.00"]
+    expect tab.texts(css(".charges li")) == ["bo 30 of 40 cups $28.50", "ann 10 of 40 cups $9.50"]
+
+    tab.click("Correct the count")
+    tab.type("Beans", "3.5")
+    tab.click("Save correction")
+    expect books_seen_by(kim).opening == 41
+    expect tab.texts(css(".charges li")) == ["bo 30 of 40 cups $11.25", "ann 10 of 40 cups $3.75"]
+  })
+}
+
+test "moved packs are used before any that were bought in the period they left" with test_tabs {
+  play(() => {
+    (kim, ann, bo) = (keeper("kim"), member("ann"), member("bo"))
+    buy_packs(ann, 1, "Beans", 10)
+    drink(ann)
+    count_packs(kim, [("beans", 1)])
+    buy_packs(ann, 1, "Beans", 12)
+    buy_packs(bo, 1, "Beans", 15)
+    move_purchase(kim, newest_purchase(kim))
+    expect kim.send(Server.history.report(1)).costs.closing == 15 and charges_in(1, ann) == [10]
+
+    tab = kim.open_tab("/count")
+    expect rows_of(tab) == ["Beans At most 2"]
+    tab.type("Beans", "2")
+    expect values_of(tab) == ["$27.00", "$27.00"]
+    tab.type("Beans", "1")
+    expect values_of(tab) == ["$12.00", "$12.00"]
+  })
+}
+
+fn offers_a_move(person: TestClient, address: Str) -> Bool {
+  person.open_tab(address).count(css("button[aria-label^=Move]")) > 0
+}
+
+test "the move is only offered to a keeper, for the open period's purchases, after a count"
+    with test_tabs {
+  play(() => {
+    (kim, ann) = (keeper("kim"), member("ann"))
+    buy(ann, 5, "Milk")
+    expect not offers_a_move(kim, "/supplies") and not offers_a_move(kim, "/count")
+    count(kim, 0)
+    expect not offers_a_move(kim, "/supplies") and not offers_a_move(kim, "/prices/1")
+    buy(ann, 4, "Sugar")
+    expect offers_a_move(kim, "/supplies") and not offers_a_move(ann, "/supplies")
+    count(kim, 0)
+    expect not offers_a_move(kim, "/supplies") and not offers_a_move(kim, "/prices/2")
+  })
+}
+
+test "a correction stops a move that's being asked about, and a move stops a count" with test_tabs {
+  play(() => {
+    (kim, lee, bo) = (keeper("kim"), keeper("lee"), member("bo"))
+    count(kim, 0)
+    buy(bo, 30)
+    (tab, delay) = (kim.open_tab(each("/count", "/supplies")), each(0s, 5s))
+    ask_to_move(tab, "Beans")
+    correct_purchase(bo, newest_purchase(bo), it => Details { ..it, amount: 32 })
+    wait(delay)  // The page may have heard of it, or not.
+    confirm_move(tab)
+    expect tab.has_text(css("body"), "changed") and books_seen_by(kim).bought == 32
+
+    counting = lee.open_tab("/count")
+    counting.type("Value of what's left", "0.00")
+    ask_to_move(tab, "Beans")
+    expect tab.has_text(css("dialog"), "$32.00")
+    confirm_move(tab)
+    expect kim.send(Server.history.report(1)).costs.bought == 32
+
+    wait(delay)
+    counting.click("Save the count")
+    expect refusals_of(counting).size == 1 and refusals_of(counting)[0].contains("changed")
+    expect counting.value("Value of what's left") == "0.00" and books_seen_by(lee).number == 2
+  })
+}
+
+// This measures the page, so it runs in Chromium.
+test "the three buttons and the question fit on a phone" with test_tabs {
+  set_time_limit(5m)
+  play(() => {
+    (kim, ann) = (keeper("kim"), member("ann"))
+    count(kim, 0)
+    description = each(Text("Sugar"), "W".repeat(80))
+    buy_packs(ann, 999, description, 10_000)
+    tab = kim.open_tab("/")
+    tab.resize(390, 800)
+    for link in ["Supplies", "Count"] {
+      tab.click(role(:link, link))
+      buttons = tab.bounding_boxes(css(".row-buttons button"))
+      expect buttons.size == 3
+        and buttons.all(it => it.y == buttons[0].y and 0.0 <= it.x <= 390.0 - it.width)
+      expect not tab.overflows_horizontally(css("html, .purchases, .row-buttons"))
+      ask_to_move(tab, description)
+      expect not tab.overflows_horizontally(css("html, dialog, dialog *"))
+      tab.click("Cancel")
+    }
   })
 }

@@ -37,7 +37,7 @@ pub fn after_counting_beans() -> Office {
   staff
 }
 
-fn rows_of(tab: BrowserTab) -> List<Text> { tab.texts(css(".count-row .wrap")) }
+pub fn rows_of(tab: BrowserTab) -> List<Text> { tab.texts(css(".count-row .wrap")) }
 
 // Each row's value, and then their total.
 pub fn values_of(tab: BrowserTab) -> List<Text> {

@@ -20,12 +20,14 @@ fn Details.new(purchase: Purchase) -> Details {
   Details { description: purchase.description, amount: purchase.amount, packs: purchase.packs }
 }
 
+// `may_move_to` is the period before its own, if the member may move it there.
 pub data ListedPurchase {
   key id: Text,
   details: Details,
   buyer: Text,
   at: Moment,
   may_change: Bool,
+  may_move_to: Int?,
 }
 
 pub ListedPurchase is fields.Fields
@@ -43,6 +45,7 @@ fn listed(
     buyer: names.of(purchase.buyer_id),
     at: purchase.at,
     may_change: db.purchase_refusal(member, purchase) is none,
+    may_move_to: if db.move_refusal(member, purchase) is none { purchase.period - 1 } else { none },
   }
 }
 

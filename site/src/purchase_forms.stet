@@ -1,4 +1,4 @@
-// Recording a purchase, and correcting or removing one.
+// Recording a purchase, and correcting, moving or removing one.
 import calls
 import editing { Draft }
 import icons { Icon }
@@ -53,7 +53,28 @@ pub view PurchaseButtons(purchase: ListedPurchase) {
     if is_sure { await Server.purchases.remove(purchase.id, @decision.seen) }
   }
 
+  fn move_to(number: Int) {
+    is_sure = await dialog.confirm(
+      "Move “{@description}” to period {number}?",
+      detail: "The {money_text(purchase.details.amount)} that {purchase.buyer} paid will count in that period, and its charges will be worked out afresh. It can't be moved back.",
+      accept: "Move to the period before",
+    )
+    if not is_sure { return }
+    await Server.purchases.move(purchase.id, @decision.seen)
+    toasts.show("Moved to period {number}.", kind: :success)
+  }
+
   <div class="row-buttons">
+    if purchase.may_move_to is some(number) {
+      <button
+        class="ghost icon small"
+        aria-label="Move {@description} to the period before"
+        data-tip="Move to the period before"
+        on.click={await move_to(number)}
+      >
+        <Icon name={icons.calendar_arrow_up}/>
+      </button>
+    }
     <button
       class="ghost icon small"
       aria-label="Correct {@description}"

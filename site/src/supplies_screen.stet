@@ -26,7 +26,7 @@ view SuppliesScreen(
     data_table.column("buyer", "Bought by", sortable: false, cell_class: "wrap"),
     data_table.column("at", "Recorded"),
     data_table.column("details.amount", "Amount"),
-    data_table.actions_column("Change", width: 96),
+    data_table.actions_column("Change", width: 132),
   ]
   live table = data_table.table(
     @found.rows,
