@@ -43,6 +43,7 @@ type Step =
   | correct_purchase(Person, Age, Goods)
   | reprice(Person, Age, Cents)
   | remove_purchase(Person, Age)
+  | move_purchase(Person, Age)
   | pay_next_person(Person, Cents)
   | remove_repayment(Person, Age)
   | count([Percent; 3])
@@ -84,9 +85,11 @@ fn Model.items(self, position: Int) -> List<Int> {
   [0, 1].filter(item => @most(position, item) > 0)
 }
 
+// A moved purchase is older than any in the period that it left.
 fn Model.newest_first(self, position: Int, item: Int) -> List<Goods> {
   @purchases
     .filter(it => it.position <= position and it.goods.row() == item)
+    .sorted_by(it => it.position)
     .map(it => it.goods)
     .reversed()
 }
@@ -167,7 +170,7 @@ fn Step.actor(self) -> Person {
   match self {
     :drink(person) | :take_back(person) | :buy(person, _) => person
     :correct_purchase(person, _, _) | :reprice(person, _, _) => person
-    :remove_purchase(person, _) | :remove_repayment(person, _) => person
+    :remove_purchase(person, _) | :move_purchase(person, _) | :remove_repayment(person, _) => person
     :pay_next_person(payer, _) => (payer + 1) % 3
     :count(_) | :recount(_) | :leave_or_return(_) => kim
   }
@@ -179,6 +182,11 @@ fn Model.refusal(self, step: Step) -> CallErrorKind? {
   match step {
     :correct_purchase(person, age, _) | :reprice(person, age, _) | :remove_purchase(person, age) =>
       @purchase_refusal(person, age, step)
+    :move_purchase(person, age) => {
+      // The period that it's going to has to exist, and not be final.
+      target = @purchases[try pick(@purchases.size, age)].position - 1
+      if person != kim or target < 0 or target + 1 < @counted.size { :forbidden } else { none }
+    }
     :remove_repayment(person, age) => {
       repayment = @repayments[try pick(@repayments.size, age)]
       if person != kim and person != repayment.payee { return :not_found }
@@ -229,6 +237,7 @@ fn Model.can_try(self, step: Step) -> Bool {
     :take_back(person) => @open.cups.has(person)
     :correct_purchase(_, _, _) | :reprice(_, _, _) | :remove_purchase(_, _) =>
       not @purchases.is_empty()
+    :move_purchase(_, _) => not @purchases.is_empty()
     :remove_repayment(_, _) => not @repayments.is_empty()
     :recount(_) => not @counted.is_empty()
     else => true
@@ -294,6 +303,11 @@ fn Model.take_step(edit self, step: Step, edit staff: List<Player>) {
 
       @change_purchase(at, step)
     }
+    :move_purchase(_, age) => {
+      edit purchase = @purchases[pick(@purchases.size, age) else never]
+      client.send(Server.purchases.move(purchase.id, Seen.of(purchase.goods.details())))
+      purchase.position -= 1
+    }
     :pay_next_person(payer, cents) => {
       payee = step.actor()
       client.send(Server.repayments.add(staff[payee].id, staff[payer].id, Money.units(cents)))
@@ -342,10 +356,17 @@ fn Model.compare(self, staff: [Player]) {
   expect listed.sum(row => row.balance) == books.opening + books.bought + books.carried_in
   expect keeper.send(Server.shopping.next_shopper())?.name == @next_shopper()
   if not @counted.is_empty() { @compare_items(keeper, @counted.size - 1) }
+  expect keeper.send(Server.counts.sheet()).purchases.map(it => it.id) == @ids_in(@counted.size)
+}
+
+fn Model.ids_in(self, position: Int) -> List<Text> {
+  @purchases.filter(it => it.position == position).map(it => it.id).reversed()
 }
 
 fn Model.compare_items(self, keeper: TestClient, position: Int) {
-  shown = copy keeper.send(Server.history.report(position + 1)).stock
+  report = keeper.send(Server.history.report(position + 1))
+  expect report.purchases.map(it => it.id) == @ids_in(position)
+  shown = report.stock
   expect shown.cupboard.items.map(
     it => (shown.names[it.id], it.had().units, it.left().units, it.value_left().units)
   )
@@ -411,6 +432,27 @@ test "months that each end in corrections match the model" (months: [Month; 4]) 
       :correct_purchase(kim, corrected.0, corrected.1),
       :remove_purchase(kim, removed),
     ])
+  }
+
+  play_against_model(steps)
+}
+
+data LateMonth {
+  bought: [Goods; 3],
+  moved: [Age; 2],
+  found_again: [Percent; 3]?,
+  found: [Percent; 3],
+}
+
+// Few random steps move a purchase past another of the same item, and then count what's left.
+test "months that each have late receipts match the model" (months: [LateMonth; 4]) {
+  set_time_limit(5m)
+  var steps = List<Step>()
+  for LateMonth { bought, moved, found_again, found } in months {
+    for goods in bought { steps.push(:buy(1, goods)) }
+    for age in moved { steps.push(:move_purchase(kim, age)) }
+    if found_again is some(percents) { steps.push(:recount(percents)) }
+    steps.extend([:drink(2), :count(found)])
   }
 
   play_against_model(steps)
