@@ -1,6 +1,6 @@
 // Moving a late purchase to the period before. The figures were worked out by hand.
 import calls { CallError, Seen }
-import test_tabs { BrowserTab, css, role }
+import test_tabs { BrowserTab, becomes_true, css, role }
 import server/scenarios { TestClient, wait }
 import ./balances
 import ./counts { books_seen_by, count }
@@ -306,6 +306,39 @@ test "a correction stops a move that's being asked about, and a move stops a cou
     counting.click("Save the count")
     expect refusals_of(counting).size == 1 and refusals_of(counting)[0].contains("changed")
     expect counting.value("Value of what's left") == "0.00" and books_seen_by(lee).number == 2
+  })
+}
+
+test "a keeper is told that a move was saved, even if its reply is lost" with test_tabs {
+  play(() => {
+    kim = keeper("kim")
+    count(kim, 0)
+    buy(kim, 30)
+    tab = kim.open_tab(each("/count", "/supplies"))
+    ask_to_move(tab, "Beans")
+    tab.set_network(:lost_reply(2), only: "/_calls/purchases/move")
+    confirm_move(tab)
+    expect becomes_true(45s, () => tab.is_visible("Moved to period 1."))
+    expect books_seen_by(kim).carried_in == 30
+  })
+}
+
+test "a count's correction can still be saved after a move has brought a row" with test_tabs {
+  play(() => {
+    (kim, lee) = (keeper("kim"), keeper("lee"))
+    buy_packs(kim, 2, "Beans", 20)
+    count_packs(kim, [("beans", 1)])
+    buy_packs(lee, 2, "Apples", 6)
+    tab = kim.open_tab("/prices/1")
+    tab.click("Correct the count")
+    tab.type("Beans", "1.5")
+    move_purchase(lee, newest_purchase(lee))
+    wait(5s)
+    tab.click("Save correction")
+    expect books_seen_by(kim).opening == 10
+    expect tab.value("Apples") == "0.00" and tab.value("Beans") == "1.5"
+    tab.click("Save correction")
+    expect books_seen_by(kim).opening == 15
   })
 }
 

@@ -306,3 +306,80 @@ test "two corrections that would together leave packs unexplained aren't both sa
     }
   })
 }
+
+// ## Moves
+
+// Lee has then recorded 8 of tea, which was in the cupboard before the count.
+fn with_a_late_receipt() -> (TestClient, TestClient) {
+  (kim, lee) = after_one_count(1)
+  buy(lee, 8, "Tea")
+  (kim, lee)
+}
+
+fn moving(mover: TestClient) -> Call {
+  ListedPurchase { id, details, .. } = newest_purchase(mover)
+  mover.new_call(Server.purchases.move(id, Seen.of(details)))
+}
+
+test "two keepers who move a purchase at once move it once" {
+  play(() => {
+    (kim, lee) = (keeper("kim"), keeper("lee"))
+    for _ in 0..2 { count(kim, 0) }
+    buy(lee, 8)
+    (first, second) = race(moving(kim), moving(lee))
+    expect (first.status() == 200 and second.contains("is final"))
+      or (second.status() == 200 and first.contains("is final"))
+    expect kim.send(Server.history.list()).map(it => it.cost) == [0, 8] and balance_of(lee) == 8
+  })
+}
+
+test "of a move and the next count, only the first to arrive is saved" {
+  play(() => {
+    (kim, lee) = with_a_late_receipt()
+    (moved, counted) = race(moving(kim), counting(lee, 18))
+    if moved.status() == 200 {
+      expect counted.contains("changed while you were counting")
+      expect balance_of(kim) == 12 and balance_of(lee) == 8
+    } else {
+      expect counted.status() == 200 and moved.contains("is final")
+      expect balance_of(kim) == 20 and balance_of(lee) == -2
+    }
+  })
+}
+
+test "a member's correction or removal either stops a move, or comes too late" {
+  play(() => {
+    ((kim, _), ann, amount) = (after_one_count(1), member("ann"), each(Value(9), 0))
+    buy(ann, 8, "Tea")
+    (moved, corrected) = race(moving(kim), repricing(ann, amount))
+    if moved.status() == 200 {
+      expect corrected.contains("has been counted")
+      expect balance_of(kim) == 12 and balance_of(ann) == 8
+    } else {
+      expect corrected.status() == 200
+        and moved.contains(if amount == 0 { "has been removed" } else { "changed" })
+      expect balance_of(kim) == 20 and balance_of(ann) == amount
+    }
+  })
+}
+
+test "a move and a correction of the count are both saved, in either order" {
+  play(() => {
+    (kim, lee) = with_a_late_receipt()
+    (moved, recounted) = race(moving(kim), recounting(lee, 15))
+    expect moved.status() == 200 and recounted.status() == 200
+    expect balance_of(kim) == 7 and balance_of(lee) == 8 and books_seen_by(kim).opening == 15
+  })
+}
+
+test "a purchase and its charges move together, even if the server crashes" {
+  set_time_limit(2m)
+  play(() => {
+    (kim, lee) = with_a_late_receipt()
+    call = moving(kim)
+    reply = simulate(() => call.send())
+    still_open = books_seen_by(kim).bought
+    expect still_open == 0 or (still_open == 8 and reply.end is not :status(200))
+    expect balance_of(kim) == 12 + still_open and balance_of(lee) == 8
+  })
+}
