@@ -87,8 +87,8 @@ fn by_item(lots: [ItemLot]) -> List<Item> {
   items
 }
 
-// An item is spelled as in its newest purchase, which is always the last to be used up. Spellings
-// aren't saved with a period, so mending one leaves no trace.
+// An item is spelled as in the purchase that's the last to be used up, which is the newest of its
+// latest period. Spellings aren't saved with a period, so mending one leaves no trace.
 fn State.item_name(self, item: Item) -> Text {
   newest = item.lots[item.lots.size - 1]
   @purchases.get(newest.purchase_id)?.description else panic("a lot's purchase is never removed")

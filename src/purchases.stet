@@ -149,6 +149,34 @@ export mutation remove(user: User, edit db: State, edit tx: Tx, id: Text, seen: 
 
 // For a purchase that was already in the cupboard at the last count.
 export mutation move(user: User, edit db: State, edit tx: Tx, id: Text, seen: Seen<Details>) {
+  // The purchase that was shown goes from the open period to the one before, and is otherwise as it
+  // was. No other purchase changes.
+  claim if succeeds {
+    (old db).saved_purchase(id) is some(was)
+      and was.description == seen.value.description
+      and was.amount == seen.value.amount
+      and was.packs == seen.value.packs
+      and was.period == db.open_period()
+      and db.saved_purchase(id) == Purchase { ..was, period: was.period - 1 }
+  }
+
+  claim every other: Text {
+    other == id or db.saved_purchase(other) == (old db).saved_purchase(other)
+  }
+
+  // Nobody gains or loses credit, so a balance only moves by what its owner is charged.
+  claim every member_id: Text {
+    db.balance_in_cents(member_id) + db.cents_charged_to(member_id)
+      == (old db).balance_in_cents(member_id) + (old db).cents_charged_to(member_id)
+  }
+
+  // One period gains just what the other loses.
+  claim if succeeds {
+    (open, cents) = (db.open_period(), seen.value.amount.units)
+    db.cents_bought_in(open - 1) == (old db).cents_bought_in(open - 1) + cents
+      and db.cents_bought_in(open) == (old db).cents_bought_in(open) - cents
+  }
+
   seen.check_unchanged(Details(db.purchase_to_move(viewer(user), id)))
   db.move_purchase(tx, id)
 }

@@ -74,7 +74,7 @@ spec fn State.cents_bought_by(self, member_id: Str) -> Int {
   @purchases.entries().sum(((_, it)) => cents_if(it.buyer_id == member_id, it.amount))
 }
 
-spec fn State.cents_charged_to(self, member_id: Str) -> Int {
+pub spec fn State.cents_charged_to(self, member_id: Str) -> Int {
   @periods.entries().sum(((_, closed)) => charged_to(closed, member_id))
 }
 
