@@ -1,6 +1,7 @@
 #!/usr/bin/env node
 // Two members buy all that they may, in the most packs, of the most items, with the longest names.
-// The keeper has to be able to count that on the built server, correct it, and count it again.
+// The keeper has to be able to count that on the built server, correct it, move a late receipt
+// into it, and count it again.
 import assert from "node:assert/strict";
 import { invite, play, refused } from "./support/server.mjs";
 
@@ -15,7 +16,8 @@ async function count(keeper, left) {
 }
 
 await play(async (keeper) => {
-  for (const member of await invite(keeper, 2)) {
+  const members = await invite(keeper, 2);
+  for (const member of members) {
     for (let i = 0; i < 500; i++) await member("purchases/add", { details: details(i % 100) });
   }
   assert.equal((await keeper("purchases/item_names")).length, 100);
@@ -31,6 +33,15 @@ await play(async (keeper) => {
   const newest = (await report(1)).purchases[0];
   await keeper("purchases/correct", { id: newest.id, change: { was: newest.details, now: { ...newest.details, amount: 10000 } } });
   assert.deepEqual((await report(1)).costs, { opening: 0, bought: 9_990_010, closing: 9_990_000, carried_in: 0 });
+
+  // A member has no room left in the first period, but the keeper has.
+  for (const [buyer, excuse] of [[members[0], "more than 500 purchases"], [keeper, ""]]) {
+    await buyer("purchases/add", { details: details(0) });
+    const late = (await keeper("counts/sheet")).purchases[0];
+    const reply = await keeper("purchases/move", { id: late.id, seen: late.details }, excuse);
+    assert.equal(reply === refused, excuse !== "");
+  }
+  assert.deepEqual((await report(1)).costs, { opening: 0, bought: 10_000_000, closing: 9_990_000, carried_in: 0 });
 
   await count(keeper, 999);
   assert.equal((await report(2)).costs.closing, 999_010);

@@ -25,6 +25,14 @@ await play(async (kim) => {
   assert.deepEqual(await kim("history/report", { number: 1 }), report);
 
   const ann = await signIn("person0@example.com");
+
+  // A late receipt can be moved into it, and then removed again.
+  await ann("purchases/add", { details: { description: "Tea", amount: 6, packs: 2 } });
+  const [tea] = (await kim("counts/sheet")).purchases;
+  await kim("purchases/move", { id: tea.id, seen: tea.details });
+  assert.deepEqual(await balances(), [["Admin", 0], ["Ann", 18], ["Bo", -10]]);
+  await kim("purchases/remove", { id: tea.id, seen: tea.details });
+
   await ann("purchases/add", { details: { description: "Beans", amount: 20, packs: 2 } });
   const { basis, stock } = await kim("counts/sheet");
   assert.deepEqual(stock.cupboard.items.map((item) => [stock.names[item.id], item.lots.map((lot) => lot.had)]), [["Beans", [2]]]);
