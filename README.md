@@ -1,6 +1,6 @@
 # The Office Coffee Tally
 
-An honor system coffee fund. Coworkers tap a button for each cup, and record the supplies that they buy. Now and then a keeper counts the packs that are left in the cupboard, and enters the value of anything that wasn't bought in packs. The app values the packs, with the oldest used first, and what was used is divided among the cups. Everyone sees their balance and a chart of the price, and whoever is furthest behind is asked to shop next. There's also a shopping list, and a way to settle up in cash. NOTES.md has the rules.
+An honor system coffee fund. Coworkers tap a button for each cup, and record the supplies that they buy. Now and then a keeper counts the packs that are left in the cupboard, and enters the value of anything that wasn't bought in packs. The app values the packs, with the oldest used first, and what was used is divided among the cups. If a purchase is only recorded after the count, a keeper can move it to the period before. Everyone sees their balance and a chart of the price, and whoever is furthest behind is asked to shop next. There's also a shopping list, and a way to settle up in cash. NOTES.md has the rules.
 
 Members are shown only their own balance, but that's a courtesy. A determined member can work out a coworker's, by changing their own and watching who is asked to shop. Being asked can also show that you've had a cup, and in a fund of two the office's totals give everything away.
 
@@ -24,11 +24,12 @@ The proofs rely on Stet's store, which makes one change at a time, and on sign-i
 - Each charge is less than a cent from that person's share of the cups. Nobody is paid for drinking, charged without drinking, or charged twice for a period. Who gets a spare cent is only tested.
 - No money is made or lost. Every cent that was spent has been charged to someone, or is in the last count, the purchases since, or the cost that was passed forward.
 - A period's closing stock is exactly "Everything else" plus the value of its packs left. No purchase is begun before the item's older ones are used up, and no row has more left than it had. The types refuse any other period (src/period.stet and share/stock.stet).
-- Whenever a period is counted or corrected, or one of its purchases changes, it's saved with just the packs that src/cupboard.stet finds from the count before it and its purchases. What's proved of that file is below.
+- Whenever a period is counted or corrected, or a purchase changes in it or is moved into it, it's saved with just the packs that src/cupboard.stet finds from the count before it and its purchases. What's proved of that file is below.
 - A cup can only enter or leave the period that's open, and a count charges each person for just their cups in the period that it closes.
 - Nobody records or takes back a cup for you, or puts a purchase on your account, though they may use the same name as you. Only you or a keeper can change your purchase, or record that you were paid. Only a keeper counts, and someone who is waiting changes nothing in the fund.
 - A counted period's cups and repayments never change. Its purchases, count and charges can only be changed by a keeper, and only until the next count.
-- No new cup, purchase or repayment takes someone over their limit for a period.
+- A purchase is recorded in the open period. It can only leave that for the latest counted one, when a keeper moves it, and it keeps its buyer, description, amount, packs and date.
+- No new cup, purchase or repayment, and no move, takes someone over their limit for a period.
 - A period is saved with who counted it and when. A correction to its figures keeps those, and saves who last corrected it and when.
 
 **Proved for the call that the page makes,** whenever it succeeds:
@@ -36,6 +37,7 @@ The proofs rely on Stet's store, which makes one change at a time, and on sign-i
 - A tap adds one cup to your tally in the open period, and none elsewhere (src/cups.stet).
 - A new purchase or repayment moves the right balances by the amount that was entered, and no others (src/purchases.stet and src/repayments.stet).
 - Taking back a cup, or removing a purchase or a repayment, removes the one that was named and no other. Correcting a purchase saves what was entered, in that purchase alone.
+- Moving a purchase moves the one that was named, and only if it's as the keeper saw it. The open period's purchases fall by its amount, and those of the period before rise by as much. Nobody's credit changes, so a balance only moves by what its owner is charged.
 - Changing your name changes no balance, and no cup, purchase, repayment or period (src/account.stet).
 - Your balance is your purchases, less your charges, plus what you've paid coworkers, less what they've paid you. A statement ends at that balance, but its separate lines are only tested (src/balances.stet).
 
@@ -45,10 +47,10 @@ The proofs rely on Stet's store, which makes one change at a time, and on sign-i
 - A period is reported with its saved figures and your charge. The price of a cup is within half a cent of its cost divided by its cups.
 - Someone who isn't a keeper gets only their own balance, charges and statement lines.
 - A member's cup or purchase is accepted, up to their limit for the period. So is a keeper's count, or their correction of the latest one, just if it has one row for each item, and no row is blank, below zero or more than could be there. Refusing one from a screen that's out of date is tested, and the limit of 100 items is checked afterward.
-- Correcting or removing a purchase changes nothing that a keeper entered, and an item that it adds to a counted period has 0 left.
+- Correcting, moving or removing a purchase changes nothing that a keeper entered, and an item that it adds to a counted period has 0 left.
 - What's left of a purchase is worth its amount, times its packs left, divided by its packs, to the nearest cent, with a half going up.
 - No item is counted at more packs or more value than it had. If none was used, it adds nothing to the cost. What it hands to the next period has just the packs and the value that were left.
-- Before a count, the rows add up to exactly the opening stock plus the purchases, and "Everything else" has its last value plus the purchases without packs. Sorting purchases into items keeps their order. Reading them in the order that they were recorded, which descriptions name the same item, and how items are spelled and listed, are only tested.
+- Before a count, the rows add up to exactly the opening stock plus the purchases, and "Everything else" has its last value plus the purchases without packs. Sorting purchases into items keeps their order. Reading them in the order that they were recorded, using a moved purchase's packs before those of the period that it left, which descriptions name the same item, and how items are spelled and listed, are only tested.
 - Two people who are shown with their addresses, as under "Who paid", never get the same text, whatever they call themselves. That relies on no address being shared or having a "(", which is tested.
 - Elsewhere, someone gets their address just when another person in the fund has the same name, so two such members never get the same text. Which names are the same, and who is in the fund, is only tested.
 
@@ -56,13 +58,14 @@ The proofs rely on Stet's store, which makes one change at a time, and on sign-i
 
 **Only tested:**
 - That other allowed actions succeed.
-- That balances, each item's packs and value, refusals and the next shopper match a plain model, through corrections, removals and people leaving (src/model.tests).
+- That balances, each item's packs and value, refusals and the next shopper match a plain model, through corrections, moves, removals and people leaving (src/model.tests).
 - That no other reply shows a member someone else's cups or money, beyond what's admitted above, and that a visitor, or someone who is waiting or disabled, gets nobody else's name or address (src/access.tests).
 - That each screen names the right person in the right form, and that a repayment goes to whoever was chosen (src/namesakes.tests).
 - That the longest name fits each screen, with its address (src/long_names.tests).
 - The Count screen's rows, a period's table of items, and that 100 items fit on a phone (src/packs.tests, src/pack_corrections.tests, src/history.tests and src/item_limit.tests).
+- Who is offered a move, what they're asked, why one is refused, where a statement lists it, and that its button fits on a phone (src/moves.tests).
 - That a fund which was saved before there were packs opens with the same figures (test/old_fund.mjs).
-- Lost replies, crashes, and cups or corrections that race a count (src/races.tests). Each race is tried in about ten orders, and `stet test --for 1m src/races.tests` tries hundreds.
+- Lost replies, crashes, and cups, corrections or moves that race a count (src/races.tests). Each race is tried in about ten orders, and `stet test --for 1m src/races.tests` tries hundreds.
 - Accounts and roles, the shopping list, and all that the page does, including where each link leads (src/navigation.tests).
 - Five years of counts for 40 people on the built server, with taps and a correction racing the counts (test/busy_office.mjs).
 - A member who reaches every limit, or sends huge requests (test/greedy_member.mjs and test/full_cupboard.mjs). Nothing limits how many counts a keeper saves.
