@@ -23,8 +23,9 @@ The proofs rely on Stet's store, which makes one change at a time, and on sign-i
 - A period with cups charges exactly its opening stock, plus its purchases, minus closing stock, plus what was passed forward. One without cups passes all of that to the next. Each period opens with the last one's closing stock.
 - Each charge is less than a cent from that person's share of the cups. Nobody is paid for drinking, charged without drinking, or charged twice for a period. Who gets a spare cent is only tested.
 - No money is made or lost. Every cent that was spent has been charged to someone, or is in the last count, the purchases since, or the cost that was passed forward.
-- A period's closing stock is exactly "Everything else" plus the value of its packs left. No purchase is begun before the item's older ones are used up, and no row has more left than it had. The types refuse any other period (src/period.stet and share/stock.stet).
-- Whenever a period is counted or corrected, or a purchase changes in it or is moved into it, it's saved with just the packs that src/cupboard.stet finds from the count before it and its purchases. What's proved of that file is below.
+- A period's closing stock is exactly "Everything else" plus the value of its packs left, and no row has more left than it had (share/stock.stet).
+- An item's purchases are used up one at a time, in the order that they're listed. That the oldest is listed first is only tested.
+- A counted period's packs are worked out afresh whenever it's corrected, or a purchase changes in it or is moved into it. Working them out is partly proved, as "The cupboard" says below.
 - A cup can only enter or leave the period that's open, and a count charges each person for just their cups in the period that it closes.
 - Nobody records or takes back a cup for you, or puts a purchase on your account, though they may use the same name as you. Only you or a keeper can change your purchase, or record that you were paid. Only a keeper counts, and someone who is waiting changes nothing in the fund.
 - A counted period's cups and repayments never change. Its purchases, count and charges can only be changed by a keeper, and only until the next count.
@@ -35,9 +36,9 @@ The proofs rely on Stet's store, which makes one change at a time, and on sign-i
 **Proved for the call that the page makes,** whenever it succeeds:
 - A count or its correction saves what the keeper entered for each row, in the period that they meant (src/counts.stet).
 - A tap adds one cup to your tally in the open period, and none elsewhere (src/cups.stet).
-- A new purchase or repayment moves the right balances by the amount that was entered, and no others (src/purchases.stet and src/repayments.stet).
+- A new purchase or repayment moves the right balances by the amount that was entered, and no others (src/purchases.stet and src/repayments.stet). That a new purchase is saved with its description and packs is only tested.
 - Taking back a cup, or removing a purchase or a repayment, removes the one that was named and no other. Correcting a purchase saves what was entered, in that purchase alone.
-- Moving a purchase moves the one that was named, and only if it's as the keeper saw it. The open period's purchases fall by its amount, and those of the period before rise by as much. Nobody's credit changes, so a balance only moves by what its owner is charged.
+- Moving a purchase moves the one that was named, and only if it's as the keeper saw it. The open period's purchases fall by its amount, and those of the period before rise by as much. Its buyer is still credited once, and balances change only as the charges do.
 - Changing your name changes no balance, and no cup, purchase, repayment or period (src/account.stet).
 - Your balance is your purchases, less your charges, plus what you've paid coworkers, less what they've paid you. A statement ends at that balance, but its separate lines are only tested (src/balances.stet).
 
@@ -46,13 +47,18 @@ The proofs rely on Stet's store, which makes one change at a time, and on sign-i
 - Of those who can use the fund, and have had a cup or are below zero, the one with the lowest balance is asked to shop. A tie goes to the first who is listed. Finding who can use it, and listing them in the order that they joined, is only tested.
 - A period is reported with its saved figures and your charge. The price of a cup is within half a cent of its cost divided by its cups.
 - Someone who isn't a keeper gets only their own balance, charges and statement lines.
-- A member's cup or purchase is accepted, up to their limit for the period. So is a keeper's count, or their correction of the latest one, just if it has one row for each item, and no row is blank, below zero or more than could be there. Refusing one from a screen that's out of date is tested, and the limit of 100 items is checked afterward.
-- Correcting, moving or removing a purchase changes nothing that a keeper entered, and an item that it adds to a counted period has 0 left.
-- What's left of a purchase is worth its amount, times its packs left, divided by its packs, to the nearest cent, with a half going up.
-- No item is counted at more packs or more value than it had. If none was used, it adds nothing to the cost. What it hands to the next period has just the packs and the value that were left.
-- Before a count, the rows add up to exactly the opening stock plus the purchases, and "Everything else" has its last value plus the purchases without packs. Sorting purchases into items keeps their order. Reading them in the order that they were recorded, using a moved purchase's packs before those of the period that it left, which descriptions name the same item, and how items are spelled and listed, are only tested.
+- A member's cup or purchase is accepted, up to their limit for the period.
+- A keeper's count, or their correction of the latest one, is accepted if every row is from zero to what could be there, and otherwise refused.
+- Even so, any change is refused if it would give a period over 100 items. A count is also refused if the keeper's screen is out of date, or if its period has over about 44,000 purchases, which makes it too large to send.
+- Correcting, moving or removing a purchase changes nothing that a keeper entered in a count. An item that it adds to a counted period has 0 left.
 - Two people who are shown with their addresses, as under "Who paid", never get the same text, whatever they call themselves. That relies on no address being shared or having a "(", which is tested.
 - Elsewhere, someone gets their address just when another person in the fund has the same name, so two such members never get the same text. Which names are the same, and who is in the fund, is only tested.
+
+**The cupboard** is proved in the same way, for its functions:
+- Before a count, the rows are worth exactly the opening stock plus the purchases. "Everything else" has its last value plus the purchases without packs.
+- What's left of a purchase is worth its amount, times its packs left, divided by its packs, to the nearest cent, with a half going up.
+- No item is counted at more packs or more value than it had. If none was used, it adds nothing to the cost. It passes on just the packs and the value that were left.
+- So the total is proved, but how it's shared among the items is only tested. That covers how many packs each item has to use, which descriptions name the same item, and how items are spelled and listed. It also covers which packs are oldest: those left at the last count, with any that were moved there, and then the new ones in the order that they were recorded.
 
 **Checked as it runs:** that only a keeper sets someone else's name, that no change gives a period over 100 items, and that the books which a new release starts with are valid. If they aren't, it doesn't start.
 
