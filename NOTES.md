@@ -37,6 +37,9 @@
 14. A visitor, or someone who is waiting or disabled, is shown nobody else's name or address.
 15. Changing a name never changes a balance, or whose an entry is.
 
+### Other pages
+16. Nobody can record anything as you, or use your role, through another page that you open. A change is refused unless its page has the very scheme, name and port that it was sent to. README.md has the risk that remains in sharing a name.
+
 ## Other rules
 - People may share a name, and change their own. "Who paid" always shows each as "Sam (sam.lee@example.com)", and its search matches either part.
 - Everywhere else, a person is shown with their address just when someone else in the fund has the same name. But your own account's menu and form have just your name, and the People list always has both. This goes by today's names, also for old entries, and a search of the supplies matches the buyer as shown.

@@ -17,7 +17,7 @@ Sign in as that admin, who is also a keeper. Coworkers create an account and wai
 Amounts are shown in dollars. To change that, edit site/src/amounts.stet.
 
 ## What's proved, and what's tested
-The proofs rely on Stet's store, which makes one change at a time, and on sign-in naming the right person. They say nothing of a call that panics, as on an overflow. Such a call saves nothing.
+The proofs rely on Stet's store, which makes one change at a time, and on sign-in naming the person who meant to make the call. They say nothing of a call that panics, as on an overflow. Such a call saves nothing.
 
 **Proved for every change that the server can save** (src/rules.stet, src/period.stet and src/accounting.stet):
 - A period with cups charges exactly its opening stock, plus its purchases, minus closing stock, plus what was passed forward. One without cups passes all of that to the next. Each period opens with the last one's closing stock.
@@ -66,6 +66,7 @@ The proofs rely on Stet's store, which makes one change at a time, and on sign-i
 - That other allowed actions succeed.
 - That balances, each item's packs and value, refusals and the next shopper match a plain model, through corrections, moves, removals and people leaving (src/model.tests).
 - That no other reply shows a member someone else's cups or money, beyond what's admitted above, and that a visitor, or someone who is waiting or disabled, gets nobody else's name or address (src/access.tests).
+- That a change is refused from any page but the app's own, with or without a proxy (src/own_page.tests).
 - That each screen names the right person in the right form, and that a repayment goes to whoever was chosen (src/namesakes.tests).
 - That the longest name fits each screen, with its address (src/long_names.tests).
 - The Count screen's rows, a period's table of items, and that 100 items fit on a phone (src/packs.tests, src/pack_corrections.tests, src/history.tests and src/item_limit.tests).
@@ -86,7 +87,12 @@ Stet's pages are experimental.
 
 For a hosting service, run `stet release --verify --target x86_64-linux-gnu` and then `stet deploy docker`, which adds a Dockerfile and out/backup. Ship everything in out/, and give it these settings. `stet doc DEPLOY BACKUPS` has the rest. Back up before upgrading from a release without packs, which can't open the data once a count or a purchase with packs has been saved.
 - HOST=0.0.0.0 serves other machines, and PORT is 8080 by default. HOSTS lists the names that people call it by, separated by commas, such as notes.example.com or a router's nas.lan or nas.fritz.box. The server refuses any other, apart from an address or a local name such as localhost.
-- STET_BEHIND_PROXY=https says that a proxy in front of it handles TLS. With no proxy, as on a local network, set it to `none`. Passwords and cookies then travel unencrypted.
+- STET_BEHIND_PROXY=https says that a proxy in front of it handles TLS. With no proxy, as on a local network, set it to `none`, and for a proxy without TLS, to `http`. Passwords and cookies then travel unencrypted.
 - DATA is the folder that it saves in, which has to be on a disk that lasts. After the first start, set DATA_THERE=1, so that it won't start empty if that disk is missing. Back it up with `out/backup --from FOLDER --to NEW_FOLDER`, and never with cp.
 - ADMIN_EMAIL and ADMIN_PASSWORD add an admin. Use an address that's yours, since its mail can reset the password. If no admin can sign in, a new address adds another.
 - SMTP is the mail relay's HOST:PORT, and SMTP_LOGIN is user:password@HOST if it needs a login. MAIL_FROM is the sender's address, and SITE_URL is where a mail's links lead.
+
+### Sharing a name with other programs
+**A change is only accepted from a page at the very address that it's sent to,** with the same scheme, name and port. So with the app at http://nas.lan:8080, a page at http://nas.lan:5000 or http://nas.lan is refused, as one under another name is. There's nothing to list, but **a proxy has to pass on the Host header unchanged, with its port,** as nginx does with `proxy_set_header Host $http_host`. Without TLS, that header is all that tells the app's page from another.
+
+**It's still safest to give the app a name of its own,** such as coffee.lan, at which no other program answers. Browsers keep cookies by name and not by port, so any program that someone opens under the same name is sent their sign-in cookie. Whoever runs that program, or can read the headers that it gets, can then call the app as them. Its pages can also replace the cookie, which signs them out or in as someone else. TLS doesn't prevent either, if that program has it too. And a page that a proxy serves at the app's own name and port, under another path, counts as the app's own.
