@@ -1,7 +1,7 @@
 # Notes
 
 ## Open questions
-- **Should a keeper be able to move a purchase that has already been counted?** The move was asked for wherever a keeper can correct a purchase, which includes the latest counted period. But the period before that one is final (rule 11), so only the open period's purchases can be moved. A receipt that's two counts late stays where it is.
+None.
 
 ## Rules that always hold
 
@@ -30,7 +30,7 @@
 9. Nobody can record or take back a cup for you, or record a purchase on your account.
 10. Only a keeper can save or correct a count.
 11. Once a period is counted, its cups and repayments are final. Its purchases, count and charges are final once the next one is counted.
-12. A purchase is in exactly one period, and its buyer is credited for it exactly once, even if it has been moved.
+12. A purchase is in exactly one period, and its buyer is credited for it exactly once, even if it has been moved. A counted purchase can't be moved, so a receipt that's two counts late stays where it is.
 
 ### Names
 13. No two choices under "Who paid" read the same, and a repayment credits the person who was chosen.
