@@ -1,6 +1,7 @@
 // What a keeper is told about the count that a purchase is moved behind.
 import test_tabs { css, role }
-import server/scenarios { wait }
+import server/scenarios { TestClient, wait }
+import ../share/stock { Quantity }
 import ./counts { count }
 import ./cups { drink }
 import ./main { play }
@@ -8,8 +9,9 @@ import ./moves { ask_to_move, confirm_move }
 import ./pack_corrections { charges_in }
 import ./packs { count_packs, rows_of }
 import ./people { keeper, member }
-import ./purchases { buy, buy_packs }
+import ./purchases { Details, buy, buy_packs }
 import ./races { balance_of }
+import ./history
 
 with scenarios, test_tabs
 
@@ -64,5 +66,53 @@ test "every move says that the count stays, and offers to correct it" {
     }
 
     expect charges_in(1, ann) == [42]
+  })
+}
+
+// ## Any purchase, behind any count
+
+table Goods   | item_id: Str | description: Str {
+  tea         | "tea"        | "Tea"
+  shouted_tea | "tea"        | "TEA"
+  beans       | "beans"      | "Beans"
+}
+
+type FewPacks = Int where 1 <= it <= 3
+
+// An item that was bought two counts ago, and whether each count found half a pack of it.
+data OldStock { goods: Goods, is_found: [Bool; 2] }
+
+fn count_twice(kim: TestClient, stock: OldStock?) {
+  if stock is some(it) { buy_packs(kim, 1, it.goods.description, 5) }
+  for i in 0..2 {
+    items = copy kim.send(Server.counts.sheet()).stock.cupboard.items
+    left: Quantity = if stock?.is_found[i] == true { 0.5 } else { 0 }
+    count_packs(kim, items.map(item => (item.id, left)), other: 0)
+  }
+}
+
+test "a keeper is warned by name just when a move leaves none of an item's packs on the books" (
+  stock: OldStock?,
+  late: [(Goods, FewPacks?); 3],
+) {
+  set_time_limit(5m)
+  play(() => {
+    kim = keeper("kim")
+    count_twice(kim, stock)
+    tab = kim.open_tab("/count")
+    for (goods, packs) in late {
+      kim.send(Server.purchases.add(Details { description: goods.description, amount: 6, packs }))
+      wait(5s)
+      ask_to_move(tab, goods.description)
+      question = copy tab.texts(css("dialog"))[0]
+      confirm_move(tab)
+
+      items = copy kim.send(Server.history.report(2)).stock.cupboard.items
+      is_all_used = packs is not none and items.any(it => it.id == goods.item_id and it.left() == 0)
+      warning = question.cut_text(count_stays).1 else panic("no word of the count: {question}")
+      expect warning.contains("will be charged as used") == is_all_used
+      expect warning.contains("“{goods.description}”") == is_all_used
+      expect tab.attribute("Correct period 2's count", "href") == "/prices/2"
+    }
   })
 }
