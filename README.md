@@ -71,6 +71,7 @@ The proofs rely on Stet's store, which makes one change at a time, and on sign-i
 - That the longest name fits each screen, with its address (src/long_names.tests).
 - The Count screen's rows, a period's table of items, and that 100 items fit on a phone (src/packs.tests, src/pack_corrections.tests, src/history.tests and src/item_limit.tests).
 - Who is offered a move, what they're asked, why one is refused, where a statement lists it, and that its button fits on a phone (src/moves.tests).
+- That a move warns of packs that it would charge as used, and then offers to correct the count (src/move_warnings.tests).
 - That a fund which was saved before there were packs opens with the same figures (test/old_fund.mjs).
 - Lost replies, crashes, and cups, corrections or moves that race a count (src/races.tests). Each race is tried in about ten orders, and `stet test --for 1m src/races.tests` tries hundreds.
 - Accounts and roles, the shopping list, and all that the page does, including where each link leads (src/navigation.tests).
@@ -80,7 +81,7 @@ The proofs rely on Stet's store, which makes one change at a time, and on sign-i
 ## Reading the code
 Start with src/state.stet, which has the saved data, and its parts rules.stet, access.stet, changes.stet and cupboard.stet. The arithmetic is in share/stock.stet, share/costs.stet, src/shares.stet and src/period.stet. The claims compare the code with the plain sums in src/totals.stet, and src/proofs/ has steps that a reader can skip. Most other files in src/ export what the screens in site/src/ call.
 
-The page uses Stet's look, data tables, dialogs, menus, toasts, tooltips, combobox and icons. The chart is drawn by hand, since Stet has no part for one. A period's receipt and its two short lists use plain markup and not a data table, since they have nothing to sort or page. So do a count's rows, since they're a form's fields, which all have to be drawn at once, and a data table draws only a page or those in view. Tabs were left out because each section has its own address, and shortcuts because a stray key shouldn't record a cup.
+The page uses Stet's look, data tables, dialogs, menus, toasts, tooltips, combobox and icons. The chart is drawn by hand, since Stet has no part for one. A period's receipt and its two short lists use plain markup and not a data table, since they have nothing to sort or page. So do a count's rows, since they're a form's fields, which all have to be drawn at once, and a data table draws only a page or those in view. The offer after a move isn't a toast, since a toast can't hold a link. Tabs were left out because each section has its own address, and shortcuts because a stray key shouldn't record a cup.
 
 ## Putting it online
 Stet's pages are experimental.

@@ -125,6 +125,11 @@ pub fn State.counted_cupboard(self, _member: Member, number: Int) -> NamedCupboa
   @with_names(@counted_period(number).cupboard())
 }
 
+// What was entered at the latest count. It has no rows if there hasn't been one.
+pub fn State.last_count(self, _member: Member) -> Count {
+  @periods.get(@open_period() - 1)?.cupboard().count() else Count {}
+}
+
 fn State.with_names(self, take cupboard: Cupboard) -> NamedCupboard {
   names = Map.of(cupboard.items, item => (item.id, @item_name(item)))
   NamedCupboard { cupboard, names }

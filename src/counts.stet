@@ -18,13 +18,7 @@ pub data Basis { books: Books, amounts: List<(Text, Payment)>, packs_digest: Tex
 fn Basis.new(db: State, member: Member, cupboard: Cupboard) -> Basis {
   books = db.open_books(member)
   amounts = db.purchases_in(member, books.number).map(((id, purchase)) => (id, purchase.amount))
-  last = if books.number > 1 {
-    db.counted_cupboard(member, books.number - 1).cupboard.count()
-  } else {
-    Count {}
-  }
-
-  Basis { books, amounts, packs_digest: digest_of(last, cupboard) }
+  Basis { books, amounts, packs_digest: digest_of(db.last_count(member), cupboard) }
 }
 
 // Neither has an item's spelling, so mending that doesn't hold up a count. An id has no newline.

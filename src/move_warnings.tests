@@ -30,7 +30,7 @@ test "a keeper is warned that a new item's packs will be charged, and is led to 
     ask_to_move(tab, "Tea")
     expect tab.has_text(
       css("dialog"),
-      "{count_stays} It has no row for “Tea”, so both packs will be charged as used unless it's corrected.",
+      "{count_stays} That count has no row for “Tea”, so both packs will be charged as used unless it's corrected.",
     )
     confirm_move(tab)
     expect balance_of(ann) == -60
@@ -66,6 +66,43 @@ test "every move says that the count stays, and offers to correct it" {
     }
 
     expect charges_in(1, ann) == [42]
+  })
+}
+
+test "the offer outlasts a search, but not the screen" {
+  play(() => {
+    kim = keeper("kim")
+    count(kim, 0)
+    buy(kim, 30)
+    tab = kim.open_tab("/supplies")
+    ask_to_move(tab, "Beans")
+    confirm_move(tab)
+    tab.type("Search purchases", "tea")
+    wait(1s)
+    expect tab.address() == "/supplies?search=tea" and tab.is_visible(offer)
+    tab.click("Count")
+    expect not tab.is_visible(offer)
+    tab.back()
+    expect not tab.is_visible(offer)
+  })
+}
+
+// This measures the page, so it runs in Chromium.
+test "on a phone, the offer fits and is in sight, though the purchase was far down the list" {
+  set_time_limit(5m)
+  play(() => {
+    kim = keeper("kim")
+    count(kim, 0)
+    buy_packs(kim, 2, "Tea", 60)
+    for _ in 0..9 { buy(kim, 1, "Milk") }
+    tab = kim.open_tab(each("/count", "/supplies"))
+    tab.resize(390, 600)
+    ask_to_move(tab, "Tea")
+    confirm_move(tab)
+    wait(1m)
+    (box, bar) = (tab.bounding_box(css(".recount-offer")), tab.bounding_box(css(".shell > header")))
+    expect 0.0 <= box.x <= 390.0 - box.width and max(0.0, bar.y + bar.height) <= box.y <= 300.0
+    expect not tab.overflows_horizontally(css("html, .recount-offer, .recount-offer *"))
   })
 }
 
@@ -109,7 +146,7 @@ test "a keeper is warned by name just when a move leaves none of an item's packs
 
       items = copy kim.send(Server.history.report(2)).stock.cupboard.items
       is_all_used = packs is not none and items.any(it => it.id == goods.item_id and it.left() == 0)
-      warning = question.cut_text(count_stays).1 else panic("no word of the count: {question}")
+      warning = question.cut_text(count_stays).1 else panic("no word of the count")
       expect warning.contains("will be charged as used") == is_all_used
       expect warning.contains("“{goods.description}”") == is_all_used
       expect tab.attribute("Correct period 2's count", "href") == "/prices/2"

@@ -5,8 +5,8 @@ import text_search
 import extra/data_table { Query, ServerPage }
 import server/backend { Request, Tx, User }
 import ../share/money { Payment }
-import ../share/stock { Packs }
-import ./directory { Directory, read_with_names }
+import ../share/stock { Count, Packs, Quantity }
+import ./directory { Directory, name_key, read_with_names }
 import ./state { Member, Purchase, State, viewer }
 
 pub type Description = state.Description
@@ -20,14 +20,24 @@ fn Details.new(purchase: Purchase) -> Details {
   Details { description: purchase.description, amount: purchase.amount, packs: purchase.packs }
 }
 
-// `may_move_to` is the period before its own, if the member may move it there.
+// The period before a purchase's own. `packs_left` is what that period's count has of its item, or
+// none if there's no such row.
+pub data Destination { period: Int, packs_left: Quantity? }
+
+fn Destination.new(purchase: Purchase, last_count: Count) -> Destination {
+  Destination {
+    period: purchase.period - 1,
+    packs_left: if purchase.packs is none { none } else { last_count.left_of(name_key(purchase.description)) },
+  }
+}
+
 pub data ListedPurchase {
   key id: Text,
   details: Details,
   buyer: Text,
   at: Moment,
   may_change: Bool,
-  may_move_to: Int?,
+  may_move_to: Destination?,
 }
 
 pub ListedPurchase is fields.Fields
@@ -36,21 +46,21 @@ fn listed(
   db: State,
   names: Directory,
   member: Member,
-  id: Str,
-  purchase: Purchase,
-) -> ListedPurchase {
-  ListedPurchase {
+  rows: [(Text, Purchase)],
+) -> List<ListedPurchase> {
+  last_count = db.last_count(member)
+  rows.map(((id, purchase)) => ListedPurchase {
     id,
     details: Details(purchase),
     buyer: names.of(purchase.buyer_id),
     at: purchase.at,
     may_change: db.purchase_refusal(member, purchase) is none,
-    may_move_to: if db.move_refusal(member, purchase) is none { purchase.period - 1 } else { none },
-  }
+    may_move_to: if db.move_refusal(member, purchase) is none { Destination(purchase, last_count) } else { none },
+  })
 }
 
 pub fn listed_in(db: State, names: Directory, member: Member, number: Int) -> List<ListedPurchase> {
-  db.purchases_in(member, number).map(((id, purchase)) => listed(db, names, member, id, purchase))
+  listed(db, names, member, db.purchases_in(member, number))
 }
 
 // A huge search or sort order is slow to read, so this keeps only the start of each. That's still
@@ -74,8 +84,7 @@ fn matching_page(
 ) -> ServerPage<ListedPurchase> {
   wanted = shortened(query)
   words = wanted.search_words()
-  var found =
-    db.all_purchases(member).map(((id, purchase)) => listed(db, names, member, id, purchase))
+  var found = listed(db, names, member, db.all_purchases(member))
   found.retain(
     row => words.all(word => text_search.contains("{row.details.description} {row.buyer}", word))
   )

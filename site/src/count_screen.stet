@@ -11,6 +11,7 @@ import ./count_rows { CountRows, closing_stock, drop_rows_not_in }
 import ./layout { Shell }
 import ./purchase_list { PurchaseList }
 import ./receipt { Receipt }
+import ./recount_offer { RecountOffer }
 
 view CountScreen() at "/count" in Shell {
   live sheet = await Server.counts.sheet()
@@ -18,6 +19,7 @@ view CountScreen() at "/count" in Shell {
   live decision = calls.deciding_on(@sheet.basis)
   live cupboard = @sheet.stock.cupboard
   var draft = Draft<Count>.blank().preset((edit new) => fit_rows(edit new, @cupboard))
+  var moved_to: Int? = none
   live total = if @cupboard.items.is_empty() {
     @draft.other.value()
   } else {
@@ -39,9 +41,10 @@ view CountScreen() at "/count" in Shell {
     <h1>"Count the cupboard"</h1>
     <p>"This closes period {@books.number}, and charges everyone for their cups."</p>
   </hgroup>
+  <RecountOffer period={edit @moved_to}/>
   <div class="columns">
     <div class="wide stack">
-      <PurchasesToCheck sheet={@sheet}/>
+      <PurchasesToCheck sheet={@sheet} on.move={@moved_to = value}/>
       <form
         class="card"
         edits={edit @draft}
@@ -83,13 +86,13 @@ fn fit_rows(edit count: Draft<Count>, cupboard: Cupboard) {
   }
 }
 
-view PurchasesToCheck(sheet: CountSheet) {
+view PurchasesToCheck(sheet: CountSheet, on.move: Int) {
   <section class="card stack">
     <hgroup>
       <h2>"1. Check the purchases"</h2>
       <p>"If something new in the cupboard isn't here, ask its buyer to record it first."</p>
     </hgroup>
-    <PurchaseList listed={sheet.purchases}/>
+    <PurchaseList listed={sheet.purchases} on.move={await on.move(value)}/>
   </section>
 }
 

@@ -6,7 +6,7 @@ import text_search
 import widgets/combobox
 import widgets/dialog
 import widgets/toasts
-import ../../src/purchases { Description, Details, ListedPurchase }
+import ../../src/purchases { Description, Destination, Details, ListedPurchase }
 import ./amounts { MoneyField, money_text }
 import ./form_dialog { FormButtons, FormDialog }
 import ./layout { Field }
@@ -38,7 +38,8 @@ view NewPurchaseDialog(on.close) {
   </FormDialog>
 }
 
-pub view PurchaseButtons(purchase: ListedPurchase) {
+// `on.move` is given the period that the purchase has been moved to.
+pub view PurchaseButtons(purchase: ListedPurchase, on.move: Int) {
   live decision = calls.deciding_on(purchase.details)
   live description = purchase.details.description
   var is_correcting = false
@@ -53,24 +54,26 @@ pub view PurchaseButtons(purchase: ListedPurchase) {
     if is_sure { await Server.purchases.remove(purchase.id, @decision.seen) }
   }
 
-  fn move_to(number: Int) {
+  fn move_to(destination: Destination) {
+    number = destination.period
     is_sure = await dialog.confirm(
       "Move “{@description}” to period {number}?",
-      detail: "The {money_text(purchase.details.amount)} that {purchase.buyer} paid will count in that period, and its charges will be worked out afresh. It can't be moved back.",
+      detail: "The {money_text(purchase.details.amount)} that {purchase.buyer} paid will count in that period, and its charges will be worked out afresh. It can't be moved back. {count_warning(purchase.details, destination)}",
       accept: "Move to the period before",
     )
     if not is_sure { return }
     await Server.purchases.move(purchase.id, @decision.seen)
     toasts.show("Moved to period {number}.", kind: :success)
+    await on.move(number)
   }
 
   <div class="row-buttons">
-    if purchase.may_move_to is some(number) {
+    if purchase.may_move_to is some(destination) {
       <button
         class="ghost icon small"
         aria-label="Move {@description} to the period before"
         data-tip="Move to the period before"
-        on.click={await move_to(number)}
+        on.click={await move_to(destination)}
       >
         <Icon name={icons.calendar_arrow_up}/>
       </button>
@@ -88,6 +91,27 @@ pub view PurchaseButtons(purchase: ListedPurchase) {
   </div>
   if @is_correcting {
     <CorrectionDialog purchase={purchase} on.close={@is_correcting = false}/>
+  }
+}
+
+fn count_warning(details: Details, destination: Destination) -> Text {
+  stays = "The count stays as it was entered, and needs correcting if it left this purchase out."
+  packs = details.packs else return stays
+  item = details.description.trim()
+  lack: Text = match destination.packs_left {
+    none => "no row for “{item}”"
+    some(left) if left == 0 => "no “{item}” left"  // as after moving an earlier receipt for it
+    some(_) => return stays
+  }
+
+  "{stays} That count has {lack}, so {all_of(packs)} will be charged as used unless it's corrected."
+}
+
+fn all_of(packs: Int) -> Text {
+  match packs {
+    1 => "the whole pack"
+    2 => "both packs"
+    else => "all {packs} packs"
   }
 }
 

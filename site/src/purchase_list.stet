@@ -4,7 +4,7 @@ import ../../src/purchases { Details, ListedPurchase }
 import ./amounts { money_text }
 import ./purchase_forms { PurchaseButtons }
 
-pub view PurchaseList(listed: List<ListedPurchase>) {
+pub view PurchaseList(listed: List<ListedPurchase>, on.move: Int) {
   if listed.is_empty() { <p class="empty">"No purchases in this period."</p> }
   <ul class="list purchases">
     for purchase in listed {
@@ -14,7 +14,7 @@ pub view PurchaseList(listed: List<ListedPurchase>) {
           <small>"{purchase.buyer}, {locale.moment_date(purchase.at, :month_and_day)}"</small>
         </div>
         <span class="number">{money_text(purchase.details.amount)}</span>
-        if purchase.may_change { <PurchaseButtons purchase={purchase}/> }
+        if purchase.may_change { <PurchaseButtons purchase={purchase} on.move={await on.move(value)}/> }
       </li>
     }
   </ul>

@@ -6,6 +6,7 @@ import ./amounts { money_text }
 import ./layout { Shell }
 import ./purchase_forms { NewPurchaseButton, PurchaseButtons }
 import ./purchase_list { WhatWasBought }
+import ./recount_offer { RecountOffer }
 
 view SuppliesScreen(
   edit search: Text = "",
@@ -38,6 +39,7 @@ view SuppliesScreen(
     is_loading: @found.query != @query,
     on.query: (@search, _, @sort, @page, @page_size) = value.parts(),
   )
+  var moved_to: Int? = none
 
   <title>"Supplies"</title>
   <header>
@@ -47,24 +49,28 @@ view SuppliesScreen(
     </hgroup>
     <NewPurchaseButton class="primary"/>
   </header>
+  <RecountOffer period={edit @moved_to}/>
   <div class="stack">
     <data_table.Search table={@table} label="Search purchases"/>
     <data_table.Table
       table={@table}
       label="Purchases"
-      cell={PurchaseCell}
       empty="Nothing has been bought yet. If you paid for what's in the cupboard, record that first."
-    />
+    >
+      view cell(purchase, field) {
+        <PurchaseCell purchase={purchase} field={field} on.move={@moved_to = value}/>
+      }
+    </data_table.Table>
     <data_table.Footer table={@table}/>
   </div>
 }
 
-view PurchaseCell(purchase: ListedPurchase, field: Text) {
+view PurchaseCell(purchase: ListedPurchase, field: Text, on.move: Int) {
   match field {
     "details.description" => <WhatWasBought details={purchase.details}/>
     "buyer" => "{purchase.buyer}"
     "at" => "{locale.moment_date(purchase.at)}"
     "details.amount" => "{money_text(purchase.details.amount)}"
-    else => if purchase.may_change { <PurchaseButtons purchase={purchase}/> }
+    else => if purchase.may_change { <PurchaseButtons purchase={purchase} on.move={await on.move(value)}/> }
   }
 }
