@@ -1,12 +1,13 @@
 import test_tabs { css }
-import server/scenarios { TestClient }
-import ./account { joined }
+import server/scenarios { TestClient, start }
+import ./account { joined, signed_in }
 import ./balances
 import ./counts { count }
 import ./main { play }
 import ./office { after_three_counts }
 import ./people { id_of, invited, keeper }
 import ./purchases { column }
+import ./races { balance_of }
 
 with scenarios
 
@@ -90,5 +91,35 @@ test "a repayment is between two people who are in the fund" {
     for payer_id in [copy kim_id, id_of(kim, "new"), id_of(kim, "guest"), "nobody"] {
       expect kim.send(Server.repayments.add(kim_id, payer_id, 5)) fails e and e.kind is :invalid
     }
+  })
+}
+
+test "whoever was paid can remove only the repayments that they recorded" with test_tabs {
+  play(() => {
+    ((kim, kim_id), lee) = (invited("kim", :keeper), keeper("lee"))
+    ((ann, ann_id), (bo, bo_id)) = (invited("ann"), invited("bo"))
+    kim.send(Server.repayments.add(ann_id, bo_id, 50))
+    ann.send(Server.repayments.add(ann_id, bo_id, 10))
+    lines = copy kim.send(Server.balances.statement(ann_id)).lines
+    removing = Server.repayments.remove(lines[0].removable_repayment else never)
+
+    admin = signed_in("admin")
+    for step in 0..4 {
+      if step == 1 { admin.send(Server.people.set_role(kim_id, :member)) }
+      if step == 2 { admin.send(Server.people.set_disabled(kim_id, true)) }
+      if step == 3 { start([]) }
+      expect ann.send(removing) fails e and e.message.contains("only a keeper can remove")
+    }
+
+    tab = ann.open_tab("/balance")
+    expect column(tab, 3) == ["−$10.00", "−$50.00"] and tab.count(css("tbody button")) == 1
+    tab.click("Remove “Paid back by bo”")
+    tab.click("Remove")
+    expect balance_of(ann) == -50 and balance_of(bo) == 50 and tab.count(css("tbody button")) == 0
+
+    office = lee.open_tab("/people/{ann_id}")
+    office.click("Remove “Paid back by bo”")
+    office.click("Remove")
+    expect balance_of(ann) == 0 and balance_of(bo) == 0
   })
 }
