@@ -123,7 +123,15 @@ pub fn State.add_repayment(
 
   so_far = @repayments.count_by(it => it.payee, (@open_period(), payee_id))
   check_has_room(so_far, max_repayments, "repayments")
-  repayment = Repayment { payee_id, payer_id, amount, period: @open_period(), at: tx.now }
+  repayment = Repayment {
+    payee_id,
+    payer_id,
+    amount,
+    period: @open_period(),
+    at: tx.now,
+    recorder_id: tx.user_id,
+  }
+
   @repayments.insert(tx.new_id(), repayment)
 }
 

@@ -12,7 +12,7 @@ import ./history
 import ./main { play }
 import ./people { invited }
 import ./purchases { Details, newest_purchase }
-import ./repayments { newest_line }
+import ./repayments
 import ./shopping
 
 // They joined in this order. Kim is the keeper, and is never disabled.
@@ -44,7 +44,7 @@ type Step =
   | reprice(Person, Age, Cents)
   | remove_purchase(Person, Age)
   | move_purchase(Person, Age)
-  | pay_next_person(Person, Cents)
+  | pay_next_person(Person, Cents, is_told_to_kim: Bool)
   | remove_repayment(Person, Age)
   | count([Percent; 3])
   | recount([Percent; 3])
@@ -55,7 +55,7 @@ type Step =
 // An item's row has hundredths of a pack, and the other row has cents.
 data ModelPeriod { cups: List<Person> = [], left: [Int; 3] = [0; 3] }
 data ModelPurchase { id: Text, buyer: Person, goods: Goods, position: Int }
-data ModelRepayment { id: Text, payer: Person, payee: Person, cents: Cents, position: Int }
+data ModelRepayment { id: Text, payer: Person, payee: Person, recorder: Person, cents: Cents, position: Int }
 
 // A row's `position` is its period's, counting from 0.
 data Model {
@@ -171,7 +171,7 @@ fn Step.actor(self) -> Person {
     :drink(person) | :take_back(person) | :buy(person, _) => person
     :correct_purchase(person, _, _) | :reprice(person, _, _) => person
     :remove_purchase(person, _) | :move_purchase(person, _) | :remove_repayment(person, _) => person
-    :pay_next_person(payer, _) => (payer + 1) % 3
+    :pay_next_person(payer, _, is_told_to_kim) => if is_told_to_kim { kim } else { (payer + 1) % 3 }
     :count(_) | :recount(_) | :leave_or_return(_) => kim
   }
 }
@@ -190,7 +190,8 @@ fn Model.refusal(self, step: Step) -> CallErrorKind? {
     :remove_repayment(person, age) => {
       repayment = @repayments[try pick(@repayments.size, age)]
       if person != kim and person != repayment.payee { return :not_found }
-      if repayment.position < @counted.size { :invalid } else { none }
+      if repayment.position < @counted.size { return :invalid }
+      if person != kim and person != repayment.recorder { :forbidden } else { none }
     }
     :count(percents) | :recount(percents) if percents.has(101) => :invalid
     else => none
@@ -308,11 +309,12 @@ fn Model.take_step(edit self, step: Step, edit staff: List<Player>) {
       client.send(Server.purchases.move(purchase.id, Seen.of(purchase.goods.details())))
       purchase.position -= 1
     }
-    :pay_next_person(payer, cents) => {
-      payee = step.actor()
+    :pay_next_person(payer, cents, _) => {
+      payee = (payer + 1) % 3
       client.send(Server.repayments.add(staff[payee].id, staff[payer].id, Money.units(cents)))
-      id = newest_line(client).removable_repayment else never
-      @repayments.push(ModelRepayment { id, payer, payee, cents, position })
+      statement = client.send(Server.balances.statement(staff[payee].id))
+      id = statement.lines.last()?.removable_repayment else never
+      @repayments.push(ModelRepayment { id, payer, payee, recorder: step.actor(), cents, position })
     }
     :remove_repayment(_, age) => {
       at = pick(@repayments.size, age) else never

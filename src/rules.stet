@@ -28,6 +28,12 @@ pub State is saved_state.Stored {
       tx.keeps_rule("a repayment is its payee's to record", repayments_are_own(before, after, tx))
     proved require kept_repayments
 
+    kept_recorders = tx.keeps_rule(
+      "only a keeper removes a repayment that someone else recorded",
+      repayments_are_signed(before, after, tx),
+    )
+    proved require kept_recorders
+
     kept_counts = tx.keeps_rule("only a keeper counts", counts_are_by_keeper(before, after, tx))
     proved require kept_counts
 
@@ -133,6 +139,15 @@ fn repayments_are_own(before: State, after: State, tx: saved_state.Tx) -> Bool {
       it => it.payee_id,
       id => id == tx.user_id,
     )
+}
+
+// A new repayment says who recorded it, and is never edited, so nobody can make it their own.
+fn repayments_are_signed(before: State, after: State, tx: saved_state.Tx) -> Bool {
+  after.repayments.all_changes(before.repayments, (_, old_row, new_row) => {
+    was = old_row else return new_row?.recorder_id == tx.user_id
+    new_row is none
+      and (is_by_keeper(tx) or was.recorder_id is none or was.recorder_id == tx.user_id)
+  })
 }
 
 fn counts_are_by_keeper(before: State, after: State, tx: saved_state.Tx) -> Bool {

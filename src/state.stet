@@ -64,8 +64,14 @@ pub PurchaseIndexes is store.Indexes<Text, Purchase> {
   }
 }
 
-pub data Repayment { payee_id: Text, payer_id: Text, amount: Payment, period: Int, at: Moment }
-  where payee_id != payer_id
+pub data Repayment {
+  payee_id: Text,
+  payer_id: Text,
+  amount: Payment,
+  period: Int,
+  at: Moment,
+  recorder_id: Text? = none,  // Earlier releases didn't save this.
+} where payee_id != payer_id
 
 pub data RepaymentIndexes { payee: store.Index<(Int, Text)> }
 

@@ -26,7 +26,18 @@ fn beans_for(buyer_id: Str, number: Int) -> Purchase {
 }
 
 fn repayment_to(payee_id: Str, number: Int) -> Repayment {
-  Repayment { payee_id, payer_id: "bo", amount: 1, period: number, at: Moment.epoch() }
+  Repayment {
+    payee_id,
+    payer_id: "bo",
+    amount: 1,
+    period: number,
+    at: Moment.epoch(),
+    recorder_id: payee_id,
+  }
+}
+
+fn repayment_recorded_by(recorder_id: Text?, number: Int = 3) -> Repayment {
+  Repayment { ..repayment_to("ann", number), recorder_id }
 }
 
 fn period_with(figures: Costs, drinkers: List<Text> = ["ann"]) -> Period {
@@ -92,8 +103,24 @@ test "only its buyer or a keeper changes a purchase" {
 test "a repayment is its payee's to record" {
   user_id = each("ann", "bo", "kim")
   may = user_id != "bo"
-  expect is_allowed(user_id, db => db.repayments.put("4", repayment_to("ann", 3))) == may
+  expect is_allowed(user_id, db => db.repayments.put("4", repayment_recorded_by(user_id))) == may
   expect is_allowed(user_id, db => db.repayments.remove("3")) == may
+}
+
+test "only a keeper removes a repayment that someone else recorded" {
+  (recorder_id, may): (Text?, Bool) =
+    each(("ann", true), ("kim", false), ("bo", false), (none, true))
+  var before = sample_state()
+  before.repayments.put("3", repayment_recorded_by(recorder_id))
+  expect is_allowed_from(before, "ann", db => db.repayments.remove("3")) == may
+  expect is_allowed_from(before, "lee", db => db.repayments.remove("3"))
+  expect not is_allowed_from(before, "bo", db => db.repayments.remove("3"))
+}
+
+test "a repayment says who recorded it, and that never changes" {
+  expect not is_allowed("kim", db => db.repayments.put("4", repayment_recorded_by("ann")))
+  expect not is_allowed("kim", db => db.repayments.put(each("3", "4"), repayment_recorded_by(none)))
+  expect not is_allowed("kim", db => db.repayments.put("3", repayment_recorded_by("kim")))
 }
 
 test "only a keeper counts" {
@@ -141,7 +168,7 @@ test "what's final doesn't change" {
   expect not is_allowed("kim", db => db.purchases.put("4", beans_for("kim", each(1, 2))))
   expect not is_allowed("kim", db => db.periods.remove(2))
   expect not is_allowed("kim", db => db.repayments.remove("2"))
-  expect not is_allowed("kim", db => db.repayments.put("4", repayment_to("ann", 2)))
+  expect not is_allowed("kim", db => db.repayments.put("4", repayment_recorded_by("kim", 2)))
 
   // This leaves the period's total right, so no other rule would refuse it.
   renamed = Purchase { ..beans_for("ann", 1), description: "Tea" }
