@@ -31,14 +31,15 @@ None.
 10. Only a keeper can save or correct a count.
 11. Once a period is counted, its cups and repayments are final. Its purchases, count and charges are final once the next one is counted.
 12. A purchase is in exactly one period, and its buyer is credited for it exactly once, even if it has been moved. A counted purchase can't be moved, so a receipt that's two counts late stays where it is.
+13. Only a keeper can remove a repayment that someone else recorded, even if its recorder has since been demoted or disabled. That leaves out those that were saved before a repayment said who recorded it, which whoever was paid can also remove.
 
 ### Names
-13. No two choices under "Who paid" read the same, and a repayment credits the person who was chosen.
-14. A visitor, or someone who is waiting or disabled, is shown nobody else's name or address.
-15. Changing a name never changes a balance, or whose an entry is.
+14. No two choices under "Who paid" read the same, and a repayment credits the person who was chosen.
+15. A visitor, or someone who is waiting or disabled, is shown nobody else's name or address.
+16. Changing a name never changes a balance, or whose an entry is.
 
 ### Other pages
-16. Nobody can record anything as you, or use your role, through another page that you open. A change is refused unless its page has the very scheme, name and port that it was sent to. README.md has the risk that remains in sharing a name.
+17. Nobody can record anything as you, or use your role, through another page that you open. A change is refused unless its page has the very scheme, name and port that it was sent to. README.md has the risk that remains in sharing a name.
 
 ## Other rules
 - People may share a name, and change their own. "Who paid" always shows each as "Sam (sam.lee@example.com)", and its search matches either part.
@@ -76,7 +77,7 @@ None.
 - A count's correction is stopped if someone else has changed that count's rows. If only a purchase has changed, the packs that were entered are valued as it is now.
 - A tap is ignored while the one before it is being saved. If the page says that a tap may not have been saved, the next tap on that screen is another try of the same cup, even hours later, and the page says so.
 - The next shopper has the lowest balance, even if that's above zero. A tie goes to whoever joined first. People who have never recorded a cup and owe nothing aren't asked, and nor is anyone who can't use the fund any more.
-- A repayment is recorded by the person who got the money, since it lowers their balance, or by a keeper.
+- A repayment is recorded by the person who got the money, since it lowers their balance, or by a keeper. Until the next count a keeper can remove any, and anyone else only one to them that they recorded. They get no button for any other.
 - A purchase or a repayment is from $0.01 to $10,000.00.
 - Between two counts, one person may have up to 5,000 cups and 500 purchases, and be repaid 2,500 times.
 - Someone who is disabled keeps their balance, and is still charged for the cups that they recorded.

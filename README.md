@@ -28,6 +28,7 @@ The proofs rely on Stet's store, which makes one change at a time, and on sign-i
 - A counted period's packs are worked out afresh whenever it's corrected, or a purchase changes in it or is moved into it. Working them out is partly proved, as "The cupboard" says below.
 - A cup can only enter or leave the period that's open, and a count charges each person for just their cups in the period that it closes.
 - Nobody records or takes back a cup for you, or puts a purchase on your account, though they may use the same name as you. Only you or a keeper can change your purchase, or record that you were paid. Only a keeper counts, and someone who is waiting changes nothing in the fund.
+- A new repayment is saved with who recorded it, and is never edited. Someone who isn't a keeper can only remove one that was paid to them, and that they recorded or that was saved before recorders were.
 - A counted period's cups and repayments never change. Its purchases, count and charges can only be changed by a keeper, and only until the next count.
 - A purchase is recorded in the open period. It can only leave that for the latest counted one, when a keeper moves it, and it keeps its buyer, description, amount, packs and date.
 - No new cup, purchase or repayment, and no move, takes someone over their limit for a period.
@@ -72,7 +73,7 @@ The proofs rely on Stet's store, which makes one change at a time, and on sign-i
 - The Count screen's rows, a period's table of items, and that 100 items fit on a phone (src/packs.tests, src/pack_corrections.tests, src/history.tests and src/item_limit.tests).
 - Who is offered a move, what they're asked, why one is refused, where a statement lists it, and that its button fits on a phone (src/moves.tests).
 - That a move warns of packs that it would charge as used, and then offers to correct the count (src/move_warnings.tests).
-- That a fund which was saved before there were packs opens with the same figures (test/old_fund.mjs).
+- That a fund which was saved before there were packs opens with the same figures (test/old_fund.mjs), and that whoever was paid can still remove a repayment that has no recorder (test/old_repayment.mjs).
 - Lost replies, crashes, and cups, corrections or moves that race a count (src/races.tests). Each race is tried in about ten orders, and `stet test --for 1m src/races.tests` tries hundreds.
 - Accounts and roles, the shopping list, and all that the page does, including where each link leads (src/navigation.tests).
 - Five years of counts for 40 people on the built server, with taps and a correction racing the counts (test/busy_office.mjs).
@@ -86,7 +87,7 @@ The page uses Stet's look, data tables, dialogs, menus, toasts, tooltips, combob
 ## Putting it online
 Stet's pages are experimental.
 
-For a hosting service, run `stet release --verify --target x86_64-linux-gnu` and then `stet deploy docker`, which adds a Dockerfile and out/backup. Ship everything in out/, and give it these settings. `stet doc DEPLOY BACKUPS` has the rest. Back up before upgrading from a release without packs, which can't open the data once a count or a purchase with packs has been saved.
+For a hosting service, run `stet release --verify --target x86_64-linux-gnu` and then `stet deploy docker`, which adds a Dockerfile and out/backup. Ship everything in out/, and give it these settings. `stet doc DEPLOY BACKUPS` has the rest. Back up before upgrading. A release without packs can't open the data once a count or a purchase with packs has been saved, and one that doesn't save who recorded a repayment can't once there's a new repayment.
 - HOST=0.0.0.0 serves other machines, and PORT is 8080 by default. HOSTS lists the names that people call it by, separated by commas, such as notes.example.com or a router's nas.lan or nas.fritz.box. The server refuses any other, apart from an address or a local name such as localhost.
 - STET_BEHIND_PROXY=https says that a proxy in front of it handles TLS. With no proxy, as on a local network, set it to `none`, and for a proxy without TLS, to `http`. Passwords and cookies then travel unencrypted.
 - DATA is the folder that it saves in, which has to be on a disk that lasts. After the first start, set DATA_THERE=1, so that it won't start empty if that disk is missing. Back it up with `out/backup --from FOLDER --to NEW_FOLDER`, and never with cp.

@@ -98,7 +98,8 @@ fn State.recorded_purchase(self, id: Str) -> Purchase {
 }
 
 // ## Repayments
-// A repayment lowers the balance of whoever got the money, so it's theirs to record or remove.
+// A repayment lowers the balance of whoever got the money, so it's theirs to record. Removing one
+// lowers the payer's, so they can only take back what they recorded themselves.
 
 pub fn Member.check_may_record_payment_to(self, payee_id: Str) {
   if not @may_manage(payee_id) {
@@ -106,9 +107,20 @@ pub fn Member.check_may_record_payment_to(self, payee_id: Str) {
   }
 }
 
-fn State.repayment_to_remove(self, member: Member, id: Str) -> Repayment {
-  if @repayments.get(id) is some(found) and member.may_manage(found.payee_id) { return found }
-  fail calls.not_found("That repayment has been removed, or isn't yours to remove.")
+// Returns why a member may not remove a repayment, or none if they may. A statement asks this too,
+// so the page offers only what the server would allow.
+pub fn State.repayment_refusal(self, member: Member, id: Str) -> calls.CallError? {
+  not_yours = "That repayment has been removed, or isn't yours to remove."
+  repayment = @repayments.get(id) else return calls.not_found(not_yours)
+  if not member.may_manage(repayment.payee_id) { return calls.not_found(not_yours) }
+  if repayment.period != @open_period() {
+    return calls.invalid(
+      "There has been a count since that repayment, so it's final. Record one the other way instead."
+    )
+  }
+
+  if member.may_manage(repayment.recorder_id else repayment.payee_id) { return none }
+  calls.forbidden("Someone else recorded that repayment, so only a keeper can remove it.")
 }
 
 // ## Periods

@@ -64,11 +64,11 @@ fn Statement.new(db: State, names: Directory, member: Member, id: Str) -> Statem
     member_id: id,
     name: names.of(id),
     standing: standing_of(db, member, id),
-    lines: lines_of(db, names, entries),
+    lines: lines_of(db, names, member, entries),
   }
 }
 
-fn lines_of(db: State, names: Directory, entries: [Entry]) -> List<Line> {
+fn lines_of(db: State, names: Directory, member: Member, entries: [Entry]) -> List<Line> {
   claim (result.last()?.balance.units else 0) == entries.sum(entry => entry.amount.units)
 
   // A charge ends its period, though a purchase that was moved there has a later date.
@@ -86,7 +86,7 @@ fn lines_of(db: State, names: Directory, entries: [Entry]) -> List<Line> {
 
     match entry.reason {
       :cups(_) => line.charged_in = entry.period
-      :was_paid(_, id) if entry.period == db.open_period() => line.removable_repayment = id
+      :was_paid(_, id) if db.repayment_refusal(member, id) is none => line.removable_repayment = id
       else => {}
     }
 

@@ -136,12 +136,7 @@ pub fn State.add_repayment(
 }
 
 pub fn State.remove_repayment(edit self, tx: saved_state.Tx, id: Str) {
-  if @repayment_to_remove(actor(tx), id).period != @open_period() {
-    fail calls.invalid(
-      "There has been a count since that repayment, so it's final. Record one the other way instead."
-    )
-  }
-
+  if @repayment_refusal(actor(tx), id) is some(refusal) { fail refusal }
   @repayments.remove(id)
 }
 

@@ -55,7 +55,15 @@ type Step =
 // An item's row has hundredths of a pack, and the other row has cents.
 data ModelPeriod { cups: List<Person> = [], left: [Int; 3] = [0; 3] }
 data ModelPurchase { id: Text, buyer: Person, goods: Goods, position: Int }
-data ModelRepayment { id: Text, payer: Person, payee: Person, recorder: Person, cents: Cents, position: Int }
+
+data ModelRepayment {
+  id: Text,
+  payer: Person,
+  payee: Person,
+  recorder: Person,
+  cents: Cents,
+  position: Int,
+}
 
 // A row's `position` is its period's, counting from 0.
 data Model {

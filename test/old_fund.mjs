@@ -2,14 +2,9 @@
 // Opens a fund that was saved before there were packs. The build of commit 36ff64d wrote the files in
 // support/before_packs, when Ann had bought Beans for $12, Bo had had a cup, and Kim had counted $8.
 import assert from "node:assert/strict";
-import { mkdirSync, readFileSync, writeFileSync } from "node:fs";
-import { gunzipSync } from "node:zlib";
+import { unpack } from "./support/saved_fund.mjs";
 
-mkdirSync("data", { mode: 0o700 });
-for (const name of ["state.0", "state.1", "state.end"]) {
-  const packed = readFileSync(new URL(`support/before_packs/${name}.gz`, import.meta.url));
-  writeFileSync(`data/${name}`, gunzipSync(packed), { mode: 0o600 });
-}
+unpack("before_packs");
 
 // Importing this starts the server.
 const { play, signIn } = await import("./support/server.mjs");
