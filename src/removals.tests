@@ -1,12 +1,15 @@
 // What someone is asked before a purchase is removed, and what happens if it's counted meanwhile.
 import test_tabs { BrowserTab, css }
-import server/scenarios { wait }
+import server/scenarios { TestClient, wait }
+import ../share/money { Money }
 import ./counts { count }
 import ./cups { drink }
 import ./main { play }
 import ./pack_corrections { charges_in }
 import ./people { keeper, member }
-import ./purchases { buy }
+import ./purchases { buy, move_purchase, newest_purchase }
+import ./races { balance_of }
+import ./history
 
 with scenarios, test_tabs
 
@@ -38,5 +41,64 @@ test "a count stops a removal that's being asked about, and the next question te
     )
     tab.click("Remove")
     expect charges_in(1, kim) == [0, 0]
+  })
+}
+
+// ## Anyone, on any screen, whatever happens meanwhile
+
+// Ann bought the beans, and Kim is a keeper.
+table Asker          | is_keeper: Bool | address: Str | has_seen_a_count: Bool {
+  keeper             | true            | "/supplies"  | false
+  buyer              | false           | "/supplies"  | false
+  counter            | true            | "/count"     | false
+  keeper_after_count | true            | "/supplies"  | true
+  keeper_at_period   | true            | "/prices/2"  | true
+}
+
+type Meanwhile = cup | count | move
+
+fn every_charge(kim: TestClient) -> List<List<Money>> {
+  kim.send(Server.history.list()).map(period => charges_in(period.number, kim))
+}
+
+test "a removal only changes the charges of a period that its question named" {
+  set_time_limit(5m)
+  (asker, meanwhile) = (Asker.all[each(0..Asker.all.size)], each(Meanwhile.cup, :count, :move))
+  if asker.has_seen_a_count and meanwhile is :move { return }
+  play(() => {
+    (kim, lee, ann) = (keeper("kim"), keeper("lee"), member("ann"))
+    drink(lee)
+    count(lee, 0)
+    buy(ann, 9)
+    drink(lee)
+    if asker.has_seen_a_count { count(lee, 0) }
+
+    tab = (if asker.is_keeper { kim } else { ann }).open_tab(asker.address)
+    question = ask_to_remove(tab)
+    match meanwhile {
+      :cup => drink(lee)
+      :count => count(lee, 0)
+      :move => move_purchase(lee, newest_purchase(lee))
+    }
+
+    before = every_charge(kim)
+    wait(each(0s, 5s))  // By the later time, its buttons or its row may have gone.
+    tab.click("Remove")
+    for i, charges in every_charge(kim) {
+      expect (charges != before[i]) == (question.contains("period {i + 1}") and meanwhile is :cup)
+    }
+
+    // Only a count or a move stops it, and they're told which.
+    expect balance_of(ann) == if meanwhile is :cup { 0 } else { 9 }
+    if meanwhile is :cup { return }
+    reason = match meanwhile {
+      :move => "has just been moved to period 1"
+      :count if asker.has_seen_a_count => "only until the next count"
+      else => "has just been counted in period 2"
+    }
+
+    expect tab.has_text(css("body"), reason)
+    tab.visit("/supplies")
+    expect tab.is_visible("Remove Beans") == (asker.is_keeper and not asker.has_seen_a_count)
   })
 }
