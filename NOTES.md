@@ -61,6 +61,7 @@ None.
 - The oldest packs are used first: period by period, and within a period in the order that purchases were recorded. So a moved purchase's packs are used before any that were bought in the period that it left. What's left of a purchase is worth its amount, times its packs left, divided by its packs, to the nearest cent, with a half going up.
 - Whoever may correct a purchase may add, change or clear its packs, and it keeps its place in the order.
 - When a counted purchase is corrected or removed, or a purchase is moved into a counted period, what the keeper entered stays, and the packs are valued afresh. The closing stock, the charges, any cost that's passed forward and the next opening stock follow. That's refused if any row would then hold more than could be there. An item that's new to the period has 0 left, until the count is corrected.
+- Removing a purchase asks first. For a counted one, the question also names its period, and says that the charges will be worked out afresh and that only its buyer could record it again. If the purchase is counted or moved while the question is open, the removal is refused, saying which. They can try again if they're still allowed to.
 - A period's page shows each item's packs at the start, bought, used and left, the cost of those used, and the value of those left. "Everything else" shows dollars only, and is left out when it wasn't asked for.
 - Only the latest counted period can be corrected. A forgotten purchase is recorded in the open one, and a keeper can then "Move to the period before". Its buyer can't, unless they're a keeper. There's no period before the first.
 - A move asks first, naming the purchase and the period that it's going to. The purchase keeps its buyer, description, amount, packs and date, and is then like any other counted purchase, so it can't be moved again, or back. The button fits on a phone, beside those that correct and remove.

@@ -39,6 +39,7 @@ The proofs rely on Stet's store, which makes one change at a time, and on sign-i
 - A tap adds one cup to your tally in the open period, and none elsewhere (src/cups.stet).
 - A new purchase or repayment moves the right balances by the amount that was entered, and no others (src/purchases.stet and src/repayments.stet). That a new purchase is saved with its description and packs is only tested.
 - Taking back a cup, or removing a purchase or a repayment, removes the one that was named and no other. Correcting a purchase saves what was entered, in that purchase alone.
+- Removing a purchase changes no counted period, unless the call says that the purchase was counted in it. That the question says the same is only tested (src/removals.tests).
 - Moving a purchase moves the one that was named, and only if it's as the keeper saw it. The open period's purchases fall by its amount, and those of the period before rise by as much. Its buyer is still credited once, and balances change only as the charges do.
 - Changing your name changes no balance, and no cup, purchase, repayment or period (src/account.stet).
 - Your balance is your purchases, less your charges, plus what you've paid coworkers, less what they've paid you. A statement ends at that balance, but its separate lines are only tested (src/balances.stet).
@@ -82,7 +83,7 @@ The proofs rely on Stet's store, which makes one change at a time, and on sign-i
 ## Reading the code
 Start with src/state.stet, which has the saved data, and its parts rules.stet, access.stet, changes.stet and cupboard.stet. The arithmetic is in share/stock.stet, share/costs.stet, src/shares.stet and src/period.stet. The claims compare the code with the plain sums in src/totals.stet, and src/proofs/ has steps that a reader can skip. Most other files in src/ export what the screens in site/src/ call.
 
-The page uses Stet's look, data tables, dialogs, menus, toasts, tooltips, combobox and icons. The chart is drawn by hand, since Stet has no part for one. A period's receipt and its two short lists use plain markup and not a data table, since they have nothing to sort or page. So do a count's rows, since they're a form's fields, which all have to be drawn at once, and a data table draws only a page or those in view. The offer after a move isn't a toast, since a toast can't hold a link. Tabs were left out because each section has its own address, and shortcuts because a stray key shouldn't record a cup.
+The page uses Stet's look, data tables, dialogs, menus, toasts, tooltips, combobox and icons. The chart is drawn by hand, since Stet has no part for one. A period's receipt and its two short lists use plain markup and not a data table, since they have nothing to sort or page. So do a count's rows, since they're a form's fields, which all have to be drawn at once, and a data table draws only a page or those in view. The question before a purchase is removed is an alert dialog and not `dialog.confirm`, which would close if a count took that purchase's buttons off the screen. The offer after a move isn't a toast, since a toast can't hold a link. Tabs were left out because each section has its own address, and shortcuts because a stray key shouldn't record a cup.
 
 ## Putting it online
 Stet's pages are experimental.

@@ -57,6 +57,10 @@ pub fn State.purchases_in(self, _member: Member, number: Int) -> List<(Text, Pur
   @purchases.all_with_key(it => it.period, number).reversed().to_list()
 }
 
+pub fn State.recorded_purchase(self, _member: Member, id: Str) -> Purchase {
+  @purchases.get(id) else fail calls.not_found("That purchase has been removed.")
+}
+
 // Returns why a member may not correct or remove a purchase, or none if they may. The list asks
 // this too, so the page offers only what the server would allow.
 pub fn State.purchase_refusal(self, member: Member, purchase: Purchase) -> Literal? {
@@ -70,7 +74,7 @@ pub fn State.purchase_refusal(self, member: Member, purchase: Purchase) -> Liter
 }
 
 pub fn State.purchase_to_change(self, member: Member, id: Str) -> Purchase {
-  purchase = @recorded_purchase(id)
+  purchase = @recorded_purchase(member, id)
   if @purchase_refusal(member, purchase) is some(reason) { fail calls.forbidden(reason) }
   purchase
 }
@@ -88,13 +92,9 @@ pub fn State.move_refusal(self, member: Member, purchase: Purchase) -> Literal? 
 }
 
 pub fn State.purchase_to_move(self, member: Member, id: Str) -> Purchase {
-  purchase = @recorded_purchase(id)
+  purchase = @recorded_purchase(member, id)
   if @move_refusal(member, purchase) is some(reason) { fail calls.forbidden(reason) }
   purchase
-}
-
-fn State.recorded_purchase(self, id: Str) -> Purchase {
-  @purchases.get(id) else fail calls.not_found("That purchase has been removed.")
 }
 
 // ## Repayments

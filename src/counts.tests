@@ -4,7 +4,7 @@ import ../share/money { Value }
 import ./main { play }
 import ./office { after_three_counts }
 import ./people { keeper, member }
-import ./purchases { Details, buy, newest_purchase }
+import ./purchases { Details, buy, newest_purchase, remove_purchase }
 import ./cups { drink }
 import ./history
 
@@ -72,7 +72,7 @@ test "a count is refused if one purchase has replaced another of the same amount
     (kim, ann) = (keeper("kim"), member("ann"))
     buy(ann, 12)
     (saving, mistake) = (Server.counts.save(seen_by(kim), worth(0)), newest_purchase(ann))
-    ann.send(Server.purchases.remove(mistake.id, Seen.of(mistake.details)))
+    remove_purchase(ann, mistake)
     buy(member("bo"), 12, "Tea")
     expect kim.send(saving) fails e and e.message.contains("changed while you were counting")
   })
@@ -86,8 +86,7 @@ fn Meanwhile.happen(self, kim: TestClient) {
   match self {
     :tap => drink(kim)
     :buy_more => buy(kim, 5)
-    :remove_oldest | :remove_newest =>
-      kim.send(Server.purchases.remove(row.id, Seen.of(row.details)))
+    :remove_oldest | :remove_newest => remove_purchase(kim, row)
     :raise_oldest | :lower_newest => {
       amount = if self is :raise_oldest { row.details.amount + 1 } else { row.details.amount - 1 }
       change = Edit.of(row.details, Details { ..row.details, amount })
@@ -250,7 +249,7 @@ test "a member can't correct a period, and nor can a keeper after the next count
   play(() => {
     staff = after_three_counts()
     milk = newest_purchase(staff.bo)
-    removing = Server.purchases.remove(milk.id, Seen.of(milk.details))
+    removing = Server.purchases.remove(milk.id, Seen.of(milk.details), Seen.of(milk.place))
     recounting = Server.counts.correct(3, Edit.of(worth(18), worth(17)))
     expect not milk.may_change
     expect staff.bo.send(removing) fails e and e.message.contains("has been counted")
@@ -269,8 +268,7 @@ test "a correction that would leave stock unexplained is refused, and changes no
     buy(kim, 30)
     count(kim, 20)
     beans = newest_purchase(kim)
-    expect kim.send(Server.purchases.remove(beans.id, Seen.of(beans.details))) fails e
-      and e.message.contains("can't find more")
+    expect remove_purchase(kim, beans) fails e and e.message.contains("can't find more")
     expect kim.send(Server.counts.correct(1, Edit.of(worth(20), worth(31)))) fails e
       and e.kind is :invalid
     expect newest_purchase(kim) == beans and books_seen_by(kim).opening == 20

@@ -11,7 +11,7 @@ import ./cups { drink, newest_cup_id }
 import ./history
 import ./main { play }
 import ./people { invited }
-import ./purchases { Details, newest_purchase }
+import ./purchases { Details, Place, newest_purchase }
 import ./repayments
 import ./shopping
 
@@ -303,11 +303,12 @@ fn Model.take_step(edit self, step: Step, edit staff: List<Player>) {
     }
     :correct_purchase(_, age, _) | :reprice(_, age, _) | :remove_purchase(_, age) => {
       at = pick(@purchases.size, age) else never
-      ModelPurchase { id, goods: was, .. } = @purchases[at]
+      ModelPurchase { id, goods: was, position: its, .. } = @purchases[at]
+      place = Place { period: its + 1, is_counted: its < position }
       match step.corrected(was) {
         some(goods) =>
           _ = client.send(Server.purchases.correct(id, Edit.of(was.details(), goods.details())))
-        none => client.send(Server.purchases.remove(id, Seen.of(was.details())))
+        none => client.send(Server.purchases.remove(id, Seen.of(was.details()), Seen.of(place)))
       }
 
       @change_purchase(at, step)

@@ -1,5 +1,5 @@
 // Moving a late purchase to the period before. The figures were worked out by hand.
-import calls { CallError, Seen }
+import calls { CallError }
 import test_tabs { BrowserTab, becomes_true, css, role }
 import server/scenarios { TestClient, wait }
 import ./balances
@@ -10,7 +10,9 @@ import ./main { play }
 import ./pack_corrections { charges_in }
 import ./packs { count_packs, refusals_of, rows_of, values_of }
 import ./people { keeper, member }
-import ./purchases { Details, buy, buy_packs, correct_purchase, move_purchase, newest_purchase }
+import ./purchases {
+  Details, buy, buy_packs, correct_purchase, move_purchase, newest_purchase, remove_purchase,
+}
 import ./races { balance_of }
 
 with scenarios
@@ -108,7 +110,7 @@ test "a moved purchase is corrected or removed as any counted one is" {
     expect balance_of(kim) == -32 and balance_of(bo) == 32
 
     beans = newest_purchase(kim)
-    kim.send(Server.purchases.remove(beans.id, Seen.of(beans.details)))
+    remove_purchase(kim, beans)
     expect balance_of(kim) == 0 and balance_of(bo) == 0
     check_refused(kim, "has been removed", () => move_purchase(kim, beans))
   })

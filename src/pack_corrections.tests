@@ -1,5 +1,5 @@
 // What happens to a count in packs when a purchase changes, before or after it's saved.
-import calls { Edit, Seen }
+import calls { Edit }
 import test_tabs { css }
 import server/scenarios { TestClient, wait }
 import ../share/money { Money, Value }
@@ -12,7 +12,7 @@ import ./main { play }
 import ./office { Office }
 import ./packs { after_counting_beans, count_packs, in_packs, refusals_of, values_of }
 import ./people { keeper, member }
-import ./purchases { Details, buy, buy_packs, correct_purchase, newest_purchase }
+import ./purchases { Details, buy, buy_packs, correct_purchase, newest_purchase, remove_purchase }
 
 with scenarios
 
@@ -49,7 +49,7 @@ test "a counted purchase's packs are valued afresh, so long as the count still f
         and e.message.starts_with("Beans: A count can't find more")
     }
 
-    expect kim.send(Server.purchases.remove(beans.id, Seen.of(beans.details))) fails e
+    expect remove_purchase(kim, beans) fails e
       and e.message.starts_with("Beans: A count can't find more")
     expect kim.send(Server.history.report(1)) == report
 
@@ -145,7 +145,7 @@ test "a correction can still be saved after another keeper has taken away a row"
     tab.click("Correct the count")
     tab.type("Beans", "1.5")
     tab.type("Tea", "1")
-    lee.send(Server.purchases.remove(tea.id, Seen.of(tea.details)))
+    remove_purchase(lee, tea)
     wait(5s)
     tab.click("Save correction")
     expect books_seen_by(kim).opening == 10

@@ -1,5 +1,5 @@
 // Counting the cupboard in packs. The figures were worked out by hand.
-import calls { Edit, Seen }
+import calls { Edit }
 import test_tabs { BrowserTab, css }
 import server/scenarios { TestClient, wait }
 import ../share/money { Money, Value }
@@ -9,7 +9,7 @@ import ./cups { drink }
 import ./main { play }
 import ./office { Office }
 import ./people { keeper, member }
-import ./purchases { Details, buy, buy_packs, newest_purchase }
+import ./purchases { Details, buy, buy_packs, newest_purchase, remove_purchase }
 
 with scenarios
 
@@ -179,7 +179,7 @@ test "what was typed stays with its item, while other rows come and go" with tes
     tab.type("Everything else", for_the_rest)
     for _ in 0..2 {
       mistake = newest_purchase(kim)
-      kim.send(Server.purchases.remove(mistake.id, Seen.of(mistake.details)))
+      remove_purchase(kim, mistake)
     }
 
     buy_packs(kim, 4, "Apples", 4)

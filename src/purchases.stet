@@ -20,6 +20,13 @@ fn Details.new(purchase: Purchase) -> Details {
   Details { description: purchase.description, amount: purchase.amount, packs: purchase.packs }
 }
 
+// Where a purchase stands, which decides whether removing it changes anyone's charges.
+pub data Place { period: Int, is_counted: Bool }
+
+fn Place.new(db: State, purchase: Purchase) -> Place {
+  Place { period: purchase.period, is_counted: purchase.period < db.open_period() }
+}
+
 // The period before a purchase's own. `packs_left` is what that period's count has of its item, or
 // none if there's no such row.
 pub data Destination { period: Int, packs_left: Quantity? }
@@ -27,7 +34,11 @@ pub data Destination { period: Int, packs_left: Quantity? }
 fn Destination.new(purchase: Purchase, last_count: Count) -> Destination {
   Destination {
     period: purchase.period - 1,
-    packs_left: if purchase.packs is none { none } else { last_count.left_of(name_key(purchase.description)) },
+    packs_left: if purchase.packs is none {
+      none
+    } else {
+      last_count.left_of(name_key(purchase.description))
+    },
   }
 }
 
@@ -36,6 +47,7 @@ pub data ListedPurchase {
   details: Details,
   buyer: Text,
   at: Moment,
+  place: Place,
   may_change: Bool,
   may_move_to: Destination?,
 }
@@ -54,8 +66,13 @@ fn listed(
     details: Details(purchase),
     buyer: names.of(purchase.buyer_id),
     at: purchase.at,
+    place: Place(db, purchase),
     may_change: db.purchase_refusal(member, purchase) is none,
-    may_move_to: if db.move_refusal(member, purchase) is none { Destination(purchase, last_count) } else { none },
+    may_move_to: if db.move_refusal(member, purchase) is none {
+      Destination(purchase, last_count)
+    } else {
+      none
+    },
   })
 }
 
@@ -144,7 +161,15 @@ export mutation correct(
   details
 }
 
-export mutation remove(user: User, edit db: State, edit tx: Tx, id: Text, seen: Seen<Details>) {
+// `place` is where the purchase stood when they were asked about removing it.
+export mutation remove(
+  user: User,
+  edit db: State,
+  edit tx: Tx,
+  id: Text,
+  seen: Seen<Details>,
+  place: Seen<Place>,
+) {
   // Just that purchase goes.
   claim if succeeds {
     every other: Text {
@@ -152,8 +177,24 @@ export mutation remove(user: User, edit db: State, edit tx: Tx, id: Text, seen: 
     }
   }
 
-  seen.check_unchanged(Details(db.purchase_to_change(viewer(user), id)))
+  // No period's charges change, unless they were told that the purchase was counted in it.
+  claim every number: Int {
+    (place.value.is_counted and number == place.value.period)
+      or db.saved_period(number) == (old db).saved_period(number)
+  }
+
+  member = viewer(user)
+  check_still_at(place, Place(db, db.recorded_purchase(member, id)))
+  seen.check_unchanged(Details(db.purchase_to_change(member, id)))
   db.remove_purchase(tx, id)
+}
+
+fn check_still_at(shown: Seen<Place>, now: Place) {
+  event = if now.period == shown.value.period { "counted in" } else { "moved to" }
+  shown.check_unchanged(
+    now,
+    message: "That purchase has just been {event} period {now.period}, so it wasn't removed. Only a keeper can remove a counted purchase, and only until the next count.",
+  )
 }
 
 // For a purchase that was already in the cupboard at the last count.

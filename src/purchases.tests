@@ -27,6 +27,12 @@ pub fn move_purchase(person: TestClient, purchase: ListedPurchase) {
   person.send(Server.purchases.move(purchase.id, Seen.of(purchase.details)))
 }
 
+pub fn remove_purchase(person: TestClient, purchase: ListedPurchase) {
+  person.send(
+    Server.purchases.remove(purchase.id, Seen.of(purchase.details), Seen.of(purchase.place))
+  )
+}
+
 pub fn newest_purchase(reader: TestClient) -> ListedPurchase {
   copy reader.send(Server.purchases.list(Query {})).rows[0]
 }
@@ -88,10 +94,11 @@ test "only its buyer or a keeper can change a purchase" {
   play(() => {
     (ann, bo) = (member("ann"), member("bo"))
     buy(ann, 18)
-    ListedPurchase { id, details, .. } = newest_purchase(bo)
+    ListedPurchase { id, details, place, .. } = newest_purchase(bo)
     correcting = Server.purchases.correct(id, Edit.of(details, Details { ..details, amount: 8 }))
     expect bo.send(correcting) fails e and e.message.contains("Only its buyer or a keeper")
-    expect bo.send(Server.purchases.remove(id, Seen.of(details))) fails e and e.kind is :forbidden
+    expect bo.send(Server.purchases.remove(id, Seen.of(details), Seen.of(place))) fails e
+      and e.kind is :forbidden
 
     _ = keeper("kim").send(correcting)
     expect newest_purchase(bo).details.amount == 8 and newest_purchase(bo).buyer == "ann"
@@ -102,12 +109,12 @@ test "a purchase can't be changed from a screen that's out of date" {
   play(() => {
     ann = member("ann")
     buy(ann, 18)
-    ListedPurchase { id, details, .. } = newest_purchase(ann)
+    ListedPurchase { id, details, place, .. } = newest_purchase(ann)
     _ = ann.send(Server.purchases.correct(id, Edit.of(details, Details { ..details, amount: 8 })))
 
     late = Edit.of(details, Details { ..details, amount: 9 })
     expect ann.send(Server.purchases.correct(id, late)) fails e and e.code == "changed_elsewhere"
-    expect ann.send(Server.purchases.remove(id, Seen.of(details))) fails e
+    expect ann.send(Server.purchases.remove(id, Seen.of(details), Seen.of(place))) fails e
       and e.code == "changed_elsewhere"
   })
 }

@@ -164,9 +164,9 @@ fn recounting(counter: TestClient, closing: Value) -> Call {
 
 // Corrects the newest purchase, or removes it if `amount` is zero.
 fn repricing(buyer: TestClient, amount: Value) -> Call {
-  ListedPurchase { id, details, .. } = newest_purchase(buyer)
+  ListedPurchase { id, details, place, .. } = newest_purchase(buyer)
   if amount == 0 {
-    return buyer.new_call(Server.purchases.remove(id, Seen.of(details)))
+    return buyer.new_call(Server.purchases.remove(id, Seen.of(details), Seen.of(place)))
   }
 
   buyer.new_call(Server.purchases.correct(id, Edit.of(details, Details { ..details, amount })))
@@ -353,7 +353,7 @@ test "a member's correction or removal either stops a move, or comes too late" {
     buy(ann, 8, "Tea")
     (moved, corrected) = race(moving(kim), repricing(ann, amount))
     if moved.status() == 200 {
-      expect corrected.contains("has been counted")
+      expect corrected.contains(if amount == 0 { "moved to period 1" } else { "has been counted" })
       expect balance_of(kim) == 12 and balance_of(ann) == 8
     } else {
       expect corrected.status() == 200

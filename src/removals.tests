@@ -1,14 +1,17 @@
 // What someone is asked before a purchase is removed, and what happens if it's counted meanwhile.
+import calls { Seen }
 import test_tabs { BrowserTab, css }
 import server/scenarios { TestClient, wait }
 import ../share/money { Money }
-import ./counts { count }
+import ./counts { count, seen_by, worth }
 import ./cups { drink }
 import ./main { play }
 import ./pack_corrections { charges_in }
 import ./people { keeper, member }
-import ./purchases { buy, move_purchase, newest_purchase }
-import ./races { balance_of }
+import ./purchases {
+  Details, ListedPurchase, buy, correct_purchase, move_purchase, newest_purchase,
+}
+import ./races { balance_of, race }
 import ./history
 
 with scenarios, test_tabs
@@ -100,5 +103,49 @@ test "a removal only changes the charges of a period that its question named" {
     expect tab.has_text(css("body"), reason)
     tab.visit("/supplies")
     expect tab.is_visible("Remove Beans") == (asker.is_keeper and not asker.has_seen_a_count)
+  })
+}
+
+test "of a removal and a count or a move, only the first to arrive is saved" {
+  play(() => {
+    (kim, lee) = (keeper("kim"), keeper("lee"))
+    drink(lee)
+    count(lee, 0)
+    drink(lee)
+    buy(kim, 9)
+    ListedPurchase { id, details, place, .. } = newest_purchase(kim)
+    rival =
+      each(Server.counts.save(seen_by(lee), worth(0)), Server.purchases.move(id, Seen.of(details)))
+    (removed, other) = race(
+      kim.new_call(Server.purchases.remove(id, Seen.of(details), Seen.of(place))),
+      lee.new_call(rival),
+    )
+    if removed.status() == 200 {
+      expect other.status() != 200 and balance_of(kim) == 0 and balance_of(lee) == 0
+    } else {
+      expect other.status() == 200 and removed.contains("so it wasn't removed")
+      expect balance_of(kim) == 9 and balance_of(lee) == -9
+    }
+  })
+}
+
+test "a correction stops a removal once, and Cancel removes nothing" {
+  play(() => {
+    (kim, ann) = (keeper("kim"), member("ann"))
+    buy(ann, 9)
+    (tab, is_asked_first) = (kim.open_tab(each("/supplies", "/count")), each(true, false))
+    if is_asked_first { _ = ask_to_remove(tab) }
+    correct_purchase(ann, newest_purchase(ann), it => Details { ..it, amount: 8 })
+    wait(each(0s, 5s))
+    if not is_asked_first { _ = ask_to_remove(tab) }
+    tab.click("Remove")
+    expect tab.has_text(css("body"), "changed") and balance_of(ann) == 8
+
+    expect ask_to_remove(tab).contains("$8.00")
+    tab.click("Cancel")
+    expect tab.count(css("dialog")) == 0 and balance_of(ann) == 8
+    _ = ask_to_remove(tab)
+    tab.click("Remove")
+    expect balance_of(ann) == 0
   })
 }

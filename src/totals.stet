@@ -5,6 +5,7 @@ part of state
 pub spec fn State.saved_cup(self, id: Str) -> Cup? { @cups.row(id) }
 pub spec fn State.saved_purchase(self, id: Str) -> Purchase? { @purchases.row(id) }
 pub spec fn State.saved_repayment(self, id: Str) -> Repayment? { @repayments.row(id) }
+pub spec fn State.saved_period(self, number: Int) -> Period? { @periods.row(number) }
 
 pub spec fn State.differs_only_in_names(self, other: State) -> Bool {
   identical(self, State { ..other, names: @names })

@@ -63,7 +63,7 @@ const callsWith = (text) => [
   ...["search", "filter", "sort"].map((field) => ["purchases/list", { query: { [field]: text } }]),
   ...["cups/take_back", "repayments/remove", "shopping/cross_off"].map((name) => [name, { id: text }]),
   ["purchases/add", { details: { description: text, amount: 1 } }],
-  ["purchases/remove", { id: text, seen: { description: "Beans", amount: 1 } }],
+  ["purchases/remove", { id: text, seen: { description: "Beans", amount: 1 }, place: { period: 1, is_counted: true } }],
   ["repayments/add", { payee_id: text, payer_id: "", amount: 1 }],
   ["balances/statement", { member_id: text }],
   ["shopping/add_need", { description: text }],

@@ -26,7 +26,7 @@ await play(async (kim) => {
   const [tea] = (await kim("counts/sheet")).purchases;
   await kim("purchases/move", { id: tea.id, seen: tea.details });
   assert.deepEqual(await balances(), [["Admin", 0], ["Ann", 18], ["Bo", -10]]);
-  await kim("purchases/remove", { id: tea.id, seen: tea.details });
+  await kim("purchases/remove", { id: tea.id, seen: tea.details, place: { period: 1, is_counted: true } });
 
   await ann("purchases/add", { details: { description: "Beans", amount: 20, packs: 2 } });
   const { basis, stock } = await kim("counts/sheet");

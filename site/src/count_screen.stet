@@ -12,6 +12,7 @@ import ./layout { Shell }
 import ./purchase_list { PurchaseList }
 import ./receipt { Receipt }
 import ./recount_offer { RecountOffer }
+import ./removal_dialog { Removal, RemovalDialog }
 
 view CountScreen() at "/count" in Shell {
   live sheet = await Server.counts.sheet()
@@ -20,6 +21,7 @@ view CountScreen() at "/count" in Shell {
   live cupboard = @sheet.stock.cupboard
   var draft = Draft<Count>.blank().preset((edit new) => fit_rows(edit new, @cupboard))
   var moved_to: Int? = none
+  var removal: Removal? = none
   live total = if @cupboard.items.is_empty() {
     @draft.other.value()
   } else {
@@ -44,7 +46,7 @@ view CountScreen() at "/count" in Shell {
   <RecountOffer period={edit @moved_to}/>
   <div class="columns">
     <div class="wide stack">
-      <PurchasesToCheck sheet={@sheet} on.move={@moved_to = value}/>
+      <PurchasesToCheck sheet={@sheet} on.move={@moved_to = value} on.remove={@removal = value}/>
       <form
         class="card"
         edits={edit @draft}
@@ -75,6 +77,7 @@ view CountScreen() at "/count" in Shell {
     </div>
     <Receipt books={@books} closed={@preview} cups={@sheet.cups}/>
   </div>
+  <RemovalDialog removal={edit @removal}/>
 }
 
 // Gives the draft just the cupboard's rows, and keeps what was typed in those.
@@ -86,13 +89,13 @@ fn fit_rows(edit count: Draft<Count>, cupboard: Cupboard) {
   }
 }
 
-view PurchasesToCheck(sheet: CountSheet, on.move: Int) {
+view PurchasesToCheck(sheet: CountSheet, on.move: Int, on.remove: Removal) {
   <section class="card stack">
     <hgroup>
       <h2>"1. Check the purchases"</h2>
       <p>"If something new in the cupboard isn't here, ask its buyer to record it first."</p>
     </hgroup>
-    <PurchaseList listed={sheet.purchases} on.move={await on.move(value)}/>
+    <PurchaseList listed={sheet.purchases} on.move={await on.move(value)} on.remove={on.remove(value)}/>
   </section>
 }
 

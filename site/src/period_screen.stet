@@ -13,10 +13,12 @@ import ./item_table { ItemTable }
 import ./layout { Shell }
 import ./purchase_list { PurchaseList }
 import ./receipt { Receipt }
+import ./removal_dialog { Removal, RemovalDialog }
 
 view PeriodScreen(number: Int) at "/prices/{number}" in Shell {
   live report = await Server.history.report(number)
   var is_correcting = false
+  var removal: Removal? = none
 
   <title>"Period {number}"</title>
   <header>
@@ -41,11 +43,12 @@ view PeriodScreen(number: Int) at "/prices/{number}" in Shell {
       <Charges report={@report}/>
       <section class="card stack">
         <h2>"Purchases"</h2>
-        <PurchaseList listed={@report.purchases}/>
+        <PurchaseList listed={@report.purchases} on.remove={@removal = value}/>
       </section>
     </div>
   </div>
   <ItemTable stock={@report.stock} opening={@report.costs.opening}/>
+  <RemovalDialog removal={edit @removal}/>
   if @is_correcting {
     <RecountDialog number={number} stock={@report.stock} on.close={@is_correcting = false}/>
   }

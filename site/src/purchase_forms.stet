@@ -10,6 +10,7 @@ import ../../src/purchases { Description, Destination, Details, ListedPurchase }
 import ./amounts { MoneyField, money_text }
 import ./form_dialog { FormButtons, FormDialog }
 import ./layout { Field }
+import ./removal_dialog { Removal }
 
 pub view NewPurchaseButton(...button) {
   var is_open = false
@@ -39,20 +40,10 @@ view NewPurchaseDialog(on.close) {
 }
 
 // `on.move` is given the period that the purchase has been moved to.
-pub view PurchaseButtons(purchase: ListedPurchase, on.move: Int) {
+pub view PurchaseButtons(purchase: ListedPurchase, on.move: Int, on.remove: Removal) {
   live decision = calls.deciding_on(purchase.details)
   live description = purchase.details.description
   var is_correcting = false
-
-  fn remove() {
-    is_sure = await dialog.confirm(
-      "Remove “{@description}”?",
-      detail: "{purchase.buyer} will no longer be credited with {money_text(purchase.details.amount)}.",
-      accept: "Remove",
-      is_destructive: true,
-    )
-    if is_sure { await Server.purchases.remove(purchase.id, @decision.seen) }
-  }
 
   fn move_to(destination: Destination) {
     number = destination.period
@@ -85,7 +76,7 @@ pub view PurchaseButtons(purchase: ListedPurchase, on.move: Int) {
     >
       <Icon name={icons.pencil}/>
     </button>
-    <button class="ghost icon small" aria-label="Remove {@description}" on.click={await remove()}>
+    <button class="ghost icon small" aria-label="Remove {@description}" on.click={on.remove(Removal { purchase, seen: @decision.seen })}>
       <Icon name={icons.trash_2}/>
     </button>
   </div>

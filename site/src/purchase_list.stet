@@ -3,8 +3,9 @@ import locale
 import ../../src/purchases { Details, ListedPurchase }
 import ./amounts { money_text }
 import ./purchase_forms { PurchaseButtons }
+import ./removal_dialog { Removal }
 
-pub view PurchaseList(listed: List<ListedPurchase>, on.move: Int) {
+pub view PurchaseList(listed: List<ListedPurchase>, on.move: Int, on.remove: Removal) {
   if listed.is_empty() { <p class="empty">"No purchases in this period."</p> }
   <ul class="list purchases">
     for purchase in listed {
@@ -14,7 +15,7 @@ pub view PurchaseList(listed: List<ListedPurchase>, on.move: Int) {
           <small>"{purchase.buyer}, {locale.moment_date(purchase.at, :month_and_day)}"</small>
         </div>
         <span class="number">{money_text(purchase.details.amount)}</span>
-        if purchase.may_change { <PurchaseButtons purchase={purchase} on.move={await on.move(value)}/> }
+        if purchase.may_change { <PurchaseButtons purchase={purchase} on.move={await on.move(value)} on.remove={on.remove(value)}/> }
       </li>
     }
   </ul>

@@ -7,6 +7,7 @@ import ./layout { Shell }
 import ./purchase_forms { NewPurchaseButton, PurchaseButtons }
 import ./purchase_list { WhatWasBought }
 import ./recount_offer { RecountOffer }
+import ./removal_dialog { Removal, RemovalDialog }
 
 view SuppliesScreen(
   edit search: Text = "",
@@ -40,6 +41,7 @@ view SuppliesScreen(
     on.query: (@search, _, @sort, @page, @page_size) = value.parts(),
   )
   var moved_to: Int? = none
+  var removal: Removal? = none
 
   <title>"Supplies"</title>
   <header>
@@ -58,19 +60,20 @@ view SuppliesScreen(
       empty="Nothing has been bought yet. If you paid for what's in the cupboard, record that first."
     >
       view cell(purchase, field) {
-        <PurchaseCell purchase={purchase} field={field} on.move={@moved_to = value}/>
+        <PurchaseCell purchase={purchase} field={field} on.move={@moved_to = value} on.remove={@removal = value}/>
       }
     </data_table.Table>
     <data_table.Footer table={@table}/>
   </div>
+  <RemovalDialog removal={edit @removal}/>
 }
 
-view PurchaseCell(purchase: ListedPurchase, field: Text, on.move: Int) {
+view PurchaseCell(purchase: ListedPurchase, field: Text, on.move: Int, on.remove: Removal) {
   match field {
     "details.description" => <WhatWasBought details={purchase.details}/>
     "buyer" => "{purchase.buyer}"
     "at" => "{locale.moment_date(purchase.at)}"
     "details.amount" => "{money_text(purchase.details.amount)}"
-    else => if purchase.may_change { <PurchaseButtons purchase={purchase} on.move={await on.move(value)}/> }
+    else => if purchase.may_change { <PurchaseButtons purchase={purchase} on.move={await on.move(value)} on.remove={on.remove(value)}/> }
   }
 }
