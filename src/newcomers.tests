@@ -1,10 +1,11 @@
 // Two keepers who decide on the same newcomer.
 import test_tabs { css }
-import server/scenarios { TestClient, wait }
+import server/scenarios { Call, TestClient, wait }
 import ./account { joined }
 import ./cups { drink }
 import ./main { play }
-import ./people { keeper }
+import ./people { id_of, keeper }
+import ./races { race }
 import ./repayments
 
 with scenarios, test_tabs
@@ -37,5 +38,72 @@ test "the first keeper to press decides, and the second is told" {
     expect not is_under_who_paid(kim, "mal")
     kims.click("Let mal@example.com in")
     expect is_under_who_paid(kim, "mal")
+  })
+}
+
+// ## Any presses, in any order
+
+type Standing = waiting | turned_away | member | disabled_member
+type Press = let_in | turn_away | disable | enable
+
+// Gives none if the press is refused.
+table after_press(standing: Standing, press: Press) -> Standing? {
+  :waiting                    | :let_in                => :member
+  :turned_away                | :let_in                => none
+  :member or :disabled_member | :let_in                => standing
+  :waiting or :turned_away    | :turn_away or :disable => :turned_away
+  :member or :disabled_member | :turn_away             => none
+  :member or :disabled_member | :disable               => :disabled_member
+  :waiting or :turned_away    | :enable                => :waiting
+  :member or :disabled_member | :enable                => :member
+}
+
+fn Press.call(self, presser: TestClient, id: Str) -> Call {
+  presser.new_call(match self {
+    :let_in => Server.people.let_in(id)
+    :turn_away => Server.people.set_disabled(id, true)
+    :disable => Server.people.set_disabled(id, true)
+    :enable => Server.people.set_disabled(id, false)
+  })
+}
+
+fn standing_of_mal(kim: TestClient) -> Standing {
+  is_disabled = kim.send(Server.people.list()).any(it => it.name == "mal" and it.is_disabled)
+  if is_under_who_paid(kim, "mal") {
+    if is_disabled { :disabled_member } else { :member }
+  } else {
+    if is_disabled { :turned_away } else { :waiting }
+  }
+}
+
+test "whatever keepers press, someone only joins the fund while they're waiting" {
+  set_time_limit(5m)
+  play(() => {
+    (kim, lee, _) = (keeper("kim"), keeper("lee"), joined("mal"))
+    id = id_of(kim, "mal")
+    var standing = Standing.waiting
+
+    // Two presses reach every standing, and the third is then tried on each.
+    for presser in [copy kim, copy lee, copy kim] {
+      press = Press.all[each(0..Press.all.size)]
+      (reply, expected) = (press.call(presser, id).send(), after_press(standing, press))
+      standing = expected else standing
+      expect standing_of_mal(kim) == standing
+      expect reply.status() == if expected is none { 400 } else { 200 }
+    }
+  })
+}
+
+test "of two keepers who press at once, just one decides" {
+  play(() => {
+    (kim, lee, _) = (keeper("kim"), keeper("lee"), joined("mal"))
+    id = id_of(kim, "mal")
+    (letting, turning) = race(Press.let_in.call(kim, id), Press.turn_away.call(lee, id))
+    if letting.status() == 200 {
+      expect standing_of_mal(kim) == :member and turning.contains("has been let in")
+    } else {
+      expect turning.status() == 200 and letting.contains("has been turned away")
+      expect standing_of_mal(kim) == :turned_away
+    }
   })
 }
