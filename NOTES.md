@@ -1,7 +1,7 @@
 # Notes
 
 ## Open questions
-None.
+- **Should an admin be able to give a role to someone who was turned away?** Their row reads "disabled", and its menu still has "Make member", which makes them a disabled member, listed under "Who paid". That's an admin's own choice and not a late press, so it's allowed.
 
 ## Rules that always hold
 
@@ -38,8 +38,11 @@ None.
 15. A visitor, or someone who is waiting or disabled, is shown nobody else's name or address.
 16. Changing a name never changes a balance, or whose an entry is.
 
+### Joining
+17. Someone who was turned away while waiting never joins the fund by a late press.
+
 ### Other pages
-17. Nobody can record anything as you, or use your role, through another page that you open. A change is refused unless its page has the very scheme, name and port that it was sent to. README.md has the risk that remains in sharing a name.
+18. Nobody can record anything as you, or use your role, through another page that you open. A change is refused unless its page has the very scheme, name and port that it was sent to. README.md has the risk that remains in sharing a name.
 
 ## Other rules
 - People may share a name, and change their own. "Who paid" always shows each as "Sam (sam.lee@example.com)", and its search matches either part.
@@ -81,5 +84,6 @@ None.
 - A repayment is recorded by the person who got the money, since it lowers their balance, or by a keeper. Until the next count a keeper can remove any, and anyone else only one to them that they recorded. They get no button for any other.
 - A purchase or a repayment is from $0.01 to $10,000.00.
 - Between two counts, one person may have up to 5,000 cups and 500 purchases, and be repaid 2,500 times.
+- For someone who is waiting, the first press decides. "Let in" is refused once they've been turned away, and "Turn away" once they've been let in. Each says why, and changes nothing, and the same press twice is harmless. "Enable" puts someone who was turned away back to waiting.
 - Someone who is disabled keeps their balance, and is still charged for the cups that they recorded.
 - Any member can add to the shopping list or cross something off. It holds up to 30 things, and lists each once, whatever its capitals.

@@ -76,6 +76,7 @@ The proofs rely on Stet's store, which makes one change at a time, and on sign-i
 - That a move warns of packs that it would charge as used, and then offers to correct the count (src/move_warnings.tests).
 - That a fund which was saved before there were packs opens with the same figures (test/old_fund.mjs), and that whoever was paid can still remove a repayment that has no recorder (test/old_repayment.mjs).
 - Lost replies, crashes, and cups, corrections or moves that race a count (src/races.tests). Each race is tried in about ten orders, and `stet test --for 1m src/races.tests` tries hundreds.
+- That of "Let in" and "Turn away", the first press decides (src/newcomers.tests).
 - Accounts and roles, the shopping list, and all that the page does, including where each link leads (src/navigation.tests).
 - Five years of counts for 40 people on the built server, with taps and a correction racing the counts (test/busy_office.mjs).
 - A member who reaches every limit, or sends huge requests (test/greedy_member.mjs and test/full_cupboard.mjs). Nothing limits how many counts a keeper saves.

@@ -139,7 +139,8 @@ fn play_after_a_count(scene: fn()) {
 // List what a lower role may use after `except`, so that a route that's added later is refused too.
 const only_for_admins = """
   /_calls/people/* except /_calls/people/list /_calls/people/invite /_calls/people/withdraw
-  /_calls/people/set_disabled /_calls/people/let_in /_calls/people/waiting_count
+  /_calls/people/set_disabled /_calls/people/let_in /_calls/people/turn_away
+  /_calls/people/waiting_count
   """
 
 const only_for_members = """

@@ -246,9 +246,7 @@ fn Newcomer.arrive(self, admin: TestClient, name: Str) {
     admin.send(Server.people.invite(name, "new@example.com", :member))
   } else {
     change_name(joined("new"), name)
-    if self is :turned_away {
-      admin.send(Server.people.set_disabled(id_of(admin, "new"), true))
-    }
+    if self is :turned_away { admin.send(Server.people.turn_away(id_of(admin, "new"))) }
   }
 }
 

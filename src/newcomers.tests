@@ -23,14 +23,14 @@ test "the first keeper to press decides, and the second is told" {
     lees.click("Turn mal@example.com away")
     wait(10s)
     expect not is_under_who_paid(kim, "mal")
-    expect kims.has_text(css("body"), "mal has been turned away")
+    expect kims.has_text(css("body"), "mal (mal@example.com) has been turned away")
 
     kims.set_network(:ok)
     lees.set_network(:late_request(3s), only: "/_calls/people/turn_away")
     lees.click("Turn cy@example.com away")
     kims.click("Let cy@example.com in")
     wait(10s)
-    expect lees.has_text(css("body"), "cy has been let in")
+    expect lees.has_text(css("body"), "cy (cy@example.com) has been let in")
     drink(cy)
 
     kims.click("Manage mal@example.com")
@@ -61,7 +61,7 @@ table after_press(standing: Standing, press: Press) -> Standing? {
 fn Press.call(self, presser: TestClient, id: Str) -> Call {
   presser.new_call(match self {
     :let_in => Server.people.let_in(id)
-    :turn_away => Server.people.set_disabled(id, true)
+    :turn_away => Server.people.turn_away(id)
     :disable => Server.people.set_disabled(id, true)
     :enable => Server.people.set_disabled(id, false)
   })

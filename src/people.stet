@@ -13,6 +13,7 @@ import ../share/money { Money }
 import ./account
 import ./account { UserName }
 import ./account_mail
+import ./directory { with_address }
 import ./roles
 import ./roles { Role }
 import ./state { database, State }
@@ -90,11 +91,36 @@ export mutation withdraw(staff: Staff, edit db: State, edit tx: Tx, id: Text) {
   db.names.remove(id)
 }
 
-// This does nothing to someone who is in already, so a late press can't demote them.
-export mutation let_in(staff: Staff, edit _db: State, edit tx: Tx, id: Text) {
-  newcomer = tx.members.get(id) else fail calls.not_found("That account no longer exists.")
+// Of this and `turn_away`, the first press decides. This does nothing to someone who is in already,
+// so a late press can't demote them.
+export mutation let_in(staff: Staff, edit db: State, edit tx: Tx, id: Text) {
+  newcomer = account_of(tx, id)
   if newcomer.role != Role.waiting.rank() { return }
+  if newcomer.disabled {
+    fail calls.invalid(
+      "{in_full(db, newcomer)} has been turned away. To let them in, enable them first."
+    )
+  }
+
   members.set_role(edit tx, id, Role.member.rank(), members.as_staff(staff), database)
+}
+
+// Someone who has been turned away is disabled, and still has the role of one who is waiting.
+export mutation turn_away(staff: Staff, edit db: State, edit tx: Tx, id: Text) {
+  newcomer = account_of(tx, id)
+  if newcomer.role != Role.waiting.rank() {
+    fail calls.invalid("{in_full(db, newcomer)} has been let in, so they weren't turned away.")
+  }
+
+  members.disable(edit tx, id, members.as_staff(staff), database)
+}
+
+fn account_of(tx: Tx, id: Str) -> members.Member {
+  tx.members.get(id) else fail calls.not_found("That account no longer exists.")
+}
+
+fn in_full(db: State, person: members.Member) -> Text {
+  with_address(account.name_of(db, person.id), person.name)
 }
 
 export mutation set_role(staff: Staff, edit _db: State, edit tx: Tx, id: Text, role: Role) {

@@ -45,7 +45,7 @@ view Newcomer(person: Person) {
     <button
       class="ghost end"
       aria-label="Turn {person.email} away"
-      on.click={await Server.people.set_disabled(person.id, true)}
+      on.click={await Server.people.turn_away(person.id)}
     >
       "Turn away"
     </button>
