@@ -95,7 +95,11 @@ view PurchasesToCheck(sheet: CountSheet, on.move: Int, on.remove: Removal) {
       <h2>"1. Check the purchases"</h2>
       <p>"If something new in the cupboard isn't here, ask its buyer to record it first."</p>
     </hgroup>
-    <PurchaseList listed={sheet.purchases} on.move={await on.move(value)} on.remove={on.remove(value)}/>
+    <PurchaseList
+      listed={sheet.purchases}
+      on.move={await on.move(value)}
+      on.remove={on.remove(value)}
+    />
   </section>
 }
 

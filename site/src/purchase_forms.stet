@@ -76,7 +76,11 @@ pub view PurchaseButtons(purchase: ListedPurchase, on.move: Int, on.remove: Remo
     >
       <Icon name={icons.pencil}/>
     </button>
-    <button class="ghost icon small" aria-label="Remove {@description}" on.click={on.remove(Removal { purchase, seen: @decision.seen })}>
+    <button
+      class="ghost icon small"
+      aria-label="Remove {@description}"
+      on.click={on.remove(Removal { purchase, seen: @decision.seen })}
+    >
       <Icon name={icons.trash_2}/>
     </button>
   </div>

@@ -15,7 +15,13 @@ pub view PurchaseList(listed: List<ListedPurchase>, on.move: Int, on.remove: Rem
           <small>"{purchase.buyer}, {locale.moment_date(purchase.at, :month_and_day)}"</small>
         </div>
         <span class="number">{money_text(purchase.details.amount)}</span>
-        if purchase.may_change { <PurchaseButtons purchase={purchase} on.move={await on.move(value)} on.remove={on.remove(value)}/> }
+        if purchase.may_change {
+          <PurchaseButtons
+            purchase={purchase}
+            on.move={await on.move(value)}
+            on.remove={on.remove(value)}
+          />
+        }
       </li>
     }
   </ul>

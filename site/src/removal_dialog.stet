@@ -12,6 +12,8 @@ pub data Removal { purchase: ListedPurchase, seen: Seen<Details> }
 pub view RemovalDialog(edit removal: Removal?) {
   fn remove() {
     Removal { purchase, seen } = @removal.take() else return
+
+    // allow(unchecked-edit): this is the copy that the question shows, which no refresh changes.
     await Server.purchases.remove(purchase.id, seen, Seen.of(purchase.place))
   }
 
@@ -33,7 +35,8 @@ pub view RemovalDialog(edit removal: Removal?) {
 }
 
 fn effect_of_removing(purchase: ListedPurchase) -> Text {
-  credit: Text = "{purchase.buyer} will no longer be credited with {money_text(purchase.details.amount)}."
+  credit: Text =
+    "{purchase.buyer} will no longer be credited with {money_text(purchase.details.amount)}."
   if not purchase.place.is_counted { return credit }
   "{credit} It was counted in period {purchase.place.period}, whose charges will be worked out afresh. Only its buyer could record it again."
 }

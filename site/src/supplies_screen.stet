@@ -60,7 +60,12 @@ view SuppliesScreen(
       empty="Nothing has been bought yet. If you paid for what's in the cupboard, record that first."
     >
       view cell(purchase, field) {
-        <PurchaseCell purchase={purchase} field={field} on.move={@moved_to = value} on.remove={@removal = value}/>
+        <PurchaseCell
+          purchase={purchase}
+          field={field}
+          on.move={@moved_to = value}
+          on.remove={@removal = value}
+        />
       }
     </data_table.Table>
     <data_table.Footer table={@table}/>
@@ -74,6 +79,12 @@ view PurchaseCell(purchase: ListedPurchase, field: Text, on.move: Int, on.remove
     "buyer" => "{purchase.buyer}"
     "at" => "{locale.moment_date(purchase.at)}"
     "details.amount" => "{money_text(purchase.details.amount)}"
-    else => if purchase.may_change { <PurchaseButtons purchase={purchase} on.move={await on.move(value)} on.remove={on.remove(value)}/> }
+    else => if purchase.may_change {
+      <PurchaseButtons
+        purchase={purchase}
+        on.move={await on.move(value)}
+        on.remove={on.remove(value)}
+      />
+    }
   }
 }
