@@ -68,7 +68,7 @@
 - A period's page shows each item's packs at the start, bought, used and left, the cost of those used, and the value of those left. "Everything else" shows dollars only, and is left out when it wasn't asked for.
 - Only the latest counted period can be corrected. A forgotten purchase is recorded in the open one, and a keeper can then "Move to the period before". Its buyer can't, unless they're a keeper. There's no period before the first.
 - A move asks first, naming the purchase and the period that it's going to. The purchase keeps its buyer, description, amount, packs and date, and is then like any other counted purchase, so it can't be moved again, or back. The button fits on a phone, beside those that correct and remove.
-- The question says that the count stays as it was entered, and needs correcting if it left the purchase out. If that count has no row for the item, it names the item and says that all its packs will be charged as used. It also does so if the row has 0 left, as it has after an earlier receipt for a new item was moved.
+- A move's question says that the count stays as it was entered, and needs correcting if it left the purchase out. If that count has no row for the item, it names the item and says that all its packs will be charged as used. It also does so if the row has 0 left, as it has after an earlier receipt for a new item was moved.
 - After a move, the keeper is offered a link to that period, to correct its count. The offer stays in sight until it's followed or dismissed, or they leave the screen.
 - A move is refused if the purchase has changed since the keeper saw it, or if the period before would have over 100 items, or over 500 of that buyer's purchases. A refusal says why, and changes nothing.
 - A moved purchase is listed in its new period. A statement goes period by period, and each ends with its charge, so a moved purchase comes before that charge, though its date is later. Supplies is still in the order of recording.

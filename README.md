@@ -28,7 +28,7 @@ The proofs rely on Stet's store, which makes one change at a time, and on sign-i
 - A counted period's packs are worked out afresh whenever it's corrected, or a purchase changes in it or is moved into it. Working them out is partly proved, as "The cupboard" says below.
 - A cup can only enter or leave the period that's open, and a count charges each person for just their cups in the period that it closes.
 - Nobody records or takes back a cup for you, or puts a purchase on your account, though they may use the same name as you. Only you or a keeper can change your purchase, or record that you were paid. Only a keeper counts, and someone who is waiting changes nothing in the fund.
-- A new repayment is saved with who recorded it, and is never edited. Someone who isn't a keeper can only remove one that was paid to them, and that they recorded or that was saved before recorders were.
+- A new repayment is saved with who recorded it, and is never edited. Someone who isn't a keeper can only remove one that was paid to them, and only if they recorded it, or an earlier release saved it without a recorder.
 - A counted period's cups and repayments never change. Its purchases, count and charges can only be changed by a keeper, and only until the next count.
 - A purchase is recorded in the open period. It can only leave that for the latest counted one, when a keeper moves it, and it keeps its buyer, description, amount, packs and date.
 - No new cup, purchase or repayment, and no move, takes someone over their limit for a period.
