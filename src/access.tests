@@ -3,13 +3,13 @@ import server/access_test { Customer }
 import server/scenarios { TestClient, anonymous }
 import server/two_worlds
 import ./account { UserName, joined, signed_in }
-import ./balances
+import ./balances { newest_line }
 import ./counts { count, seen_by, worth }
 import ./cups { drink, newest_cup_id }
 import ./main { play }
 import ./people { id_of, invited, member }
 import ./purchases { buy }
-import ./repayments { newest_line }
+import ./repayments
 
 // This fails if a user can see or change what's another's, or use what's only for keepers. It finds
 // each export by itself. What the whole office is meant to share is listed here.

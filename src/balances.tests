@@ -1,13 +1,20 @@
 import test_tabs { css }
-import server/scenarios
+import server/scenarios { TestClient }
 import ./counts { count }
 import ./cups { drink }
 import ./main { play }
 import ./office { after_three_counts }
 import ./people { id_of, member }
-import ./purchases { buy, column }
+import ./purchases { buy }
+import ./screens { column }
 
 with scenarios
+
+pub fn balance_of(person: TestClient) -> Money { person.send(Server.balances.mine()).balance }
+
+pub fn newest_line(reader: TestClient) -> Line {
+  reader.send(Server.balances.statement(none)).lines.last() else panic("the statement is empty")
+}
 
 test "a new member is all square, and has no estimate until there's a price" with test_tabs {
   play(() => {

@@ -1,6 +1,7 @@
 import test_tabs { css }
 import server/scenarios { TestClient, wait }
 import ../share/money { Value }
+import ../share/stock { Quantity, Row }
 import ./main { play }
 import ./office { after_three_counts }
 import ./people { keeper, member }
@@ -24,6 +25,24 @@ pub fn worth(closing: Value) -> Count { Count { other: closing } }
 
 pub fn count(counter: TestClient, closing: Value) {
   counter.send(Server.counts.save(seen_by(counter), worth(closing)))
+}
+
+pub fn in_packs(rows: [(Text, Quantity)], other: Value? = none) -> Count {
+  Count { rows: rows.map(((item_id, left)) => Row { item_id, left }), other }
+}
+
+pub fn count_packs(counter: TestClient, rows: [(Text, Quantity)], other: Value? = none) {
+  counter.send(Server.counts.save(seen_by(counter), in_packs(rows, other: other)))
+}
+
+pub fn recount_packs(
+  counter: TestClient,
+  number: Int,
+  rows: [(Text, Quantity)],
+  other: Value? = none,
+) {
+  shown = counter.send(Server.history.report(number)).stock.cupboard.count()
+  _ = counter.send(Server.counts.correct(number, Edit.of(shown, in_packs(rows, other: other))))
 }
 
 test "a cost is passed forward until a period has cups" {

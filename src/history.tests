@@ -1,14 +1,18 @@
 import test_tabs { BrowserTab, css }
-import server/scenarios
-import ./counts { count }
+import server/scenarios { TestClient }
+import ./counts { count, count_packs }
 import ./cups { drink }
 import ./main { play }
-import ./office { after_three_counts }
-import ./packs { after_counting_beans, count_packs }
+import ./office { after_counting_beans, after_three_counts }
 import ./people { keeper, member }
-import ./purchases { buy, buy_packs, column }
+import ./purchases { buy, buy_packs }
+import ./screens { column }
 
 with scenarios
+
+pub fn charges_in(number: Int, reader: TestClient) -> List<Money> {
+  reader.send(Server.history.report(number)).shares.map(share => share.charge)
+}
 
 test "each period is listed with its cups, cost and price, newest first" with test_tabs {
   set_time_limit(2m)

@@ -2,14 +2,14 @@
 import test_tabs { css }
 import server/scenarios { TestClient }
 import ../share/stock { Quantity }
-import ./counts { books_seen_by }
+import ./counts { books_seen_by, count_packs, recount_packs }
 import ./main { play }
-import ./moves { ask_to_move, check_refused, confirm_move }
-import ./pack_corrections { recount_packs }
-import ./packs { count_packs, refusals_of, values_of }
 import ./people { keeper, member }
-import ./purchases { Details, buy, buy_packs, correct_purchase, move_purchase, newest_purchase }
+import ./purchases {
+  Details, buy, buy_packs, check_move_refused, correct_purchase, move_purchase, newest_purchase,
+}
 import ./races { race }
+import ./screens { ask_to_move, confirm_move, refusals_of, values_of }
 
 with scenarios
 
@@ -79,7 +79,7 @@ test "a 101st item can't be moved into a period, but more of an old one can" wit
     buy_items(ann, 100)
     count_packs(kim, rows_for(100, 0))
     buy_packs(bo, 1, "Cocoa", 1)
-    check_refused(kim, too_many, () => move_purchase(kim, newest_purchase(kim)))
+    check_move_refused(kim, too_many, () => move_purchase(kim, newest_purchase(kim)))
     tab = kim.open_tab("/count")
     ask_to_move(tab, "Cocoa")
     confirm_move(tab)

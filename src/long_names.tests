@@ -6,10 +6,10 @@ import ./account { change_name, joined, signed_in }
 import ./counts { count, worth }
 import ./cups { drink }
 import ./main { play }
-import ./navigation { follow_every_link }
 import ./people { id_of, invited, keeper, known_as }
-import ./purchases { buy, column }
+import ./purchases { buy }
 import ./repayments
+import ./screens { column, follow_every_link }
 
 with scenarios
 

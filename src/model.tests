@@ -6,12 +6,14 @@ import ../share/money { Money }
 import ../share/stock { Count, Packs, Quantity, Row }
 import ./account { signed_in }
 import ./balances
-import ./counts { books_seen_by, seen_by }
+import ./counts { books_seen_by, count, seen_by }
 import ./cups { drink, newest_cup_id }
 import ./history
 import ./main { play }
 import ./people { invited }
-import ./purchases { Details, Place, newest_purchase }
+import ./purchases {
+  Details, Place, buy, correct_purchase, move_purchase, newest_purchase, remove_purchase,
+}
 import ./repayments
 import ./shopping
 

@@ -2,16 +2,14 @@
 import test_tabs { css, role }
 import server/scenarios { TestClient, wait }
 import ../share/stock { Quantity }
-import ./counts { count }
+import ./balances { balance_of }
+import ./counts { count, count_packs }
 import ./cups { drink }
 import ./main { play }
-import ./moves { ask_to_move, confirm_move }
-import ./pack_corrections { charges_in }
-import ./packs { count_packs, rows_of }
 import ./people { keeper, member }
 import ./purchases { Details, buy, buy_packs }
-import ./races { balance_of }
-import ./history
+import ./history { charges_in }
+import ./screens { ask_to_move, confirm_move, rows_of }
 
 with scenarios, test_tabs
 

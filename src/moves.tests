@@ -2,27 +2,19 @@
 import calls { CallError }
 import test_tabs { BrowserTab, becomes_true, css, role }
 import server/scenarios { TestClient, wait }
-import ./balances
-import ./counts { books_seen_by, count }
+import ./balances { balance_of }
+import ./counts { books_seen_by, count, count_packs }
 import ./cups { drink }
-import ./history
+import ./history { charges_in }
 import ./main { play }
-import ./pack_corrections { charges_in }
-import ./packs { count_packs, refusals_of, rows_of, values_of }
 import ./people { keeper, member }
 import ./purchases {
-  Details, buy, buy_packs, correct_purchase, move_purchase, newest_purchase, remove_purchase,
+  Details, buy, buy_packs, check_move_refused, correct_purchase, move_purchase, newest_purchase,
+  remove_purchase,
 }
-import ./races { balance_of }
+import ./screens { ask_to_move, confirm_move, refusals_of, rows_of, values_of }
 
 with scenarios
-
-// Expects a move to be refused with these words, and to leave every period as it was.
-pub fn check_refused(kim: TestClient, words: Str, move: fn() fails CallError) {
-  (sheet, periods) = (kim.send(Server.counts.sheet()), kim.send(Server.history.list()))
-  expect move() fails e and e.message.contains(words)
-  expect kim.send(Server.counts.sheet()) == sheet and kim.send(Server.history.list()) == periods
-}
 
 test "a moved purchase keeps its buyer, description, amount, packs and date" {
   play(() => {
@@ -112,7 +104,7 @@ test "a moved purchase is corrected or removed as any counted one is" {
     beans = newest_purchase(kim)
     remove_purchase(kim, beans)
     expect balance_of(kim) == 0 and balance_of(bo) == 0
-    check_refused(kim, "has been removed", () => move_purchase(kim, beans))
+    check_move_refused(kim, "has been removed", () => move_purchase(kim, beans))
   })
 }
 
@@ -121,12 +113,12 @@ test "only a keeper moves a purchase, and there's no period before the first" {
     (kim, ann) = (keeper("kim"), member("ann"))
     buy(ann, 5, "Milk")
     milk = newest_purchase(kim)
-    check_refused(kim, "no period before", () => move_purchase(kim, milk))
+    check_move_refused(kim, "no period before", () => move_purchase(kim, milk))
     count(kim, 0)
-    check_refused(kim, "no period before", () => move_purchase(kim, milk))
+    check_move_refused(kim, "no period before", () => move_purchase(kim, milk))
 
     buy(ann, 4, "Sugar")
-    check_refused(kim, "Only a keeper", () => move_purchase(ann, newest_purchase(ann)))
+    check_move_refused(kim, "Only a keeper", () => move_purchase(ann, newest_purchase(ann)))
   })
 }
 
@@ -137,7 +129,7 @@ test "a purchase can't be moved into a period that's final" {
     buy(kim, 30)
     beans = newest_purchase(kim)
     if each(true, false) { move_purchase(kim, beans) } else { count(kim, 0) }
-    check_refused(kim, "the period before it is final", () => move_purchase(kim, beans))
+    check_move_refused(kim, "the period before it is final", () => move_purchase(kim, beans))
   })
 }
 
@@ -153,7 +145,7 @@ test "a purchase that has changed since the keeper saw it isn't moved" {
       Details { ..beans.details, description: "Tea" },
     )
     correct_purchase(bo, beans, _ => changed)
-    check_refused(kim, "changed", () => move_purchase(kim, beans))
+    check_move_refused(kim, "changed", () => move_purchase(kim, beans))
   })
 }
 
@@ -166,7 +158,11 @@ test "a move can give a buyer 500 purchases in a period, but no more" {
     buy(ann, 1)
     move_purchase(kim, newest_purchase(kim))
     buy(ann, 1)
-    check_refused(kim, "more than 500 purchases", () => move_purchase(kim, newest_purchase(kim)))
+    check_move_refused(
+      kim,
+      "more than 500 purchases",
+      () => move_purchase(kim, newest_purchase(kim)),
+    )
 
     // The limit is the buyer's own.
     buy(kim, 1)
@@ -176,14 +172,6 @@ test "a move can give a buyer 500 purchases in a period, but no more" {
 }
 
 // ## Through the page
-
-pub fn ask_to_move(tab: BrowserTab, description: Str) {
-  tab.click("Move {description} to the period before")
-}
-
-pub fn confirm_move(tab: BrowserTab) {
-  tab.click(css("dialog button", text: "Move to the period before"))
-}
 
 test "a keeper is asked first, and the late receipt is then charged to the right drinkers"
     with test_tabs {

@@ -4,17 +4,16 @@ import test_tabs { css }
 import unicode
 import extra/data_table { Query }
 import server/scenarios { TestClient, becomes_true, wait }
-import ../share/money { Money, Value }
 import ./account { change_name, joined, signed_in }
-import ./balances
+import ./balances { balance_of }
 import ./counts { count, worth }
 import ./cups { drink }
 import ./history
 import ./main { play }
-import ./navigation { follow_every_link }
 import ./people { id_of, invited, known_as }
-import ./purchases { buy, column, newest_purchase }
+import ./purchases { buy, newest_purchase }
 import ./repayments
+import ./screens { column, follow_every_link }
 import ./shopping
 
 with scenarios
@@ -22,10 +21,16 @@ with scenarios
 const sam_lee = "Sam (sam.lee@example.com)"
 const sam_roy = "Sam (sam.roy@example.com)"
 
-data Office { kim: TestClient, ann: TestClient, bo: TestClient, lee: TestClient, roy: TestClient }
+data OfficeWithSams {
+  kim: TestClient,
+  ann: TestClient,
+  bo: TestClient,
+  lee: TestClient,
+  roy: TestClient,
+}
 
-fn with_two_sams() -> Office {
-  Office {
+fn with_two_sams() -> OfficeWithSams {
+  OfficeWithSams {
     kim: known_as("Kim", "kim", :keeper),
     ann: known_as("Ann", "ann"),
     bo: known_as("Bo", "bo"),
@@ -34,7 +39,7 @@ fn with_two_sams() -> Office {
   }
 }
 
-fn after_the_sams_are_charged() -> Office {
+fn after_the_sams_are_charged() -> OfficeWithSams {
   staff = with_two_sams()
   buy(staff.lee, 12)
   drink(staff.lee)
@@ -42,8 +47,6 @@ fn after_the_sams_are_charged() -> Office {
   count(staff.kim, 8)
   staff
 }
-
-fn balance_of(person: TestClient) -> Money { person.send(Server.balances.mine()).balance }
 
 test "a repayment is credited to the Sam who was chosen" with test_tabs {
   play(() => {
@@ -169,7 +172,7 @@ test "capitals and spaces don't make a name different, and a search matches the 
 
 test "a name that spells out a coworker's address is shown as typed" {
   play(() => {
-    Office { ann, bo, .. } = with_two_sams()
+    OfficeWithSams { ann, bo, .. } = with_two_sams()
     buy(bo, 3, "Tea")
     change_name(bo, sam_lee)
     expect newest_purchase(ann).buyer == sam_lee
@@ -178,7 +181,7 @@ test "a name that spells out a coworker's address is shown as typed" {
 
 test "a newcomer's name counts once they're let in, and still does once they're disabled" {
   play(() => {
-    Office { kim, ann, .. } = with_two_sams()
+    OfficeWithSams { kim, ann, .. } = with_two_sams()
     buy(ann, 3, "Tea")
     change_name(joined("new"), "Ann")
     expect newest_purchase(ann).buyer == "Ann"

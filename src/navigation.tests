@@ -4,6 +4,7 @@ import server/scenarios
 import ./main { play }
 import ./office { after_three_counts }
 import ./people { member }
+import ./screens { follow_every_link }
 
 with scenarios
 
@@ -14,24 +15,6 @@ test "the menu leads back to the button for a cup" with test_tabs {
     expect tab.address() == "/" and tab.is_visible("I had a cup")
     expect tab.attribute("Coffee", "aria-current") == "page"
   })
-}
-
-// Finds the screens by following their links, and calls `check_screen` after each. It presses each
-// label once, and returns those labels.
-pub fn follow_every_link(tab: BrowserTab, check_screen: fn()) -> Set<Text> {
-  var pressed = Set<Text>(), to_visit: List<Text> = ["/"]
-  while to_visit.pop() is some(address) {
-    tab.visit(address)
-    for label in tab.texts(css("a")) {
-      if not pressed.add(label) { continue }
-      tab.click(css("a", text: label))
-      check_screen()
-      to_visit.push(tab.address())
-      tab.visit(address)
-    }
-  }
-
-  pressed
 }
 
 test "every link that someone is shown leads to a screen that they may open" with test_tabs {

@@ -1,9 +1,10 @@
-// A small office with some history, which the page tests compare with figures worked out by hand.
+// A small office, and the histories that several files' tests start from. Their figures were worked
+// out by hand.
 import server/scenarios { TestClient, wait }
-import ./counts { count }
+import ./counts { count, count_packs }
 import ./cups { drink }
 import ./people { keeper, member }
-import ./purchases { buy }
+import ./purchases { buy, buy_packs }
 
 // Kim is the keeper.
 pub data Office { kim: TestClient, ann: TestClient, bo: TestClient }
@@ -31,4 +32,20 @@ pub fn after_three_counts() -> Office {
   wait(24h)
   count(kim, 18)
   Office { kim, ann, bo }
+}
+
+pub fn with_five_packs() -> Office {
+  (kim, ann, bo) = (keeper("kim"), member("ann"), member("bo"))
+  buy_packs(ann, 2, "beans ", 20)
+  buy_packs(bo, 3, "Beans", 36)
+  drink(ann, 10)
+  drink(bo, 30)
+  Office { kim, ann, bo }
+}
+
+// Half of one of Ann's packs is left, and all three of Bo's, which makes $41.
+pub fn after_counting_beans() -> Office {
+  staff = with_five_packs()
+  count_packs(staff.kim, [("beans", 3.5)])
+  staff
 }

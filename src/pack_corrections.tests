@@ -2,33 +2,17 @@
 import calls { Edit }
 import test_tabs { css }
 import server/scenarios { TestClient, wait }
-import ../share/money { Money, Value }
-import ../share/stock { Quantity }
 import ./balances
-import ./counts { books_seen_by, count, seen_by }
+import ./counts { books_seen_by, count, count_packs, in_packs, recount_packs, seen_by }
 import ./cups { drink }
-import ./history
+import ./history { charges_in }
 import ./main { play }
-import ./office { Office }
-import ./packs { after_counting_beans, count_packs, in_packs, refusals_of, values_of }
+import ./office { Office, after_counting_beans }
 import ./people { keeper, member }
 import ./purchases { Details, buy, buy_packs, correct_purchase, newest_purchase, remove_purchase }
+import ./screens { refusals_of, values_of }
 
 with scenarios
-
-pub fn recount_packs(
-  counter: TestClient,
-  number: Int,
-  rows: [(Text, Quantity)],
-  other: Value? = none,
-) {
-  shown = counter.send(Server.history.report(number)).stock.cupboard.count()
-  _ = counter.send(Server.counts.correct(number, Edit.of(shown, in_packs(rows, other: other))))
-}
-
-pub fn charges_in(number: Int, reader: TestClient) -> List<Money> {
-  reader.send(Server.history.report(number)).shares.map(share => share.charge)
-}
 
 test "a counted purchase's packs are valued afresh, so long as the count still fits"
     with test_tabs {

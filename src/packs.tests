@@ -1,50 +1,17 @@
 // Counting the cupboard in packs. The figures were worked out by hand.
-import calls { Edit }
 import test_tabs { BrowserTab, css }
 import server/scenarios { TestClient, wait }
 import ../share/money { Money, Value }
 import ../share/stock { Count, Quantity, Row }
-import ./counts { books_seen_by, seen_by }
+import ./counts { books_seen_by, count_packs }
 import ./cups { drink }
 import ./main { play }
-import ./office { Office }
+import ./office { Office, after_counting_beans, with_five_packs }
 import ./people { keeper, member }
 import ./purchases { Details, buy, buy_packs, newest_purchase, remove_purchase }
+import ./screens { refusals_of, rows_of, values_of }
 
 with scenarios
-
-pub fn in_packs(rows: [(Text, Quantity)], other: Value? = none) -> Count {
-  Count { rows: rows.map(((item_id, left)) => Row { item_id, left }), other }
-}
-
-pub fn count_packs(counter: TestClient, rows: [(Text, Quantity)], other: Value? = none) {
-  counter.send(Server.counts.save(seen_by(counter), in_packs(rows, other: other)))
-}
-
-fn with_five_packs() -> Office {
-  (kim, ann, bo) = (keeper("kim"), member("ann"), member("bo"))
-  buy_packs(ann, 2, "beans ", 20)
-  buy_packs(bo, 3, "Beans", 36)
-  drink(ann, 10)
-  drink(bo, 30)
-  Office { kim, ann, bo }
-}
-
-// Half of one of Ann's packs is left, and all three of Bo's, which makes $41.
-pub fn after_counting_beans() -> Office {
-  staff = with_five_packs()
-  count_packs(staff.kim, [("beans", 3.5)])
-  staff
-}
-
-pub fn rows_of(tab: BrowserTab) -> List<Text> { tab.texts(css(".count-row .wrap")) }
-
-// Each row's value, and then their total.
-pub fn values_of(tab: BrowserTab) -> List<Text> {
-  tab.texts(css(".count-row .number, .count-total .number"))
-}
-
-pub fn refusals_of(tab: BrowserTab) -> List<Text> { tab.texts(css(".field-error, .form-error")) }
 
 test "a keeper enters the packs left, and sees their value and the price" with test_tabs {
   play(() => {

@@ -1,7 +1,11 @@
+import calls { CallError }
 import test_tabs { BrowserTab, css }
 import server/scenarios { TestClient, wait }
+import ./counts
+import ./history
 import ./main { play }
 import ./people { keeper, member }
+import ./screens { column }
 
 with scenarios
 
@@ -37,9 +41,11 @@ pub fn newest_purchase(reader: TestClient) -> ListedPurchase {
   copy reader.send(Server.purchases.list(Query {})).rows[0]
 }
 
-// The texts in one column of the screen's table, counting from 1.
-pub fn column(tab: BrowserTab, number: Int) -> List<Text> {
-  tab.texts(css("tbody tr > :nth-child({number})"))
+// Expects a move to be refused with these words, and to leave every period as it was.
+pub fn check_move_refused(kim: TestClient, words: Str, move: fn() fails CallError) {
+  (sheet, periods) = (kim.send(Server.counts.sheet()), kim.send(Server.history.list()))
+  expect move() fails e and e.message.contains(words)
+  expect kim.send(Server.counts.sheet()) == sheet and kim.send(Server.history.list()) == periods
 }
 
 test "a member records a purchase, corrects it, and removes it" with test_tabs {

@@ -4,13 +4,12 @@ import tasks
 import test_tabs { css }
 import server/scenarios { Call, Reply, TestClient, kill, start, wait }
 import ../share/money { Money, Value }
-import ./balances
-import ./counts { books_seen_by, count, seen_by, worth }
+import ./balances { balance_of }
+import ./counts { books_seen_by, count, count_packs, in_packs, seen_by, worth }
 import ./cups { drink, newest_cup_id }
 import ./history
 import ./main { play }
 import ./office { after_three_counts }
-import ./packs { count_packs, in_packs }
 import ./people { keeper, member }
 import ./purchases { Details, ListedPurchase, buy, buy_packs, newest_purchase }
 
@@ -171,8 +170,6 @@ fn repricing(buyer: TestClient, amount: Value) -> Call {
 
   buyer.new_call(Server.purchases.correct(id, Edit.of(details, Details { ..details, amount })))
 }
-
-pub fn balance_of(person: TestClient) -> Money { person.send(Server.balances.mine()).balance }
 
 test "of a count's correction and the next count, only the first to arrive is saved" {
   play(() => {

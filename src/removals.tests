@@ -3,16 +3,16 @@ import calls { Seen }
 import test_tabs { BrowserTab, css }
 import server/scenarios { TestClient, wait }
 import ../share/money { Money }
+import ./balances { balance_of }
 import ./counts { count, seen_by, worth }
 import ./cups { drink }
 import ./main { play }
-import ./pack_corrections { charges_in }
 import ./people { keeper, member }
 import ./purchases {
   Details, ListedPurchase, buy, correct_purchase, move_purchase, newest_purchase,
 }
-import ./races { balance_of, race }
-import ./history
+import ./races { race }
+import ./history { charges_in }
 
 with scenarios, test_tabs
 

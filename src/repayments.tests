@@ -1,19 +1,14 @@
 import test_tabs { css }
 import server/scenarios { TestClient, start }
 import ./account { joined, signed_in }
-import ./balances
+import ./balances { balance_of, newest_line }
 import ./counts { count }
 import ./main { play }
 import ./office { after_three_counts }
 import ./people { id_of, invited, keeper }
-import ./purchases { column }
-import ./races { balance_of }
+import ./screens { column }
 
 with scenarios
-
-pub fn newest_line(reader: TestClient) -> balances.Line {
-  reader.send(Server.balances.statement(none)).lines.last() else panic("the statement is empty")
-}
 
 test "whoever is paid back records it, which moves both balances" with test_tabs {
   play(() => {
