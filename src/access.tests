@@ -4,7 +4,7 @@ import server/scenarios { TestClient, anonymous }
 import server/two_worlds
 import ./account { UserName, joined, signed_in }
 import ./balances { newest_line }
-import ./counts { count, seen_by, worth }
+import ./counts { count, counting, worth }
 import ./cups { drink, newest_cup_id }
 import ./main { play }
 import ./people { id_of, invited, member }
@@ -125,7 +125,7 @@ test "a member can't tell how much one coworker has paid another" with scenarios
 fn try_hard_writes(outsider: TestClient, outsider_id: Str) {
   admin = signed_in("admin")
   outsider.send(Server.repayments.add(outsider_id, id_of(admin, "admin"), 1))
-  _ = outsider.post_call(Server.counts.save(seen_by(admin), worth(0)))
+  _ = outsider.post_call(counting(admin, worth(0)))
 }
 
 // A purchase can only be moved once there's a period before.

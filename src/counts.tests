@@ -1,3 +1,4 @@
+import calls { ExportCall }
 import test_tabs { css }
 import server/scenarios { TestClient, wait }
 import ../share/money { Value }
@@ -5,7 +6,7 @@ import ../share/stock { Quantity, Row }
 import ./main { play }
 import ./office { after_three_counts }
 import ./people { keeper, member }
-import ./purchases { Details, buy, newest_purchase, remove_purchase }
+import ./purchases { Details, buy, correct_purchase, newest_purchase, remove_purchase, removing }
 import ./cups { drink }
 import ./history
 
@@ -23,16 +24,25 @@ pub fn seen_by(counter: TestClient) -> Seen<Basis> {
 // A count of a cupboard that has no items.
 pub fn worth(closing: Value) -> Count { Count { other: closing } }
 
-pub fn count(counter: TestClient, closing: Value) {
-  counter.send(Server.counts.save(seen_by(counter), worth(closing)))
-}
-
 pub fn in_packs(rows: [(Text, Quantity)], other: Value? = none) -> Count {
   Count { rows: rows.map(((item_id, left)) => Row { item_id, left }), other }
 }
 
+// These two give the call that a keeper's page would make, to send later or race.
+pub fn counting(counter: TestClient, entered: Count) -> ExportCall<()> {
+  Server.counts.save(seen_by(counter), entered)
+}
+
+pub fn recounting(number: Int, shown: Count, entered: Count) -> ExportCall<Count> {
+  Server.counts.correct(number, Edit.of(shown, entered))
+}
+
+pub fn count(counter: TestClient, closing: Value) {
+  counter.send(counting(counter, worth(closing)))
+}
+
 pub fn count_packs(counter: TestClient, rows: [(Text, Quantity)], other: Value? = none) {
-  counter.send(Server.counts.save(seen_by(counter), in_packs(rows, other: other)))
+  counter.send(counting(counter, in_packs(rows, other: other)))
 }
 
 pub fn recount_packs(
@@ -42,7 +52,7 @@ pub fn recount_packs(
   other: Value? = none,
 ) {
   shown = counter.send(Server.history.report(number)).stock.cupboard.count()
-  _ = counter.send(Server.counts.correct(number, Edit.of(shown, in_packs(rows, other: other))))
+  _ = counter.send(recounting(number, shown, in_packs(rows, other: other)))
 }
 
 test "a cost is passed forward until a period has cups" {
@@ -78,7 +88,7 @@ test "only a keeper can count" {
 test "a count is refused if a purchase or another count has come first" {
   play(() => {
     (kim, lee) = (keeper("kim"), keeper("lee"))
-    saving = Server.counts.save(seen_by(kim), worth(0))
+    saving = counting(kim, worth(0))
     buy(lee, 12)
     expect kim.send(saving) fails e and e.message.contains("changed while you were counting")
     count(lee, 0)
@@ -90,7 +100,7 @@ test "a count is refused if one purchase has replaced another of the same amount
   play(() => {
     (kim, ann) = (keeper("kim"), member("ann"))
     buy(ann, 12)
-    (saving, mistake) = (Server.counts.save(seen_by(kim), worth(0)), newest_purchase(ann))
+    (saving, mistake) = (counting(kim, worth(0)), newest_purchase(ann))
     remove_purchase(ann, mistake)
     buy(member("bo"), 12, "Tea")
     expect kim.send(saving) fails e and e.message.contains("changed while you were counting")
@@ -108,8 +118,7 @@ fn Meanwhile.happen(self, kim: TestClient) {
     :remove_oldest | :remove_newest => remove_purchase(kim, row)
     :raise_oldest | :lower_newest => {
       amount = if self is :raise_oldest { row.details.amount + 1 } else { row.details.amount - 1 }
-      change = Edit.of(row.details, Details { ..row.details, amount })
-      _ = kim.send(Server.purchases.correct(row.id, change))
+      correct_purchase(kim, row, it => Details { ..it, amount })
     }
   }
 }
@@ -119,7 +128,7 @@ test "whichever two things happen during a count, it's saved just if the purchas
   play(() => {
     kim = keeper("kim")
     for _ in 0..2 { buy(kim, 5) }
-    (shown, saving) = (kim.send(Server.counts.sheet()), Server.counts.save(seen_by(kim), worth(0)))
+    (shown, saving) = (kim.send(Server.counts.sheet()), counting(kim, worth(0)))
     for _ in 0..2 { Meanwhile.all[each(0..Meanwhile.all.size)].happen(kim) }
     are_as_seen = kim.send(Server.counts.sheet()).purchases == shown.purchases
     expect (kim.post_call(saving).status() == 200) == are_as_seen
@@ -268,16 +277,15 @@ test "a member can't correct a period, and nor can a keeper after the next count
   play(() => {
     staff = after_three_counts()
     milk = newest_purchase(staff.bo)
-    removing = Server.purchases.remove(milk.id, Seen.of(milk.details), Seen.of(milk.place))
-    recounting = Server.counts.correct(3, Edit.of(worth(18), worth(17)))
+    (removal, recount) = (removing(milk), recounting(3, worth(18), worth(17)))
     expect not milk.may_change
-    expect staff.bo.send(removing) fails e and e.message.contains("has been counted")
-    expect staff.bo.send(recounting) fails e and e.kind is :forbidden
+    expect staff.bo.send(removal) fails e and e.message.contains("has been counted")
+    expect staff.bo.send(recount) fails e and e.kind is :forbidden
 
     count(staff.kim, 18)
     expect not staff.kim.send(Server.history.report(3)).may_correct
-    expect staff.kim.send(removing) fails e and e.message.contains("only until the next count")
-    expect staff.kim.send(recounting) fails e and e.message.contains("that count is final")
+    expect staff.kim.send(removal) fails e and e.message.contains("only until the next count")
+    expect staff.kim.send(recount) fails e and e.message.contains("that count is final")
   })
 }
 
@@ -288,8 +296,7 @@ test "a correction that would leave stock unexplained is refused, and changes no
     count(kim, 20)
     beans = newest_purchase(kim)
     expect remove_purchase(kim, beans) fails e and e.message.contains("can't find more")
-    expect kim.send(Server.counts.correct(1, Edit.of(worth(20), worth(31)))) fails e
-      and e.kind is :invalid
+    expect kim.send(recounting(1, worth(20), worth(31))) fails e and e.kind is :invalid
     expect newest_purchase(kim) == beans and books_seen_by(kim).opening == 20
   })
 }

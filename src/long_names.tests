@@ -3,7 +3,7 @@ import calls { Edit }
 import test_tabs { BrowserTab, css, role }
 import server/scenarios { TestClient }
 import ./account { change_name, joined, signed_in }
-import ./counts { count, worth }
+import ./counts { count, recounting, worth }
 import ./cups { drink }
 import ./main { play }
 import ./people { id_of, invited, keeper, known_as }
@@ -94,7 +94,7 @@ test "every screen fits the longest name, with a long address" with test_tabs {
 
     drink(shopper, 9)
     count(shopper, 8)
-    _ = shopper.send(Server.counts.correct(1, Edit.of(worth(8), worth(7))))
+    _ = shopper.send(recounting(1, worth(8), worth(7)))
     buy(shopper, 2, "Milk")
     tab = kim.open_tab("/")
     tab.resize(width, 800)

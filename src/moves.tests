@@ -285,17 +285,17 @@ test "a correction stops a move that's being asked about, and a move stops a cou
     confirm_move(tab)
     expect tab.has_text(css("body"), "changed") and books_seen_by(kim).bought == 32
 
-    counting = lee.open_tab("/count")
-    counting.type("Value of what's left", "0.00")
+    lees_tab = lee.open_tab("/count")
+    lees_tab.type("Value of what's left", "0.00")
     ask_to_move(tab, "Beans")
     expect tab.has_text(css("dialog"), "$32.00")
     confirm_move(tab)
     expect kim.send(Server.history.report(1)).costs.bought == 32
 
     wait(delay)
-    counting.click("Save the count")
-    expect refusals_of(counting).size == 1 and refusals_of(counting)[0].contains("changed")
-    expect counting.value("Value of what's left") == "0.00" and books_seen_by(lee).number == 2
+    lees_tab.click("Save the count")
+    expect refusals_of(lees_tab).size == 1 and refusals_of(lees_tab)[0].contains("changed")
+    expect lees_tab.value("Value of what's left") == "0.00" and books_seen_by(lee).number == 2
   })
 }
 

@@ -6,7 +6,7 @@ import extra/data_table { Query }
 import server/scenarios { TestClient, becomes_true, wait }
 import ./account { change_name, joined, signed_in }
 import ./balances { balance_of }
-import ./counts { count, worth }
+import ./counts { count, recounting, worth }
 import ./cups { drink }
 import ./history
 import ./main { play }
@@ -240,7 +240,7 @@ fn use_the_fund(keepers: [(TestClient, Text)]) {
   }
 
   count(keepers[0].0, 0)
-  _ = keepers[1].0.send(Server.counts.correct(1, Edit.of(worth(0), worth(6))))
+  _ = keepers[1].0.send(recounting(1, worth(0), worth(6)))
   for (person, _) in keepers { buy(person, 1) }
 }
 

@@ -1,4 +1,4 @@
-import calls { CallError }
+import calls { CallError, ExportCall }
 import test_tabs { BrowserTab, css }
 import server/scenarios { TestClient, wait }
 import ./counts
@@ -17,24 +17,31 @@ pub fn buy_packs(buyer: TestClient, packs: Packs, description: Description, amou
   buyer.send(Server.purchases.add(Details { description, amount, packs }))
 }
 
+// These three give the call that a page which shows `purchase` would make, to send later or race.
+pub fn correcting(purchase: ListedPurchase, entered: Details) -> ExportCall<Details> {
+  Server.purchases.correct(purchase.id, Edit.of(purchase.details, entered))
+}
+
+pub fn moving(purchase: ListedPurchase) -> ExportCall<()> {
+  Server.purchases.move(purchase.id, Seen.of(purchase.details))
+}
+
+pub fn removing(purchase: ListedPurchase) -> ExportCall<()> {
+  Server.purchases.remove(purchase.id, Seen.of(purchase.details), Seen.of(purchase.place))
+}
+
 pub fn correct_purchase(
   person: TestClient,
   purchase: ListedPurchase,
   change: fn(Details) -> Details,
 ) {
-  _ = person.send(
-    Server.purchases.correct(purchase.id, Edit.of(purchase.details, change(purchase.details)))
-  )
+  _ = person.send(correcting(purchase, change(purchase.details)))
 }
 
-pub fn move_purchase(person: TestClient, purchase: ListedPurchase) {
-  person.send(Server.purchases.move(purchase.id, Seen.of(purchase.details)))
-}
+pub fn move_purchase(person: TestClient, purchase: ListedPurchase) { person.send(moving(purchase)) }
 
 pub fn remove_purchase(person: TestClient, purchase: ListedPurchase) {
-  person.send(
-    Server.purchases.remove(purchase.id, Seen.of(purchase.details), Seen.of(purchase.place))
-  )
+  person.send(removing(purchase))
 }
 
 pub fn newest_purchase(reader: TestClient) -> ListedPurchase {
@@ -100,13 +107,12 @@ test "only its buyer or a keeper can change a purchase" {
   play(() => {
     (ann, bo) = (member("ann"), member("bo"))
     buy(ann, 18)
-    ListedPurchase { id, details, place, .. } = newest_purchase(bo)
-    correcting = Server.purchases.correct(id, Edit.of(details, Details { ..details, amount: 8 }))
-    expect bo.send(correcting) fails e and e.message.contains("Only its buyer or a keeper")
-    expect bo.send(Server.purchases.remove(id, Seen.of(details), Seen.of(place))) fails e
-      and e.kind is :forbidden
+    beans = newest_purchase(bo)
+    correction = correcting(beans, Details { ..beans.details, amount: 8 })
+    expect bo.send(correction) fails e and e.message.contains("Only its buyer or a keeper")
+    expect remove_purchase(bo, beans) fails e and e.kind is :forbidden
 
-    _ = keeper("kim").send(correcting)
+    _ = keeper("kim").send(correction)
     expect newest_purchase(bo).details.amount == 8 and newest_purchase(bo).buyer == "ann"
   })
 }
@@ -115,13 +121,12 @@ test "a purchase can't be changed from a screen that's out of date" {
   play(() => {
     ann = member("ann")
     buy(ann, 18)
-    ListedPurchase { id, details, place, .. } = newest_purchase(ann)
-    _ = ann.send(Server.purchases.correct(id, Edit.of(details, Details { ..details, amount: 8 })))
+    shown = newest_purchase(ann)
+    correct_purchase(ann, shown, it => Details { ..it, amount: 8 })
 
-    late = Edit.of(details, Details { ..details, amount: 9 })
-    expect ann.send(Server.purchases.correct(id, late)) fails e and e.code == "changed_elsewhere"
-    expect ann.send(Server.purchases.remove(id, Seen.of(details), Seen.of(place))) fails e
+    expect correct_purchase(ann, shown, it => Details { ..it, amount: 9 }) fails e
       and e.code == "changed_elsewhere"
+    expect remove_purchase(ann, shown) fails e and e.code == "changed_elsewhere"
   })
 }
 

@@ -5,15 +5,24 @@ import test_tabs { css }
 import server/scenarios { Call, Reply, TestClient, kill, start, wait }
 import ../share/money { Money, Value }
 import ./balances { balance_of }
-import ./counts { books_seen_by, count, count_packs, in_packs, seen_by, worth }
+import ./counts { books_seen_by, count, count_packs, counting, in_packs, recounting, worth }
 import ./cups { drink, newest_cup_id }
 import ./history
 import ./main { play }
 import ./office { after_three_counts }
 import ./people { keeper, member }
-import ./purchases { Details, ListedPurchase, buy, buy_packs, newest_purchase }
+import ./purchases {
+  Details, ListedPurchase, buy, buy_packs, correcting, moving, newest_purchase, removing,
+}
 
 with scenarios
+
+// Sends two calls at once, and tries them in many orders.
+pub fn race(first: Call, second: Call) -> (Reply, Reply) {
+  racing = [first, second]
+  replies = simulate(only: [], () => tasks.map_index(2, i => racing[i].send()))
+  (replies[0], replies[1])
+}
 
 // How many of a member's cups the first period charged for, and how many are still open.
 fn cups_of(drinker: TestClient) -> (Int, Int) {
@@ -27,7 +36,7 @@ test "cups that race a count each land in exactly one period" {
     drinkers = ["ann", "bo", "cy"].map(name => member(name))
     buy(kim, 10)
     drink(kim)
-    saving = Server.counts.save(seen_by(kim), worth(3))
+    saving = counting(kim, worth(3))
     simulate(only: [], () => {
       _ = tasks.map_index(4, i => if i == 3 { kim.send(saving) } else { drink(drinkers[i], 3) })
     })
@@ -45,19 +54,18 @@ test "a cup that's taken back during a count is either charged or gone" {
   play(() => {
     (kim, ann) = (keeper("kim"), member("ann"))
     drink(ann)
-    racing = [
+    (taken_back, _) = race(
       ann.new_call(Server.cups.take_back(newest_cup_id(ann))),
-      kim.new_call(Server.counts.save(seen_by(kim), worth(0))),
-    ]
-    replies = simulate(only: [], () => tasks.map_index(2, i => racing[i].send()))
-    expect cups_of(ann) == if replies[0].status() == 200 { (0, 0) } else { (1, 0) }
+      kim.new_call(counting(kim, worth(0))),
+    )
+    expect cups_of(ann) == if taken_back.status() == 200 { (0, 0) } else { (1, 0) }
   })
 }
 
 test "two keepers who save at once close one period" {
   play(() => {
     keepers = [keeper("kim"), keeper("lee")]
-    saving = Server.counts.save(seen_by(keepers[0]), worth(0))
+    saving = counting(keepers[0], worth(0))
     replies = simulate(only: [], () => tasks.map_index(2, i => keepers[i].post_call(saving)))
     expect replies.count(reply => reply.status() == 200) == 1
     expect books_seen_by(keepers[0]).number == 2
@@ -99,7 +107,7 @@ test "a count is saved once and whole, even if the server crashes or its disk fa
     (kim, ann) = (keeper("kim"), member("ann"))
     buy(kim, 10)
     drink(ann)
-    saving = Server.counts.save(seen_by(kim), worth(3))
+    saving = counting(kim, worth(3))
     same_press = kim.with_header("idempotency-key", "first-count")
     _ = simulate(() => same_press.post_call(saving))
     same_press.send(saving)
@@ -135,12 +143,6 @@ test "a tap that can't be saved says so, and adds no mark" with test_tabs {
 
 // ## Corrections
 
-pub fn race(first: Call, second: Call) -> (Reply, Reply) {
-  racing = [first, second]
-  replies = simulate(only: [], () => tasks.map_index(2, i => racing[i].send()))
-  (replies[0], replies[1])
-}
-
 // Kim has bought 30 of beans and 6 of milk, and counted 20, so the first period cost 16. She had
 // all of its cups. Lee has had the second period's only cup.
 fn after_one_count(cups: Int) -> (TestClient, TestClient) {
@@ -153,28 +155,26 @@ fn after_one_count(cups: Int) -> (TestClient, TestClient) {
   (kim, lee)
 }
 
-fn counting(counter: TestClient, closing: Value) -> Call {
-  counter.new_call(Server.counts.save(seen_by(counter), worth(closing)))
+// A change to the newest purchase, and what its buyer is then credited with.
+table Change | credit: Value {
+  reprice    | 9
+  remove     | 0
 }
 
-fn recounting(counter: TestClient, closing: Value) -> Call {
-  counter.new_call(Server.counts.correct(1, Edit.of(worth(20), worth(closing))))
-}
-
-// Corrects the newest purchase, or removes it if `amount` is zero.
-fn repricing(buyer: TestClient, amount: Value) -> Call {
-  ListedPurchase { id, details, place, .. } = newest_purchase(buyer)
-  if amount == 0 {
-    return buyer.new_call(Server.purchases.remove(id, Seen.of(details), Seen.of(place)))
+fn Change.call(self, person: TestClient) -> Call {
+  purchase = newest_purchase(person)
+  match self {
+    :reprice =>
+      person.new_call(correcting(purchase, Details { ..purchase.details, amount: @credit }))
+    :remove => person.new_call(removing(purchase))
   }
-
-  buyer.new_call(Server.purchases.correct(id, Edit.of(details, Details { ..details, amount })))
 }
 
 test "of a count's correction and the next count, only the first to arrive is saved" {
   play(() => {
     (kim, lee) = after_one_count(1)
-    (corrected, counted) = race(recounting(kim, 15), counting(lee, 18))
+    recount = recounting(1, worth(20), worth(15))
+    (corrected, counted) = race(kim.new_call(recount), lee.new_call(counting(lee, worth(18))))
     if corrected.status() == 200 {
       expect counted.contains("changed while you were counting")
       expect balance_of(kim) == 15 and balance_of(lee) == 0 and books_seen_by(kim).opening == 15
@@ -187,14 +187,14 @@ test "of a count's correction and the next count, only the first to arrive is sa
 
 test "a counted purchase that's changed during the next count is charged afresh, or left alone" {
   play(() => {
-    ((kim, lee), amount) = (after_one_count(1), each(Value(9), 0))
-    (corrected, counted) = race(repricing(kim, amount), counting(lee, 18))
+    ((kim, lee), change) = (after_one_count(1), each(Change.reprice, :remove))
+    (corrected, counted) = race(change.call(kim), lee.new_call(counting(lee, worth(18))))
     expect counted.status() == 200 and balance_of(kim) == 20 and balance_of(lee) == -2
 
     first = kim.send(Server.history.report(1))
     listed = first.purchases.sum(it => it.details.amount)
     if corrected.status() == 200 {
-      expect listed == 30 + amount and first.shares[0].charge == 10 + amount
+      expect listed == 30 + change.credit and first.shares[0].charge == 10 + change.credit
     } else {
       expect corrected.contains("only until the next count")
       expect listed == 36 and first.shares[0].charge == 16
@@ -204,11 +204,12 @@ test "a counted purchase that's changed during the next count is charged afresh,
 
 test "a cost that's passed forward can't change under the next count" {
   play(() => {
-    ((kim, lee), amount) = (after_one_count(0), each(Value(9), 0))
-    (corrected, counted) = race(repricing(kim, amount), counting(lee, 18))
+    ((kim, lee), change) = (after_one_count(0), each(Change.reprice, :remove))
+    (corrected, counted) = race(change.call(kim), lee.new_call(counting(lee, worth(18))))
     if corrected.status() == 200 {
       expect counted.contains("changed while you were counting")
-      expect balance_of(kim) == 30 + amount and books_seen_by(kim).carried_in == 10 + amount
+      expect balance_of(kim) == 30 + change.credit
+        and books_seen_by(kim).carried_in == 10 + change.credit
     } else {
       expect counted.status() == 200 and corrected.contains("only until the next count")
       expect balance_of(kim) == 36 and balance_of(lee) == -18
@@ -221,7 +222,9 @@ test "a member's correction either stops a count, or comes too late" {
     (kim, ann) = (keeper("kim"), member("ann"))
     buy(ann, 30)
     drink(kim)
-    (corrected, counted) = race(repricing(ann, 25), counting(kim, 20))
+    beans = newest_purchase(ann)
+    correction = correcting(beans, Details { ..beans.details, amount: 25 })
+    (corrected, counted) = race(ann.new_call(correction), kim.new_call(counting(kim, worth(20))))
     if corrected.status() == 200 {
       expect counted.contains("changed while you were counting")
       expect balance_of(ann) == 25 and balance_of(kim) == 0
@@ -235,7 +238,8 @@ test "a member's correction either stops a count, or comes too late" {
 test "two corrections that would together leave stock unexplained aren't both saved" {
   play(() => {
     (kim, lee) = after_one_count(1)
-    (recounted, removed) = race(recounting(kim, 33), repricing(lee, 0))
+    (recounted, removed) =
+      race(kim.new_call(recounting(1, worth(20), worth(33))), Change.remove.call(lee))
     charge = kim.send(Server.history.report(1)).shares[0].charge
     if recounted.status() == 200 {
       expect removed.contains("can't find more") and charge == 3
@@ -249,8 +253,8 @@ test "a counted purchase and its charges change together, even if the server cra
   set_time_limit(2m)
   play(() => {
     (kim, _) = after_one_count(1)
-    correcting = repricing(kim, 9)
-    reply = simulate(() => correcting.send())
+    repricing = Change.reprice.call(kim)
+    reply = simulate(() => repricing.send())
     amount = newest_purchase(kim).details.amount
     expect amount == 9 or (amount == 6 and reply.end is not :status(200))
     expect kim.send(Server.history.report(1)).shares[0].charge == 10 + amount
@@ -268,15 +272,15 @@ fn after_counting_packs() -> (TestClient, TestClient) {
   (kim, lee)
 }
 
-fn halving_the_packs(counter: TestClient) -> Call {
-  ListedPurchase { id, details, .. } = newest_purchase(counter)
-  counter.new_call(Server.purchases.correct(id, Edit.of(details, Details { ..details, packs: 2 })))
+fn halving_the_packs(person: TestClient) -> Call {
+  beans = newest_purchase(person)
+  person.new_call(correcting(beans, Details { ..beans.details, packs: 2 }))
 }
 
 test "packs that are left over can't change their value under the next count" {
   play(() => {
     (kim, lee) = after_counting_packs()
-    saving = lee.new_call(Server.counts.save(seen_by(lee), in_packs([("beans", 1)])))
+    saving = lee.new_call(counting(lee, in_packs([("beans", 1)])))
     (corrected, counted) = race(halving_the_packs(kim), saving)
     if corrected.status() == 200 {
       expect counted.contains("changed while you were counting")
@@ -291,9 +295,8 @@ test "packs that are left over can't change their value under the next count" {
 test "two corrections that would together leave packs unexplained aren't both saved" {
   play(() => {
     (kim, lee) = after_counting_packs()
-    change = Edit.of(in_packs([("beans", 2)]), in_packs([("beans", 3)]))
-    (recounted, corrected) =
-      race(kim.new_call(Server.counts.correct(1, change)), halving_the_packs(lee))
+    recount = recounting(1, in_packs([("beans", 2)]), in_packs([("beans", 3)]))
+    (recounted, corrected) = race(kim.new_call(recount), halving_the_packs(lee))
     if recounted.status() == 200 {
       expect corrected.contains("can't find more") and balance_of(kim) == 15
     } else {
@@ -307,15 +310,10 @@ test "two corrections that would together leave packs unexplained aren't both sa
 // ## Moves
 
 // Lee has then recorded 8 of tea, which was in the cupboard before the count.
-fn with_a_late_receipt() -> (TestClient, TestClient) {
+fn with_a_late_receipt() -> (TestClient, TestClient, ListedPurchase) {
   (kim, lee) = after_one_count(1)
   buy(lee, 8, "Tea")
-  (kim, lee)
-}
-
-fn moving(mover: TestClient) -> Call {
-  ListedPurchase { id, details, .. } = newest_purchase(mover)
-  mover.new_call(Server.purchases.move(id, Seen.of(details)))
+  (kim, lee, newest_purchase(kim))
 }
 
 test "two keepers who move a purchase at once move it once" {
@@ -323,7 +321,8 @@ test "two keepers who move a purchase at once move it once" {
     (kim, lee) = (keeper("kim"), keeper("lee"))
     for _ in 0..2 { count(kim, 0) }
     buy(lee, 8)
-    (first, second) = race(moving(kim), moving(lee))
+    move = moving(newest_purchase(kim))
+    (first, second) = race(kim.new_call(move), lee.new_call(move))
     expect (first.status() == 200 and second.contains("is final"))
       or (second.status() == 200 and first.contains("is final"))
     expect kim.send(Server.history.list()).map(it => it.cost) == [0, 8] and balance_of(lee) == 8
@@ -332,8 +331,8 @@ test "two keepers who move a purchase at once move it once" {
 
 test "of a move and the next count, only the first to arrive is saved" {
   play(() => {
-    (kim, lee) = with_a_late_receipt()
-    (moved, counted) = race(moving(kim), counting(lee, 18))
+    (kim, lee, tea) = with_a_late_receipt()
+    (moved, counted) = race(kim.new_call(moving(tea)), lee.new_call(counting(lee, worth(18))))
     if moved.status() == 200 {
       expect counted.contains("changed while you were counting")
       expect balance_of(kim) == 12 and balance_of(lee) == 8
@@ -346,24 +345,27 @@ test "of a move and the next count, only the first to arrive is saved" {
 
 test "a member's correction or removal either stops a move, or comes too late" {
   play(() => {
-    ((kim, _), ann, amount) = (after_one_count(1), member("ann"), each(Value(9), 0))
+    ((kim, _), ann, change) = (after_one_count(1), member("ann"), each(Change.reprice, :remove))
     buy(ann, 8, "Tea")
-    (moved, corrected) = race(moving(kim), repricing(ann, amount))
+    (moved, corrected) = race(kim.new_call(moving(newest_purchase(kim))), change.call(ann))
     if moved.status() == 200 {
-      expect corrected.contains(if amount == 0 { "moved to period 1" } else { "has been counted" })
+      expect corrected.contains(
+        if change is :remove { "moved to period 1" } else { "has been counted" }
+      )
       expect balance_of(kim) == 12 and balance_of(ann) == 8
     } else {
       expect corrected.status() == 200
-        and moved.contains(if amount == 0 { "has been removed" } else { "changed" })
-      expect balance_of(kim) == 20 and balance_of(ann) == amount
+        and moved.contains(if change is :remove { "has been removed" } else { "changed" })
+      expect balance_of(kim) == 20 and balance_of(ann) == change.credit
     }
   })
 }
 
 test "a move and a correction of the count are both saved, in either order" {
   play(() => {
-    (kim, lee) = with_a_late_receipt()
-    (moved, recounted) = race(moving(kim), recounting(lee, 15))
+    (kim, lee, tea) = with_a_late_receipt()
+    (moved, recounted) =
+      race(kim.new_call(moving(tea)), lee.new_call(recounting(1, worth(20), worth(15))))
     expect moved.status() == 200 and recounted.status() == 200
     expect balance_of(kim) == 7 and balance_of(lee) == 8 and books_seen_by(kim).opening == 15
   })
@@ -372,8 +374,8 @@ test "a move and a correction of the count are both saved, in either order" {
 test "a purchase and its charges move together, even if the server crashes" {
   set_time_limit(2m)
   play(() => {
-    (kim, lee) = with_a_late_receipt()
-    call = moving(kim)
+    (kim, lee, tea) = with_a_late_receipt()
+    call = kim.new_call(moving(tea))
     reply = simulate(() => call.send())
     still_open = books_seen_by(kim).bought
     expect still_open == 0 or (still_open == 8 and reply.end is not :status(200))

@@ -4,12 +4,12 @@ import test_tabs { BrowserTab, css }
 import server/scenarios { TestClient, wait }
 import ../share/money { Money }
 import ./balances { balance_of }
-import ./counts { count, seen_by, worth }
+import ./counts { count, counting, worth }
 import ./cups { drink }
 import ./main { play }
 import ./people { keeper, member }
 import ./purchases {
-  Details, ListedPurchase, buy, correct_purchase, move_purchase, newest_purchase,
+  Details, ListedPurchase, buy, correct_purchase, move_purchase, moving, newest_purchase, removing,
 }
 import ./races { race }
 import ./history { charges_in }
@@ -113,13 +113,9 @@ test "of a removal and a count or a move, only the first to arrive is saved" {
     count(lee, 0)
     drink(lee)
     buy(kim, 9)
-    ListedPurchase { id, details, place, .. } = newest_purchase(kim)
-    rival =
-      each(Server.counts.save(seen_by(lee), worth(0)), Server.purchases.move(id, Seen.of(details)))
-    (removed, other) = race(
-      kim.new_call(Server.purchases.remove(id, Seen.of(details), Seen.of(place))),
-      lee.new_call(rival),
-    )
+    beans = newest_purchase(kim)
+    rival = each(counting(lee, worth(0)), moving(beans))
+    (removed, other) = race(kim.new_call(removing(beans)), lee.new_call(rival))
     if removed.status() == 200 {
       expect other.status() != 200 and balance_of(kim) == 0 and balance_of(lee) == 0
     } else {
