@@ -6,16 +6,12 @@ import ./counts { books_seen_by, count_packs, recount_packs }
 import ./main { play }
 import ./people { keeper, member }
 import ./purchases {
-  Details, buy, buy_packs, check_move_refused, correct_purchase, move_purchase, newest_purchase,
+  Details, buy, buy_items, buy_packs, check_move_refused, correct_purchase, move_purchase,
+  newest_purchase,
 }
-import ./races { race }
 import ./screens { ask_to_move, confirm_move, refusals_of, values_of }
 
 with scenarios
-
-fn buy_items(buyer: TestClient, items: Int) {
-  for number in 1..=items { buy_packs(buyer, 1, "Tea {number}", 1) }
-}
 
 // A count of `items` items, of which the first `unused` are left.
 fn rows_for(items: Int, unused: Int) -> List<(Text, Quantity)> {
@@ -88,20 +84,6 @@ test "a 101st item can't be moved into a period, but more of an old one can" wit
     buy_packs(bo, 1, "TEA 1", 1)
     move_purchase(kim, newest_purchase(kim))
     expect kim.send(Server.counts.sheet()).purchases.map(it => it.details.description) == ["Cocoa"]
-  })
-}
-
-test "of two people who add the last item at once, one is refused" {
-  set_time_limit(2m)
-  play(() => {
-    (ann, bo) = (member("ann"), member("bo"))
-    buy_items(ann, 99)
-    (first, second) = race(
-      ann.new_call(Server.purchases.add(Details { description: "Cocoa", amount: 1, packs: 1 })),
-      bo.new_call(Server.purchases.add(Details { description: "Milk", amount: 1, packs: 1 })),
-    )
-    expect (first.status() == 200 and second.contains(too_many))
-      or (second.status() == 200 and first.contains(too_many))
   })
 }
 

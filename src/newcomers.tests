@@ -4,15 +4,10 @@ import server/scenarios { Call, TestClient, wait }
 import ./account { joined }
 import ./cups { drink }
 import ./main { play }
-import ./people { id_of, keeper }
-import ./races { race }
-import ./repayments
+import ./people { id_of, keeper, listed_person }
+import ./repayments { is_under_who_paid }
 
 with scenarios, test_tabs
-
-fn is_under_who_paid(reader: TestClient, name: Str) -> Bool {
-  reader.send(Server.repayments.coworkers()).any(it => it.name == "{name} ({name}@example.com)")
-}
 
 test "the first keeper to press decides, and the second is told" {
   play(() => {
@@ -68,7 +63,7 @@ fn Press.call(self, presser: TestClient, id: Str) -> Call {
 }
 
 fn standing_of_mal(kim: TestClient) -> Standing {
-  is_disabled = kim.send(Server.people.list()).any(it => it.name == "mal" and it.is_disabled)
+  is_disabled = listed_person(kim, "mal").is_disabled
   if is_under_who_paid(kim, "mal") {
     if is_disabled { :disabled_member } else { :member }
   } else {
@@ -90,20 +85,6 @@ test "whatever keepers press, someone only joins the fund while they're waiting"
       standing = expected else standing
       expect standing_of_mal(kim) == standing
       expect reply.status() == if expected is none { 400 } else { 200 }
-    }
-  })
-}
-
-test "of two keepers who press at once, just one decides" {
-  play(() => {
-    (kim, lee, _) = (keeper("kim"), keeper("lee"), joined("mal"))
-    id = id_of(kim, "mal")
-    (letting, turning) = race(Press.let_in.call(kim, id), Press.turn_away.call(lee, id))
-    if letting.status() == 200 {
-      expect standing_of_mal(kim) == :member and turning.contains("has been let in")
-    } else {
-      expect turning.status() == 200 and letting.contains("has been turned away")
-      expect standing_of_mal(kim) == :turned_away
     }
   })
 }

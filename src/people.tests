@@ -25,10 +25,12 @@ pub fn known_as(name: UserName, mailbox: Str, role: Role = :member) -> TestClien
   person
 }
 
-pub fn id_of(staff: TestClient, name: Str) -> Text {
+pub fn listed_person(staff: TestClient, name: Str) -> Person {
   everyone = staff.send(Server.people.list())
-  copy (everyone.first_where(it => it.email == "{name}@example.com") else panic("not listed")).id
+  copy (everyone.first_where(it => it.email == "{name}@example.com") else panic("not listed"))
 }
+
+pub fn id_of(staff: TestClient, name: Str) -> Text { copy listed_person(staff, name).id }
 
 test "a newcomer waits until a keeper lets them in" with scenarios, test_tabs {
   play(() => {

@@ -17,6 +17,11 @@ pub fn buy_packs(buyer: TestClient, packs: Packs, description: Description, amou
   buyer.send(Server.purchases.add(Details { description, amount, packs }))
 }
 
+// Buys a pack of "Tea 1", one of "Tea 2", and so on.
+pub fn buy_items(buyer: TestClient, items: Int) {
+  for number in 1..=items { buy_packs(buyer, 1, "Tea {number}", 1) }
+}
+
 // These three give the call that a page which shows `purchase` would make, to send later or race.
 pub fn correcting(purchase: ListedPurchase, entered: Details) -> ExportCall<Details> {
   Server.purchases.correct(purchase.id, Edit.of(purchase.details, entered))

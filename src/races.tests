@@ -1,24 +1,27 @@
-// What happens when people act at once, or when the network or the server fails under them.
+// What happens when people act at once, or when the network or the server fails under them. Every
+// race goes here, so that `stet test --for 1m src/races.tests` tries them all in more orders.
 import calls { Edit, Seen }
 import tasks
 import test_tabs { css }
 import server/scenarios { Call, Reply, TestClient, kill, start, wait }
 import ../share/money { Money, Value }
+import ./account { joined }
 import ./balances { balance_of }
 import ./counts { books_seen_by, count, count_packs, counting, in_packs, recounting, worth }
 import ./cups { drink, newest_cup_id }
 import ./history
 import ./main { play }
 import ./office { after_three_counts }
-import ./people { keeper, member }
+import ./people { id_of, keeper, listed_person, member }
 import ./purchases {
-  Details, ListedPurchase, buy, buy_packs, correcting, moving, newest_purchase, removing,
+  Details, ListedPurchase, buy, buy_items, buy_packs, correcting, moving, newest_purchase, removing,
 }
+import ./repayments { is_under_who_paid }
 
 with scenarios
 
 // Sends two calls at once, and tries them in many orders.
-pub fn race(first: Call, second: Call) -> (Reply, Reply) {
+fn race(first: Call, second: Call) -> (Reply, Reply) {
   racing = [first, second]
   replies = simulate(only: [], () => tasks.map_index(2, i => racing[i].send()))
   (replies[0], replies[1])
@@ -307,7 +310,22 @@ test "two corrections that would together leave packs unexplained aren't both sa
   })
 }
 
-// ## Moves
+test "of two people who add the last item at once, one is refused" {
+  set_time_limit(2m)
+  play(() => {
+    (ann, bo) = (member("ann"), member("bo"))
+    buy_items(ann, 99)
+    too_many = "A period can't have more than 100 items"
+    (first, second) = race(
+      ann.new_call(Server.purchases.add(Details { description: "Cocoa", amount: 1, packs: 1 })),
+      bo.new_call(Server.purchases.add(Details { description: "Milk", amount: 1, packs: 1 })),
+    )
+    expect (first.status() == 200 and second.contains(too_many))
+      or (second.status() == 200 and first.contains(too_many))
+  })
+}
+
+// ## Moves and removals
 
 // Lee has then recorded 8 of tea, which was in the cupboard before the count.
 fn with_a_late_receipt() -> (TestClient, TestClient, ListedPurchase) {
@@ -380,5 +398,42 @@ test "a purchase and its charges move together, even if the server crashes" {
     still_open = books_seen_by(kim).bought
     expect still_open == 0 or (still_open == 8 and reply.end is not :status(200))
     expect balance_of(kim) == 12 + still_open and balance_of(lee) == 8
+  })
+}
+
+test "of a removal and a count or a move, only the first to arrive is saved" {
+  play(() => {
+    (kim, lee) = (keeper("kim"), keeper("lee"))
+    drink(lee)
+    count(lee, 0)
+    drink(lee)
+    buy(kim, 9)
+    beans = newest_purchase(kim)
+    rival = each(counting(lee, worth(0)), moving(beans))
+    (removed, other) = race(kim.new_call(removing(beans)), lee.new_call(rival))
+    if removed.status() == 200 {
+      expect other.status() != 200 and balance_of(kim) == 0 and balance_of(lee) == 0
+    } else {
+      expect other.status() == 200 and removed.contains("so it wasn't removed")
+      expect balance_of(kim) == 9 and balance_of(lee) == -9
+    }
+  })
+}
+
+// ## Newcomers
+
+test "of two keepers who press at once, just one decides" {
+  play(() => {
+    (kim, lee, _) = (keeper("kim"), keeper("lee"), joined("mal"))
+    id = id_of(kim, "mal")
+    (letting, turning) =
+      race(kim.new_call(Server.people.let_in(id)), lee.new_call(Server.people.turn_away(id)))
+    if letting.status() == 200 {
+      expect turning.contains("has been let in")
+      expect is_under_who_paid(kim, "mal") and not listed_person(kim, "mal").is_disabled
+    } else {
+      expect turning.status() == 200 and letting.contains("has been turned away")
+      expect not is_under_who_paid(kim, "mal") and listed_person(kim, "mal").is_disabled
+    }
   })
 }

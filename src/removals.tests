@@ -4,14 +4,13 @@ import test_tabs { BrowserTab, css }
 import server/scenarios { TestClient, wait }
 import ../share/money { Money }
 import ./balances { balance_of }
-import ./counts { count, counting, worth }
+import ./counts { count }
 import ./cups { drink }
 import ./main { play }
 import ./people { keeper, member }
 import ./purchases {
-  Details, ListedPurchase, buy, correct_purchase, move_purchase, moving, newest_purchase, removing,
+  Details, ListedPurchase, buy, correct_purchase, move_purchase, newest_purchase,
 }
-import ./races { race }
 import ./history { charges_in }
 
 with scenarios, test_tabs
@@ -103,25 +102,6 @@ test "a removal only changes the charges of a period that its question named" {
     expect tab.has_text(css("body"), reason)
     tab.visit("/supplies")
     expect tab.is_visible("Remove Beans") == (asker.is_keeper and not asker.has_seen_a_count)
-  })
-}
-
-test "of a removal and a count or a move, only the first to arrive is saved" {
-  play(() => {
-    (kim, lee) = (keeper("kim"), keeper("lee"))
-    drink(lee)
-    count(lee, 0)
-    drink(lee)
-    buy(kim, 9)
-    beans = newest_purchase(kim)
-    rival = each(counting(lee, worth(0)), moving(beans))
-    (removed, other) = race(kim.new_call(removing(beans)), lee.new_call(rival))
-    if removed.status() == 200 {
-      expect other.status() != 200 and balance_of(kim) == 0 and balance_of(lee) == 0
-    } else {
-      expect other.status() == 200 and removed.contains("so it wasn't removed")
-      expect balance_of(kim) == 9 and balance_of(lee) == -9
-    }
   })
 }
 

@@ -10,6 +10,10 @@ import ./screens { column }
 
 with scenarios
 
+pub fn is_under_who_paid(reader: TestClient, name: Str) -> Bool {
+  reader.send(Server.repayments.coworkers()).any(it => it.name == "{name} ({name}@example.com)")
+}
+
 test "whoever is paid back records it, which moves both balances" with test_tabs {
   play(() => {
     staff = after_three_counts()
