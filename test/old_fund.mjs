@@ -2,16 +2,11 @@
 // Opens a fund that was saved before there were packs. The build of commit 36ff64d wrote the files in
 // support/before_packs, when Ann had bought Beans for $12, Bo had had a cup, and Kim had counted $8.
 import assert from "node:assert/strict";
-import { unpack } from "./support/saved_fund.mjs";
+import { playSavedFund } from "./support/saved_fund.mjs";
+import { balances, signIn } from "./support/server.mjs";
 
-unpack("before_packs");
-
-// Importing this starts the server.
-const { play, signIn } = await import("./support/server.mjs");
-
-await play(async (kim) => {
-  const balances = async () => (await kim("people/list")).map((person) => [person.name, person.balance]);
-  assert.deepEqual(await balances(), [["Admin", 0], ["Ann", 12], ["Bo", -4]]);
+await playSavedFund("before_packs", async (kim) => {
+  assert.deepEqual(await balances(kim), [["Admin", 0], ["Ann", 12], ["Bo", -4]]);
 
   // The old count is all "Everything else", and saving it again isn't a correction.
   const report = await kim("history/report", { number: 1 });
@@ -25,7 +20,7 @@ await play(async (kim) => {
   await ann("purchases/add", { details: { description: "Tea", amount: 6, packs: 2 } });
   const [tea] = (await kim("counts/sheet")).purchases;
   await kim("purchases/move", { id: tea.id, seen: tea.details });
-  assert.deepEqual(await balances(), [["Admin", 0], ["Ann", 18], ["Bo", -10]]);
+  assert.deepEqual(await balances(kim), [["Admin", 0], ["Ann", 18], ["Bo", -10]]);
   await kim("purchases/remove", { id: tea.id, seen: tea.details, place: { period: 1, is_counted: true } });
 
   await ann("purchases/add", { details: { description: "Beans", amount: 20, packs: 2 } });
@@ -35,5 +30,5 @@ await play(async (kim) => {
 
   await ann("cups/add");
   await kim("counts/save", { seen: basis, count: { rows: [{ item_id: "beans", left: 1.5 }], other: 1 } });
-  assert.deepEqual(await balances(), [["Admin", 0], ["Ann", 20], ["Bo", -4]]);
+  assert.deepEqual(await balances(kim), [["Admin", 0], ["Ann", 20], ["Bo", -4]]);
 });

@@ -5,14 +5,17 @@ import { setTimeout as sleep } from "node:timers/promises";
 
 const password = "a-long-test-password";
 
-const server = spawn(process.env.PROGRAM, {
-  env: { ...process.env, SMTP: "log", ADMIN_EMAIL: "kim@example.com", ADMIN_PASSWORD: password },
-  timeout: 300_000,
-});
-
 // With SMTP=log, the server prints each mail.
 let printed = "";
-for (const stream of [server.stdout, server.stderr]) stream.on("data", (text) => (printed += text));
+
+function startServer() {
+  const server = spawn(process.env.PROGRAM, {
+    env: { ...process.env, SMTP: "log", ADMIN_EMAIL: "kim@example.com", ADMIN_PASSWORD: password },
+    timeout: 300_000,
+  });
+  for (const stream of [server.stdout, server.stderr]) stream.on("data", (text) => (printed += text));
+  return server;
+}
 
 async function eventually(attempt) {
   for (let tries = 0; tries < 1200; tries++) {
@@ -57,8 +60,14 @@ export async function invite(keeper, people) {
   return members;
 }
 
-// Gives a scene the keeper once the server is up, and stops the server afterward.
+// Everyone's name and balance, in the order that they joined.
+export async function balances(keeper) {
+  return (await keeper("people/list")).map((person) => [person.name, person.balance]);
+}
+
+// Starts the server, gives a scene the keeper once it's up, and stops it afterward.
 export async function play(scene) {
+  const server = startServer();
   try {
     await eventually(() => fetch(`${process.env.URL}/healthz`).catch(() => false));
     await scene(await signIn("kim@example.com"));
