@@ -45,6 +45,27 @@ test "a keeper is warned that a new item's packs will be charged, and is led to 
   })
 }
 
+test "the warning says how many packs, and whether the count has no row or none left" {
+  play(() => {
+    (kim, bo) = (keeper("kim"), member("bo"))
+    count(kim, 0)
+    buy_packs(bo, 1, "Tea", 6)
+    tab = kim.open_tab("/count")
+    ask_to_move(tab, "Tea")
+    expect tab.texts(css("dialog p"))[0].ends_with(
+      "That count has no row for “Tea”, so the whole pack will be charged as used unless it's corrected."
+    )
+    confirm_move(tab)
+
+    buy_packs(bo, 3, "Tea", 18)
+    wait(5s)
+    ask_to_move(tab, "Tea")
+    expect tab.texts(css("dialog p"))[0].ends_with(
+      "That count has no “Tea” left, so all 3 packs will be charged as used unless it's corrected."
+    )
+  })
+}
+
 test "every move says that the count stays, and offers to correct it" {
   play(() => {
     (kim, ann, bo) = (keeper("kim"), member("ann"), member("bo"))

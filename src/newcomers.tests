@@ -1,7 +1,7 @@
 // Two keepers who decide on the same newcomer.
 import test_tabs { css }
-import server/scenarios { Call, TestClient, wait }
-import ./account { joined }
+import server/scenarios { Call, TestClient, anonymous, wait }
+import ./account { joined, signed_in }
 import ./cups { drink }
 import ./main { play }
 import ./people { id_of, keeper, listed_person }
@@ -33,6 +33,20 @@ test "the first keeper to press decides, and the second is told" {
     expect not is_under_who_paid(kim, "mal")
     kims.click("Let mal@example.com in")
     expect is_under_who_paid(kim, "mal")
+  })
+}
+
+test "an admin can make a member of someone who was turned away, who is still disabled" {
+  play(() => {
+    (kim, _) = (keeper("kim"), joined("mal"))
+    kim.open_tab("/people").click("Turn mal@example.com away")
+    expect not is_under_who_paid(kim, "mal")
+
+    tab = signed_in("admin").open_tab("/people")
+    tab.click("Manage mal@example.com")
+    tab.click("Make member")
+    expect is_under_who_paid(kim, "mal") and listed_person(kim, "mal").is_disabled
+    expect anonymous().send(Server.account.sign_in("mal@example.com", "a-password")) fails _
   })
 }
 

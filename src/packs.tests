@@ -5,6 +5,7 @@ import ../share/money { Money, Value }
 import ../share/stock { Count, Quantity, Row }
 import ./counts { books_seen_by, count_packs }
 import ./cups { drink }
+import ./history { charges_in }
 import ./main { play }
 import ./office { Office, after_counting_beans, with_five_packs }
 import ./people { keeper, member }
@@ -160,6 +161,28 @@ test "what was typed stays with its item, while other rows come and go" with tes
     expect values_of(tab) == ["$1.00", "$15.00", "$16.00"]
     tab.click("Save the count")
     expect books_seen_by(kim).opening == 16
+  })
+}
+
+test "a value that was typed becomes “Everything else” when the first packs arrive" with test_tabs {
+  play(() => {
+    (kim, bo) = (keeper("kim"), member("bo"))
+    buy(bo, 4, "Sugar")
+    drink(bo, 2)
+    tab = kim.open_tab("/count")
+    tab.type("Value of what's left", "3")
+    buy_packs(bo, 2, "Beans", 20)
+    wait(5s)
+    expect tab.value("Everything else") == "3"
+    tab.type("Beans", "1")
+    expect tab.texts(css(".count-total")) == ["Closing stock $13.00"]
+    expect tab.is_visible("That makes a cup $5.50.")
+
+    tab.click("Save the count")
+    expect refusals_of(tab).size == 1 and books_seen_by(kim).number == 1
+    expect tab.value("Beans") == "1" and tab.value("Everything else") == "3"
+    tab.click("Save the count")
+    expect charges_in(1, bo) == [11]
   })
 }
 

@@ -3,9 +3,10 @@ import server/scenarios { TestClient, anonymous, becomes_true, checkpoint }
 import ./account { change_name, joined, mailed_code, signed_in }
 import ./main { play }
 import ./people
+import ./repayments { is_under_who_paid }
 import ./reset
 import ./roles { Role }
-import ./screens { join_by_form }
+import ./screens { column, join_by_form }
 
 // Returns someone whom the admin has invited, and their account's id.
 pub fn invited(name: Str, role: Role = :member) -> (TestClient, Text) {
@@ -107,5 +108,42 @@ test "an admin can disable another, even the first, but not themselves" with sce
     ann.send(Server.people.set_disabled(id_of(ann, "admin"), true))
     expect first.send(Server.people.list()) fails e and e.kind is :signed_out
     expect ann.send(Server.people.set_disabled(ann_id, true)) fails e and e.kind is :forbidden
+  })
+}
+
+test "someone who is invited isn't in the fund until they accept, and can be invited afresh"
+    with scenarios, test_tabs {
+  play(() => {
+    (kim, inviting) = (keeper("kim"), Server.people.invite("cy", "cy@example.com", :member))
+    first = checkpoint()
+    kim.send(inviting)
+    withdrawn_code = mailed_code("cy", first)
+    tab = kim.open_tab("/people")
+    expect column(tab, 2) == ["admin", "keeper", "member, invited"]
+    expect not is_under_who_paid(kim, "cy") and kim.send(Server.people.waiting_count()) == 0
+
+    tab.click("Manage cy@example.com")
+    tab.click("Withdraw the invitation")
+    expect tab.texts(css("tbody a")) == ["Admin", "kim"]
+    expect anonymous().send(Server.reset.set_password(withdrawn_code, "a-password")) fails _
+
+    second = checkpoint()
+    kim.send(inviting)
+    anonymous().send(Server.reset.set_password(mailed_code("cy", second), "a-password"))
+    expect is_under_who_paid(kim, "cy")
+  })
+}
+
+test "a keeper has a menu for members, and an admin for everyone else" with scenarios, test_tabs {
+  play(() => {
+    (kim, _, _, _) = (keeper("kim"), keeper("lee"), member("ann"), member("bo"))
+    (kims, admins) = (kim.open_tab("/people"), signed_in("admin").open_tab("/people"))
+    for name in ["admin", "kim", "lee", "ann", "bo"] {
+      expect kims.is_visible("Manage {name}@example.com") == (name is "ann" | "bo")
+      expect admins.is_visible("Manage {name}@example.com") == (name != "admin")
+    }
+
+    kims.click("Manage ann@example.com")
+    expect kims.texts(css("[role=menuitem]")) == ["Disable"]
   })
 }

@@ -100,6 +100,19 @@ test "purchases are listed newest first, and can be sorted and searched" with te
   })
 }
 
+test "equal amounts go by when they were recorded, and a search needs every word" with test_tabs {
+  play(() => {
+    (ann, bo) = (member("ann"), member("bo"))
+    buy(ann, 5, "Green tea")
+    buy(bo, 5, "Tea")
+    buy(ann, 2, "Milk")
+    expect column(ann.open_tab("/supplies?sort=at"), 1) == ["Green tea", "Tea", "Milk"]
+    expect column(ann.open_tab("/supplies?sort=details.amount"), 1) == ["Milk", "Green tea", "Tea"]
+    expect column(ann.open_tab("/supplies?sort=-details.amount"), 1) == ["Tea", "Green tea", "Milk"]
+    expect column(ann.open_tab("/supplies?search=ann%20tea"), 1) == ["Green tea"]
+  })
+}
+
 test "the second page starts where the first one ends" with test_tabs {
   play(() => {
     ann = member("ann")

@@ -122,3 +122,19 @@ test "whoever was paid can remove only the repayments that they recorded" with t
     expect balance_of(ann) == 0 and balance_of(bo) == 0
   })
 }
+
+test "a keeper who is demoted can remove only what they recorded as paid to themselves" {
+  play(() => {
+    ((kim, kim_id), (ann, ann_id), (bo, bo_id)) =
+      (invited("kim", :keeper), invited("ann"), invited("bo"))
+    kim.send(Server.repayments.add(kim_id, bo_id, 5))
+    kim.send(Server.repayments.add(ann_id, bo_id, 7))
+    to_ann = kim.send(Server.balances.statement(ann_id)).lines[0].removable_repayment else never
+    signed_in("admin").send(Server.people.set_role(kim_id, :member))
+
+    expect kim.send(Server.repayments.remove(to_ann)) fails e
+      and e.message == "That repayment has been removed, or isn't yours to remove."
+    kim.send(Server.repayments.remove(newest_line(kim).removable_repayment else never))
+    expect [kim, ann, bo].map(balance_of) == [0, -7, 7]
+  })
+}

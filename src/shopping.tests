@@ -70,3 +70,18 @@ test "a full shopping list says so" {
     expect ann.send(Server.shopping.add_need("Tea")) fails e and e.message.contains("list is full")
   })
 }
+
+test "spaces between words make another thing, and a full list takes one that it has" {
+  play(() => {
+    ann = member("ann")
+    for description in ["Oat milk", "OAT MILK", "Oat  milk"] {
+      ann.send(Server.shopping.add_need(description))
+    }
+
+    expect ann.send(Server.shopping.needs()).map(it => it.description) == ["Oat milk", "Oat  milk"]
+    for number in 1..=28 { ann.send(Server.shopping.add_need("Syrup {number}")) }
+    ann.send(Server.shopping.add_need("oat milk"))
+    expect ann.send(Server.shopping.needs()).size == 30
+    expect ann.send(Server.shopping.add_need("Tea")) fails e and e.message.contains("list is full")
+  })
+}
