@@ -148,6 +148,24 @@ test "a purchase can't be changed from a screen that's out of date" {
   })
 }
 
+test "a correction closes when its row leaves the page, and doesn't come back with it"
+    with test_tabs {
+  play(() => {
+    ann = member("ann")
+    buy(ann, 18)
+    buy_items(ann, 9)
+    tab = ann.open_tab("/supplies")
+    tab.click("Correct Beans")
+    expect tab.is_visible("Save correction")
+    buy(ann, 2, "Milk")
+    wait(5s)
+    expect not tab.is_visible("Save correction")
+    remove_purchase(ann, newest_purchase(ann))
+    wait(5s)
+    expect tab.is_visible("Correct Beans") and not tab.is_visible("Save correction")
+  })
+}
+
 // ## Packs
 
 test "a purchase has from 1 to 999 whole packs, which can be changed or cleared" with test_tabs {

@@ -5,14 +5,13 @@ import router
 import ../../share/costs { Books }
 import ../../share/money { Value }
 import ../../share/stock { Count, Cupboard, Row }
-import ../../src/counts { CountSheet }
+import ../../src/counts
 import ./amounts { MoneyField, money_text }
 import ./count_rows { CountRows, closing_stock, drop_rows_not_in }
 import ./layout { Shell }
+import ./purchase_changes { PurchasePrompts, purchase_changes }
 import ./purchase_list { PurchaseList }
 import ./receipt { Receipt }
-import ./recount_offer { RecountOffer }
-import ./removal_dialog { Removal, RemovalDialog }
 
 view CountScreen() at "/count" in Shell {
   live sheet = await Server.counts.sheet()
@@ -20,8 +19,7 @@ view CountScreen() at "/count" in Shell {
   live decision = calls.deciding_on(@sheet.basis)
   live cupboard = @sheet.stock.cupboard
   var draft = Draft<Count>.blank().preset((edit new) => fit_rows(edit new, @cupboard))
-  var moved_to: Int? = none
-  var removal: Removal? = none
+  live changes = purchase_changes(@sheet.purchases)
   live total = if @cupboard.items.is_empty() {
     @draft.other.value()
   } else {
@@ -43,10 +41,16 @@ view CountScreen() at "/count" in Shell {
     <h1>"Count the cupboard"</h1>
     <p>"This closes period {@books.number}, and charges everyone for their cups."</p>
   </hgroup>
-  <RecountOffer period={edit @moved_to}/>
+  <PurchasePrompts changes={@changes}/>
   <div class="columns">
     <div class="wide stack">
-      <PurchasesToCheck sheet={@sheet} on.move={@moved_to = value} on.remove={@removal = value}/>
+      <section class="card stack">
+        <hgroup>
+          <h2>"1. Check the purchases"</h2>
+          <p>"If something new in the cupboard isn't here, ask its buyer to record it first."</p>
+        </hgroup>
+        <PurchaseList listed={@sheet.purchases} changes={@changes}/>
+      </section>
       <form
         class="card"
         edits={edit @draft}
@@ -77,7 +81,6 @@ view CountScreen() at "/count" in Shell {
     </div>
     <Receipt books={@books} closed={@preview} cups={@sheet.cups}/>
   </div>
-  <RemovalDialog removal={edit @removal}/>
 }
 
 // Gives the draft just the cupboard's rows, and keeps what was typed in those.
@@ -87,20 +90,6 @@ fn fit_rows(edit count: Draft<Count>, cupboard: Cupboard) {
     if count.rows.any(row => row.item_id.text() == item.id) { continue }
     count.rows.push(Draft.of(Row { item_id: item.id, left: none }))
   }
-}
-
-view PurchasesToCheck(sheet: CountSheet, on.move: Int, on.remove: Removal) {
-  <section class="card stack">
-    <hgroup>
-      <h2>"1. Check the purchases"</h2>
-      <p>"If something new in the cupboard isn't here, ask its buyer to record it first."</p>
-    </hgroup>
-    <PurchaseList
-      listed={sheet.purchases}
-      on.move={await on.move(value)}
-      on.remove={on.remove(value)}
-    />
-  </section>
 }
 
 // Says what saving this count would do.

@@ -11,14 +11,14 @@ import ./count_rows { CountRows, drop_rows_not_in }
 import ./form_dialog { FormButtons, FormDialog }
 import ./item_table { ItemTable }
 import ./layout { Shell }
+import ./purchase_changes { PurchasePrompts, purchase_changes }
 import ./purchase_list { PurchaseList }
 import ./receipt { Receipt }
-import ./removal_dialog { Removal, RemovalDialog }
 
 view PeriodScreen(number: Int) at "/prices/{number}" in Shell {
   live report = await Server.history.report(number)
   var is_correcting = false
-  var removal: Removal? = none
+  live changes = purchase_changes(@report.purchases)
 
   <title>"Period {number}"</title>
   <header>
@@ -37,18 +37,18 @@ view PeriodScreen(number: Int) at "/prices/{number}" in Shell {
       </button>
     }
   </header>
+  <PurchasePrompts changes={@changes}/>
   <div class="columns">
     <Receipt books={books_of(@report)} closed={@report.costs} cups={@report.summary.cups}/>
     <div class="wide stack">
       <Charges report={@report}/>
       <section class="card stack">
         <h2>"Purchases"</h2>
-        <PurchaseList listed={@report.purchases} on.remove={@removal = value}/>
+        <PurchaseList listed={@report.purchases} changes={@changes}/>
       </section>
     </div>
   </div>
   <ItemTable stock={@report.stock} opening={@report.costs.opening}/>
-  <RemovalDialog removal={edit @removal}/>
   if @is_correcting {
     <RecountDialog number={number} stock={@report.stock} on.close={@is_correcting = false}/>
   }

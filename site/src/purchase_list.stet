@@ -2,10 +2,9 @@
 import locale
 import ../../src/purchases { Details, ListedPurchase }
 import ./amounts { money_text }
-import ./purchase_forms { PurchaseButtons }
-import ./removal_dialog { Removal }
+import ./purchase_changes { PurchaseButtons, purchase_changes }
 
-pub view PurchaseList(listed: List<ListedPurchase>, on.move: Int, on.remove: Removal) {
+pub view PurchaseList(listed: List<ListedPurchase>, changes: purchase_changes) {
   if listed.is_empty() { <p class="empty">"No purchases in this period."</p> }
   <ul class="list purchases">
     for purchase in listed {
@@ -16,11 +15,7 @@ pub view PurchaseList(listed: List<ListedPurchase>, on.move: Int, on.remove: Rem
         </div>
         <span class="number">{money_text(purchase.details.amount)}</span>
         if purchase.may_change {
-          <PurchaseButtons
-            purchase={purchase}
-            on.move={await on.move(value)}
-            on.remove={on.remove(value)}
-          />
+          <PurchaseButtons purchase={purchase} changes={changes}/>
         }
       </li>
     }

@@ -1,13 +1,12 @@
 // Everything that has been bought for the cupboard.
 import locale
 import extra/data_table { Query }
-import ../../src/purchases { ListedPurchase }
+import ../../src/purchases
 import ./amounts { money_text }
 import ./layout { Shell }
-import ./purchase_forms { NewPurchaseButton, PurchaseButtons }
+import ./purchase_changes { PurchaseButtons, PurchasePrompts, purchase_changes }
+import ./purchase_forms { NewPurchaseButton }
 import ./purchase_list { WhatWasBought }
-import ./recount_offer { RecountOffer }
-import ./removal_dialog { Removal, RemovalDialog }
 
 view SuppliesScreen(
   edit search: Text = "",
@@ -16,6 +15,9 @@ view SuppliesScreen(
   edit page_size: Int = 10,
 ) at "/supplies" in Shell {
   live query = Query { search: @search, sort: @sort, page: @page, page_size: @page_size }
+
+  // This spells out `query` again, since an awaited query runs before the screen's live values
+  // exist, and can only use its parameters.
   live found = await Server.purchases.list(Query {
     search: @search,
     sort: @sort,
@@ -40,8 +42,7 @@ view SuppliesScreen(
     is_loading: @found.query != @query,
     on.query: (@search, _, @sort, @page, @page_size) = value.parts(),
   )
-  var moved_to: Int? = none
-  var removal: Removal? = none
+  live changes = purchase_changes(@found.rows)
 
   <title>"Supplies"</title>
   <header>
@@ -51,7 +52,7 @@ view SuppliesScreen(
     </hgroup>
     <NewPurchaseButton class="primary"/>
   </header>
-  <RecountOffer period={edit @moved_to}/>
+  <PurchasePrompts changes={@changes}/>
   <div class="stack">
     <data_table.Search table={@table} label="Search purchases"/>
     <data_table.Table
@@ -60,31 +61,17 @@ view SuppliesScreen(
       empty="Nothing has been bought yet. If you paid for what's in the cupboard, record that first."
     >
       view cell(purchase, field) {
-        <PurchaseCell
-          purchase={purchase}
-          field={field}
-          on.move={@moved_to = value}
-          on.remove={@removal = value}
-        />
+        match field {
+          "details.description" => <WhatWasBought details={purchase.details}/>
+          "buyer" => "{purchase.buyer}"
+          "at" => "{locale.moment_date(purchase.at)}"
+          "details.amount" => "{money_text(purchase.details.amount)}"
+          else => if purchase.may_change {
+            <PurchaseButtons purchase={purchase} changes={@changes}/>
+          }
+        }
       }
     </data_table.Table>
     <data_table.Footer table={@table}/>
   </div>
-  <RemovalDialog removal={edit @removal}/>
-}
-
-view PurchaseCell(purchase: ListedPurchase, field: Text, on.move: Int, on.remove: Removal) {
-  match field {
-    "details.description" => <WhatWasBought details={purchase.details}/>
-    "buyer" => "{purchase.buyer}"
-    "at" => "{locale.moment_date(purchase.at)}"
-    "details.amount" => "{money_text(purchase.details.amount)}"
-    else => if purchase.may_change {
-      <PurchaseButtons
-        purchase={purchase}
-        on.move={await on.move(value)}
-        on.remove={on.remove(value)}
-      />
-    }
-  }
 }
