@@ -3,16 +3,15 @@ import unicode
 import server/backend { Request }
 import server/members
 import ./account { name_of }
-import ./roles { Role }
+import ./membership { Membership }
 import ./state { database, Member, State }
 
-// Those who have left are included, since they may still owe. Those who are only invited aren't,
-// since an invitation can be withdrawn, and their balance would then be nobody's.
-pub fn is_in_fund(person: members.Member) -> Bool {
-  person.role >= Role.member.rank() and not person.invited
+// For where it mustn't be in doubt who is meant, whatever anyone else is called.
+pub fn in_full(db: State, account: members.Member) -> Text {
+  with_address(name_of(db, account.id), account.name)
 }
 
-pub fn with_address(name: Str, address: Str) -> Text { "{name} ({address})" }
+fn with_address(name: Str, address: Str) -> Text { "{name} ({address})" }
 
 // This is true of any two accounts, since an address can't be shared or have a "(".
 spec fn are_two_addresses(one: Str, other: Str) -> Bool {
@@ -81,7 +80,7 @@ pub fn Directory.new(_reader: Member, db: State, accounts: [members.Member]) -> 
       name,
       name_key: name_key(name),
       address: it.name,
-      is_in_fund: is_in_fund(it),
+      is_in_fund: Membership(it).is_in_fund,
     }
   })
 

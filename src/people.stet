@@ -13,7 +13,8 @@ import ../share/money { Money }
 import ./account
 import ./account { UserName }
 import ./account_mail
-import ./directory { with_address }
+import ./directory { in_full }
+import ./membership { Membership }
 import ./roles
 import ./roles { Role }
 import ./state { database, State }
@@ -35,6 +36,7 @@ pub data Person {
   name: Text,
   email: Text,
   role: Role,
+  membership: Membership,
   balance: Money,
   open_cups: Int,
   is_invited: Bool,
@@ -53,17 +55,23 @@ export query list(staff: Staff) -> List<Person> {
     name: account.name_of(db, member.id),
     email: member.name,
     role: roles.with_rank(member.role),
+    membership: Membership(member),
     balance: balances.get(member.id) else 0,
     open_cups: db.open_cups_of(reader, member.id),
     is_invited: member.invited,
     is_disabled: member.disabled,
-    may_change: member.role < staff.role
-      or (member.role == staff.role and staff.role >= Role.admin.rank() and member.id != staff.id),
+    may_change: may_change(staff, member),
   })
 }
 
+// The library enforces this, and the list only uses it to offer a menu.
+fn may_change(staff: Staff, other: members.Member) -> Bool {
+  other.role < staff.role
+    or (other.role == staff.role and staff.role >= Role.admin.rank() and other.id != staff.id)
+}
+
 export query waiting_count(_: Staff) -> Int {
-  database.members().list().items.count(it => it.role == Role.waiting.rank() and not it.disabled)
+  database.members().list().items.count(it => Membership(it) is :waiting)
 }
 
 // Adds a member, and mails them a link. Until they've used it, inviting them again sends a new one.
@@ -95,32 +103,26 @@ export mutation withdraw(staff: Staff, edit db: State, edit tx: Tx, id: Text) {
 // so a late press can't demote them.
 export mutation let_in(staff: Staff, edit db: State, edit tx: Tx, id: Text) {
   newcomer = account_of(tx, id)
-  if newcomer.role != Role.waiting.rank() { return }
-  if newcomer.disabled {
-    fail calls.invalid(
+  match Membership(newcomer) {
+    :waiting => members.set_role(edit tx, id, Role.member.rank(), members.as_staff(staff), database)
+    :turned_away => fail calls.invalid(
       "{in_full(db, newcomer)} has been turned away. To let them in, enable them first."
     )
+    :invited | :active | :disabled => {}
   }
-
-  members.set_role(edit tx, id, Role.member.rank(), members.as_staff(staff), database)
 }
 
-// Someone who has been turned away is disabled, and still has the role of one who is waiting.
 export mutation turn_away(staff: Staff, edit db: State, edit tx: Tx, id: Text) {
   newcomer = account_of(tx, id)
-  if newcomer.role != Role.waiting.rank() {
-    fail calls.invalid("{in_full(db, newcomer)} has been let in, so they weren't turned away.")
+  match Membership(newcomer) {
+    :waiting | :turned_away => members.disable(edit tx, id, members.as_staff(staff), database)
+    :invited | :active | :disabled =>
+      fail calls.invalid("{in_full(db, newcomer)} has been let in, so they weren't turned away.")
   }
-
-  members.disable(edit tx, id, members.as_staff(staff), database)
 }
 
 fn account_of(tx: Tx, id: Str) -> members.Member {
   tx.members.get(id) else fail calls.not_found("That account no longer exists.")
-}
-
-fn in_full(db: State, person: members.Member) -> Text {
-  with_address(account.name_of(db, person.id), person.name)
 }
 
 export mutation set_role(staff: Staff, edit _db: State, edit tx: Tx, id: Text, role: Role) {

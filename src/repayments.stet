@@ -2,8 +2,8 @@
 import calls
 import server/backend { Tx, User }
 import ../share/money { Payment }
-import ./account { name_of }
-import ./directory { is_in_fund, with_address }
+import ./directory { in_full }
+import ./membership { Membership }
 import ./state { database, State, viewer }
 
 // A wrong choice moves money, so `name` always has the address too.
@@ -14,8 +14,8 @@ export query coworkers(user: User) -> List<Coworker> {
   db = database.state()
   database.members()
     .list().items
-    .filter(is_in_fund)
-    .map(it => Coworker { id: it.id, name: with_address(name_of(db, it.id), it.name) })
+    .filter(it => Membership(it).is_in_fund)
+    .map(it => Coworker { id: it.id, name: in_full(db, it) })
 }
 
 export mutation add(
@@ -42,8 +42,10 @@ export mutation add(
   }
 
   viewer(user).check_may_record_payment_to(payee_id)
-  if not [payee_id, payer_id].all(id => tx.members.get(id) is some(person) and is_in_fund(person)) {
-    fail calls.invalid("That person isn't in the fund.")
+  for id in [payee_id, payer_id] {
+    if not (tx.members.get(id) is some(person) and Membership(person).is_in_fund) {
+      fail calls.invalid("That person isn't in the fund.")
+    }
   }
 
   db.add_repayment(edit tx, payee_id, payer_id, amount)

@@ -5,8 +5,8 @@ import server/backend { Tx, User }
 import server/members
 import ./account { name_of }
 import ./directory { Directory }
+import ./membership { Membership }
 import ./purchases { Description }
-import ./roles { Role }
 import ./state { database, State, viewer }
 
 // `bare_name` never has an address, and is for their initials.
@@ -25,7 +25,7 @@ export query next_shopper(user: User) -> Shopper? {
 
 // Those who can use the fund today, in the order that they joined.
 fn active_member_ids(accounts: [members.Member]) -> List<Text> {
-  accounts.filter(it => it.role >= Role.member.rank() and not it.disabled).map(it => it.id)
+  accounts.filter(it => Membership(it) is :active).map(it => it.id)
 }
 
 pub data Need { key id: Text, description: Text }

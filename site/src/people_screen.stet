@@ -27,17 +27,15 @@ view PeopleScreen() at "/people" in Shell {
       <Icon name={icons.user_plus}/>"Invite someone"
     </button>
   </header>
-  for person in @everyone if is_waiting(person) { <Newcomer person={person}/> }
+  for person in @everyone if person.membership is :waiting { <Newcomer person={person}/> }
   <PeopleTable
-    everyone={@everyone.filter(person => not is_waiting(person))}
+    everyone={@everyone.filter(person => person.membership is not :waiting)}
     is_admin={@me.is_admin}
   />
   if @is_inviting {
     <InviteDialog is_admin={@me.is_admin} on.close={@is_inviting = false}/>
   }
 }
-
-fn is_waiting(person: Person) -> Bool { person.role is :waiting and not person.is_disabled }
 
 view Newcomer(person: Person) {
   <div class="card row">
