@@ -53,7 +53,7 @@ fn new_lots(bought: [(Text, Purchase)]) -> List<ItemLot> {
 
     packs = purchase.packs else continue
     lot = Lot { purchase_id, amount: purchase.amount, packs, is_new: true, had: Quantity(packs) }
-    lots.push(ItemLot { item_id: name_key(purchase.description), lot })
+    lots.push(ItemLot { item_id: item_key(purchase.description), lot })
   }
 
   lots

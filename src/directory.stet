@@ -1,10 +1,10 @@
 // How people are named to each other. They may share a name, but never an email address.
-import unicode
 import server/backend { Request }
 import server/members
 import ./account { name_of }
 import ./membership { Membership }
 import ./state { database, Member, State }
+import ./text_keys { name_key }
 
 // For where it mustn't be in doubt who is meant, whatever anyone else is called.
 pub fn in_full(db: State, account: members.Member) -> Text {
@@ -23,9 +23,6 @@ pub proof fn addresses_tell_people_apart(name: Str, address: Str, other_name: St
   require are_two_addresses(address, other)
   claim with_address(name, address) != with_address(other_name, other)
 }
-
-// Two names are the same if their keys are, so capitals and extra spaces don't count.
-pub fn name_key(name: Str) -> Text { unicode.name_key(unicode.words(name).join(" ")) }
 
 data Person { id: Text, name: Text, name_key: Text, address: Text, is_in_fund: Bool }
 

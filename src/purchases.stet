@@ -6,8 +6,9 @@ import extra/data_table { Query, ServerPage }
 import server/backend { Request, Tx, User }
 import ../share/money { Payment }
 import ../share/stock { Count, Packs, Quantity }
-import ./directory { Directory, name_key, read_with_names }
+import ./directory { Directory, read_with_names }
 import ./state { Member, Purchase, State, viewer }
+import ./text_keys { item_key }
 
 pub type Description = state.Description
 
@@ -37,7 +38,7 @@ fn Destination.new(purchase: Purchase, last_count: Count) -> Destination {
     packs_left: if purchase.packs is none {
       none
     } else {
-      last_count.left_of(name_key(purchase.description))
+      last_count.left_of(item_key(purchase.description))
     },
   }
 }

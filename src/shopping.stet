@@ -1,6 +1,5 @@
 // Who shops next, and what they should get.
 import calls
-import unicode
 import server/backend { Tx, User }
 import server/members
 import ./account { name_of }
@@ -8,6 +7,7 @@ import ./directory { Directory }
 import ./membership { Membership }
 import ./purchases { Description }
 import ./state { database, State, viewer }
+import ./text_keys { need_key }
 
 // `bare_name` never has an address, and is for their initials.
 pub data Shopper { name: Text, bare_name: Text, is_me: Bool }
@@ -40,7 +40,7 @@ export query needs(user: User, db: State) -> List<Need> {
 // Two people may notice the same empty jar, so adding something twice lists it once.
 export mutation add_need(user: User, edit db: State, edit tx: Tx, description: Description) {
   listed = db.shopping_list(viewer(user))
-  if listed.any(((_, other)) => unicode.name_key(other) == unicode.name_key(description)) { return }
+  if listed.any(((_, other)) => need_key(other) == need_key(description)) { return }
   if listed.size >= max_needs {
     fail calls.invalid("The list is full. Cross something off first.")
   }

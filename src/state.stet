@@ -18,12 +18,12 @@ import server/store
 import ../share/costs { Books, Costs }
 import ../share/money { Money, Payment, Value }
 import ../share/stock { Count, Cupboard, Item, Lot, Misfit, NamedCupboard, Packs, Quantity }
-import ./directory { name_key }
 import ./ledger { Entry }
 import ./period { Period, Signature }
 import ./proofs/sums
 import ./roles { Role }
 import ./shares { Share }
+import ./text_keys { item_key }
 import ./turns
 
 // A form shows the message that follows each `where`.
