@@ -6,8 +6,8 @@ import ../../share/costs { Books, Costs }
 import ../../share/stock { NamedCupboard }
 import ../../src/counts
 import ../../src/history { Report }
-import ./amounts { MoneyField, money_text }
-import ./count_rows { CountRows, drop_rows_not_in }
+import ./amounts { money_text }
+import ./count_fields { CountFields }
 import ./form_dialog { FormButtons, FormDialog }
 import ./item_table { ItemTable }
 import ./layout { Shell }
@@ -92,13 +92,6 @@ view Charges(report: Report) {
 view RecountDialog(number: Int, stock: NamedCupboard, on.close) {
   var draft = Draft.of(stock.cupboard.count())
 
-  // Another keeper's correction can take away a row.
-  task follow_the_rows {
-    restart on stock, @draft
-
-    drop_rows_not_in(edit @draft, stock.cupboard)
-  }
-
   <FormDialog title="What was really left?" on.close={on.close()}>
     <form
       edits={edit @draft}
@@ -108,11 +101,7 @@ view RecountDialog(number: Int, stock: NamedCupboard, on.close) {
         on.close()
       }
     >
-      if stock.cupboard.items.is_empty() {
-        <MoneyField label="Value at the time of the count" value={edit @draft.other} autofocus/>
-      } else {
-        <CountRows stock={stock} count={edit @draft}/>
-      }
+      <CountFields occasion={:correction} stock={stock} count={edit @draft}/>
       <p class="muted">
         "The same cups are charged afresh, and everyone can see that you corrected it."
       </p>
