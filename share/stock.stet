@@ -231,8 +231,3 @@ pub fn quantity_text(quantity: Quantity) -> Text {
   text = quantity.text()
   Text(text.strip_suffix(".00") else text.strip_suffix("0") else text)
 }
-
-// What a keeper is told when an item's row is refused.
-pub fn Item.refusal(self, name: Str) -> Text {
-  "Enter the packs of {name.trim()} that are left, from 0 to {quantity_text(@had())}, with up to two decimals."
-}

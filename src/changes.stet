@@ -190,9 +190,9 @@ pub fn State.correct_count(edit self, tx: saved_state.Tx, number: Int, count: Co
 // count afresh. Only the row that it was in can have shrunk.
 fn State.revalue(edit self, tx: saved_state.Tx, was: Purchase) {
   if was.period == @open_period() { return }
-  row = if was.packs is none { "Everything else" } else { was.description.trim() }
+  row = if was.packs is none { count_wording.everything_else } else { was.description }
   cupboard = @cupboard_of(was.period).counted_as(@counted_period(was.period).cupboard())
-    else fail calls.invalid("{row}: {finds_too_much}")
+    else fail calls.invalid(count_wording.too_much_in(row))
 
   @recalculate(tx, was.period, cupboard)
 }
@@ -215,17 +215,9 @@ fn State.settled(self, number: Int, cupboard: Cupboard, counted: Signature) -> P
   Period { ..period.settle(figures, @drinkers_in(number), counted), stock: Frozen.of(cupboard) }
 }
 
-const finds_too_much = "A count can't find more than the count before it plus the purchases in between. Look for a missing purchase, or a mistake in a count."
-
 fn State.cupboard_after(self, number: Int, count: Count) -> Cupboard {
   cupboard = @cupboard_of(number)
   cupboard.counted(count) catch misfit {
-    fail calls.invalid(match misfit {
-      :item(position) => cupboard.items[position].refusal(@item_name(cupboard.items[position]))
-      :other_is_blank => "Everything else: Enter the value of what's left."
-      :too_much_other if cupboard.items.is_empty() => finds_too_much
-      :too_much_other => "Everything else: {finds_too_much}"
-      :extra_rows => "A count has just one row for each of the period's items."
-    })
+    fail calls.invalid(count_wording.explain(misfit, @with_names(cupboard)))
   }
 }

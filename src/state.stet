@@ -16,6 +16,7 @@ import server/members
 import server/saved_state
 import server/store
 import ../share/costs { Books, Costs }
+import ../share/count_wording
 import ../share/money { Money, Payment, Value }
 import ../share/stock { Count, Cupboard, Item, Lot, Misfit, NamedCupboard, Packs, Quantity }
 import ./ledger { Entry }

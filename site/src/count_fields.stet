@@ -1,6 +1,7 @@
 // The fields of a count, and what they add up to as they're typed. A cupboard without items has
 // one field, in dollars. Any other has a row for each item, and may have one for "Everything else".
 import editing { Draft }
+import ../../share/count_wording { ask_for_other, ask_for_packs, everything_else }
 import ../../share/money { Money, Value }
 import ../../share/stock { Count, Cupboard, Item, NamedCupboard, Quantity, Row, quantity_text }
 import ./amounts { MoneyField, currency_sign, money_text }
@@ -116,18 +117,18 @@ view ItemRow(item: Item, title: Str, edit left: Draft<Quantity?>) {
     most={quantity_text(item.had())}
     unit="packs"
     worth={item_worth(item, @left)}
-    refusal={item.refusal(title)}
+    refusal={ask_for_packs(item, title)}
     value={edit @left}
   />
 }
 
 view OtherRow(most: Value, worth: Value?, edit left: Draft<Value?>) {
   <CountRow
-    label="Everything else"
+    label={everything_else}
     most={money_text(most)}
     sign={currency_sign}
     worth={worth}
-    refusal="Enter the value of “Everything else”, from {money_text(0)} to {money_text(most)}."
+    refusal={ask_for_other(money_text(0), money_text(most))}
     value={edit @left}
   />
 }

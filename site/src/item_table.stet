@@ -1,6 +1,7 @@
 // What became of each item in a period.
 import fields
 import extra/data_table
+import ../../share/count_wording { everything_else }
 import ../../share/money { Money, Value }
 import ../../share/stock { Cupboard, Item, NamedCupboard, quantity_text }
 import ./amounts { money_text }
@@ -72,7 +73,7 @@ fn other_line(cupboard: Cupboard, opening: Value) -> ItemLine {
   start = opening - old_lots.sum(lot => Money(lot.value_had()))
   ItemLine {
     id: "other",
-    name: "Everything else",
+    name: everything_else,
     start: money_text(start),
     bought: money_text(cupboard.other_had - start),
     used: "—",
