@@ -7,7 +7,7 @@ import ../share/costs { Books }
 import ../share/money { Payment }
 import ../share/stock { Count, Cupboard, NamedCupboard }
 import ./directory { read_with_names }
-import ./purchases { ListedPurchase }
+import ./listed_purchases { ListedPurchase, listed_in }
 import ./state { Member, State, viewer }
 
 // What a count depends on. It has each purchase's id and amount, since one purchase can take
@@ -51,7 +51,7 @@ export query sheet(user: User, request: Request) -> CountSheet {
       basis: Basis(db, member, stock.cupboard),
       stock,
       cups: db.office_open_cups(member),
-      purchases: purchases.listed_in(db, names, member, db.open_period()),
+      purchases: listed_in(db, names, member, db.open_period()),
     }
   })
 }

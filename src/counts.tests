@@ -3,10 +3,11 @@ import test_tabs { css }
 import server/scenarios { TestClient, wait }
 import ../share/money { Value }
 import ../share/stock { Quantity, Row }
+import ./listed_purchases { Details }
 import ./main { play }
 import ./office { after_three_counts }
 import ./people { keeper, member }
-import ./purchases { Details, buy, correct_purchase, newest_purchase, remove_purchase, removing }
+import ./purchases { buy, correct_purchase, newest_purchase, remove_purchase, removing }
 import ./cups { drink }
 import ./history
 

@@ -5,7 +5,7 @@ import ../share/costs { Costs }
 import ../share/money { Money }
 import ../share/stock { NamedCupboard }
 import ./directory { Directory, read_with_names }
-import ./purchases { ListedPurchase }
+import ./listed_purchases { ListedPurchase, listed_in }
 import ./state { Member, State, VisiblePeriod, viewer }
 
 // `price` is none if there were no cups, and `cost` was then passed forward.
@@ -70,7 +70,7 @@ fn Report.new(db: State, names: Directory, member: Member, number: Int) -> Repor
     }),
     costs: period.costs,
     stock: db.counted_cupboard(member, number),
-    purchases: purchases.listed_in(db, names, member, number),
+    purchases: listed_in(db, names, member, number),
     shares: period.shares.sorted_by(share => -share.cups).map(share => NamedShare {
       member_id: share.member_id,
       name: names.of(share.member_id),

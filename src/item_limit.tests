@@ -3,11 +3,11 @@ import test_tabs { css }
 import server/scenarios { TestClient }
 import ../share/stock { Quantity }
 import ./counts { books_seen_by, count_packs, recount_packs }
+import ./listed_purchases { Details }
 import ./main { play }
 import ./people { keeper, member }
 import ./purchases {
-  Details, buy, buy_items, buy_packs, check_move_refused, correct_purchase, move_purchase,
-  newest_purchase,
+  buy, buy_items, buy_packs, check_move_refused, correct_purchase, move_purchase, newest_purchase,
 }
 import ./screens { ask_to_move, confirm_move, refusals_of, values_of }
 

@@ -9,11 +9,10 @@ import ./balances
 import ./counts { books_seen_by, count, seen_by }
 import ./cups { drink, newest_cup_id }
 import ./history
+import ./listed_purchases { Details, Place }
 import ./main { play }
 import ./people { invited }
-import ./purchases {
-  Details, Place, buy, correct_purchase, move_purchase, newest_purchase, remove_purchase,
-}
+import ./purchases { buy, correct_purchase, move_purchase, newest_purchase, remove_purchase }
 import ./repayments
 import ./shopping
 

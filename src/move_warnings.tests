@@ -5,9 +5,10 @@ import ../share/stock { Quantity }
 import ./balances { balance_of }
 import ./counts { count, count_packs }
 import ./cups { drink }
+import ./listed_purchases { Details }
 import ./main { play }
 import ./people { keeper, member }
-import ./purchases { Details, buy, buy_packs }
+import ./purchases { buy, buy_packs }
 import ./history { charges_in }
 import ./screens { ask_to_move, confirm_move, rows_of }
 

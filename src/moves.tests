@@ -6,10 +6,11 @@ import ./balances { balance_of }
 import ./counts { books_seen_by, count, count_packs }
 import ./cups { drink }
 import ./history { charges_in }
+import ./listed_purchases { Details }
 import ./main { play }
 import ./people { keeper, member }
 import ./purchases {
-  Details, buy, buy_packs, check_move_refused, correct_purchase, move_purchase, newest_purchase,
+  buy, buy_packs, check_move_refused, correct_purchase, move_purchase, newest_purchase,
   remove_purchase,
 }
 import ./screens { ask_to_move, confirm_move, refusals_of, rows_of, values_of }

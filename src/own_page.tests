@@ -3,10 +3,11 @@ import test_tabs
 import server/scenarios { TestClient, start }
 import ./account { signed_in }
 import ./cups
+import ./listed_purchases { Details }
 import ./main { play }
 import ./people { invited }
-import ./purchases { Details }
 import ./repayments
+import ./purchases
 
 with scenarios
 

@@ -6,10 +6,11 @@ import ./balances
 import ./counts { books_seen_by, count, count_packs, in_packs, recount_packs, seen_by }
 import ./cups { drink }
 import ./history { charges_in }
+import ./listed_purchases { Details }
 import ./main { play }
 import ./office { Office, after_counting_beans }
 import ./people { keeper, member }
-import ./purchases { Details, buy, buy_packs, correct_purchase, newest_purchase, remove_purchase }
+import ./purchases { buy, buy_packs, correct_purchase, newest_purchase, remove_purchase }
 import ./screens { refusals_of, values_of }
 
 with scenarios

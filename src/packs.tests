@@ -6,10 +6,11 @@ import ../share/stock { Count, Quantity, Row }
 import ./counts { books_seen_by, count_packs }
 import ./cups { drink }
 import ./history { charges_in }
+import ./listed_purchases { Details }
 import ./main { play }
 import ./office { Office, after_counting_beans, with_five_packs }
 import ./people { keeper, member }
-import ./purchases { Details, buy, buy_packs, newest_purchase, remove_purchase }
+import ./purchases { buy, buy_packs, newest_purchase, remove_purchase }
 import ./screens { refusals_of, rows_of, values_of }
 
 with scenarios

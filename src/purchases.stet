@@ -1,116 +1,17 @@
-// The supplies that members have bought for the cupboard.
+// The calls on the supplies that members have bought for the cupboard.
 import calls { Edit, Seen }
-import fields
-import text_search
 import extra/data_table { Query, ServerPage }
 import server/backend { Request, Tx, User }
-import ../share/money { Payment }
-import ../share/stock { Count, Packs, Quantity }
-import ./directory { Directory, read_with_names }
-import ./state { Member, Purchase, State, viewer }
-import ./text_keys { item_key }
+import ./directory { read_with_names }
+import ./listed_purchases { Details, ListedPurchase, Place, listed }
+import ./purchase_search { matching_page }
+import ./state { Purchase, State, viewer }
 
-pub type Description = state.Description
-
-// What a buyer enters.
-pub data Details { description: Description, amount: Payment, packs: Packs? = none }
-
-pub Details is fields.Fields
-
-fn Details.new(purchase: Purchase) -> Details {
-  Details { description: purchase.description, amount: purchase.amount, packs: purchase.packs }
-}
-
-// Where a purchase stands, which decides whether removing it changes anyone's charges.
-pub data Place { period: Int, is_counted: Bool }
-
-fn Place.new(db: State, purchase: Purchase) -> Place {
-  Place { period: purchase.period, is_counted: purchase.period < db.open_period() }
-}
-
-// The period before a purchase's own. `packs_left` is what that period's count has of its item, or
-// none if there's no such row.
-pub data Destination { period: Int, packs_left: Quantity? }
-
-fn Destination.new(purchase: Purchase, last_count: Count) -> Destination {
-  Destination {
-    period: purchase.period - 1,
-    packs_left: if purchase.packs is none {
-      none
-    } else {
-      last_count.left_of(item_key(purchase.description))
-    },
-  }
-}
-
-pub data ListedPurchase {
-  key id: Text,
-  details: Details,
-  buyer: Text,
-  at: Moment,
-  place: Place,
-  may_change: Bool,
-  may_move_to: Destination?,
-}
-
-pub ListedPurchase is fields.Fields
-
-fn listed(
-  db: State,
-  names: Directory,
-  member: Member,
-  rows: [(Text, Purchase)],
-) -> List<ListedPurchase> {
-  last_count = db.last_count(member)
-  rows.map(((id, purchase)) => ListedPurchase {
-    id,
-    details: Details(purchase),
-    buyer: names.of(purchase.buyer_id),
-    at: purchase.at,
-    place: Place(db, purchase),
-    may_change: db.purchase_refusal(member, purchase) is none,
-    may_move_to: if db.move_refusal(member, purchase) is none {
-      Destination(purchase, last_count)
-    } else {
-      none
-    },
-  })
-}
-
-pub fn listed_in(db: State, names: Directory, member: Member, number: Int) -> List<ListedPurchase> {
-  listed(db, names, member, db.purchases_in(member, number))
-}
-
-// A huge search or sort order is slow to read, so this keeps only the start of each. That's still
-// more than a purchase's description and its buyer's name and address together.
-fn shortened(query: Query) -> Query {
-  Query { search: query.search.first_bytes(1_000), sort: query.sort.first_bytes(1_000) }
-}
-
-// Gives one page of the purchases that match a search. The newest come first, unless the query asks
-// for another order.
 export query list(user: User, request: Request, query: Query) -> ServerPage<ListedPurchase> {
   member = viewer(user)
-  read_with_names(request, member, (db, names) => matching_page(db, names, member, query))
-}
-
-fn matching_page(
-  db: State,
-  names: Directory,
-  member: Member,
-  query: Query,
-) -> ServerPage<ListedPurchase> {
-  wanted = shortened(query)
-  words = wanted.search_words()
-  var found = listed(db, names, member, db.all_purchases(member))
-  found.retain(
-    row => words.all(word => text_search.contains("{row.details.description} {row.buyer}", word))
-  )
-
-  order = wanted.order("-at")
-  if order.field == "details.amount" { found.sort_by(row => -row.details.amount.units) }
-  if not order.is_descending { found.reverse() }
-  query.page_of(found)
+  read_with_names(request, member, (db, names) => {
+    matching_page(listed(db, names, member, db.all_purchases(member)), query)
+  })
 }
 
 // The open period's items, for the form to suggest.
@@ -128,6 +29,16 @@ export mutation add(edit db: State, edit tx: Tx, details: Details) {
   db.add_purchase(edit tx, details.description, details.amount, details.packs)
 }
 
+// The claims use these and not `Details.new`, so that they'd notice a slip in that.
+spec fn with_details(purchase: Purchase, details: Details) -> Purchase {
+  Details { description, amount, packs } = details
+  Purchase { ..purchase, description, amount, packs }
+}
+
+spec fn has_details(purchase: Purchase, details: Details) -> Bool {
+  purchase == with_details(purchase, details)
+}
+
 export mutation correct(
   user: User,
   edit db: State,
@@ -140,15 +51,8 @@ export mutation correct(
     every entered: Details {
       if succeeds and identical(change, Edit.of(shown, entered)) {
         (old db).saved_purchase(id) is some(was)
-          and was.description == shown.description
-          and was.amount == shown.amount
-          and was.packs == shown.packs
-          and db.saved_purchase(id) == Purchase {
-            ..was,
-            description: entered.description,
-            amount: entered.amount,
-            packs: entered.packs,
-          }
+          and has_details(was, shown)
+          and db.saved_purchase(id) == with_details(was, entered)
       }
     }
   }
@@ -204,9 +108,7 @@ export mutation move(user: User, edit db: State, edit tx: Tx, id: Text, seen: Se
   // was. No other purchase changes.
   claim if succeeds {
     (old db).saved_purchase(id) is some(was)
-      and was.description == seen.value.description
-      and was.amount == seen.value.amount
-      and was.packs == seen.value.packs
+      and has_details(was, seen.value)
       and was.period == db.open_period()
       and db.saved_purchase(id) == Purchase { ..was, period: was.period - 1 }
   }

@@ -3,9 +3,12 @@ import test_tabs { BrowserTab, css }
 import server/scenarios { TestClient, wait }
 import ./counts
 import ./history
+import ./listed_purchases { Description }
 import ./main { play }
 import ./people { keeper, member }
 import ./screens { column }
+import ../share/money { Payment }
+import ../share/stock { Packs }
 
 with scenarios
 

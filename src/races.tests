@@ -10,12 +10,11 @@ import ./balances { balance_of }
 import ./counts { books_seen_by, count, count_packs, counting, in_packs, recounting, worth }
 import ./cups { drink, newest_cup_id }
 import ./history
+import ./listed_purchases { Details, ListedPurchase }
 import ./main { play }
 import ./office { after_three_counts }
 import ./people { id_of, keeper, listed_person, member }
-import ./purchases {
-  Details, ListedPurchase, buy, buy_items, buy_packs, correcting, moving, newest_purchase, removing,
-}
+import ./purchases { buy, buy_items, buy_packs, correcting, moving, newest_purchase, removing }
 import ./repayments { is_under_who_paid }
 
 with scenarios

@@ -6,11 +6,10 @@ import ../share/money { Money }
 import ./balances { balance_of }
 import ./counts { count }
 import ./cups { drink }
+import ./listed_purchases { Details, ListedPurchase }
 import ./main { play }
 import ./people { keeper, member }
-import ./purchases {
-  Details, ListedPurchase, buy, correct_purchase, move_purchase, newest_purchase,
-}
+import ./purchases { buy, correct_purchase, move_purchase, newest_purchase }
 import ./history { charges_in }
 
 with scenarios, test_tabs

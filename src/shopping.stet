@@ -5,8 +5,7 @@ import server/members
 import ./account { name_of }
 import ./directory { Directory }
 import ./membership { Membership }
-import ./purchases { Description }
-import ./state { database, State, viewer }
+import ./state { Description, State, database, viewer }
 import ./text_keys { need_key }
 
 // `bare_name` never has an address, and is for their initials.

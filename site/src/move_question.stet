@@ -1,6 +1,6 @@
 // Asking before a purchase is moved to the period before.
 import widgets/dialog
-import ../../src/purchases { Destination, Details, ListedPurchase }
+import ../../src/listed_purchases { Destination, Details, ListedPurchase }
 import ./amounts { money_text }
 
 pub fn confirm_move(purchase: ListedPurchase, destination: Destination) -> Bool {

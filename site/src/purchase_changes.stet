@@ -3,11 +3,12 @@
 import calls { Seen, deciding_on }
 import icons { Icon }
 import widgets/toasts
-import ../../src/purchases { Destination, Details, ListedPurchase }
+import ../../src/listed_purchases { Destination, Details, ListedPurchase }
 import ./move_question { confirm_move }
 import ./purchase_forms { CorrectionDialog }
 import ./recount_offer { RecountOffer }
 import ./removal_dialog { Removal, RemovalDialog }
+import ../../src/purchases
 
 // `listed` is the purchases that the screen is showing.
 pub helper purchase_changes(listed: List<ListedPurchase>) {
@@ -50,7 +51,7 @@ pub view PurchaseButtons(purchase: ListedPurchase, changes: purchase_changes) {
   live description = purchase.details.description
 
   <div class="row-buttons">
-    if purchase.may_move_to is some(destination) {
+    if purchase.destination is some(destination) {
       <button
         class="ghost icon small"
         aria-label="Move {@description} to the period before"

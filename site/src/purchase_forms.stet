@@ -4,10 +4,11 @@ import icons { Icon }
 import text_search
 import widgets/combobox
 import widgets/toasts
-import ../../src/purchases { Description, Details, ListedPurchase }
+import ../../src/listed_purchases { Description, Details, ListedPurchase }
 import ./amounts { MoneyField }
 import ./form_dialog { FormButtons, FormDialog }
 import ./layout { Field }
+import ../../src/purchases
 
 pub view NewPurchaseButton(...button) {
   var is_open = false

@@ -1,6 +1,6 @@
 // One period's purchases.
 import locale
-import ../../src/purchases { Details, ListedPurchase }
+import ../../src/listed_purchases { Details, ListedPurchase }
 import ./amounts { money_text }
 import ./purchase_changes { PurchaseButtons, purchase_changes }
 

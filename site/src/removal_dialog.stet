@@ -1,8 +1,9 @@
 // Asking before a purchase is removed.
 import calls { Seen }
 import widgets/dialog
-import ../../src/purchases { Details, ListedPurchase }
+import ../../src/listed_purchases { Details, ListedPurchase }
 import ./amounts { money_text }
+import ../../src/purchases
 
 // A purchase as it was when Remove was pressed, whatever the page hears later.
 pub data Removal { purchase: ListedPurchase, seen: Seen<Details> }
