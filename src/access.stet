@@ -30,6 +30,18 @@ pub fn Member.check_may_count(self) {
 // Members look after their own money, and keepers look after everyone's.
 fn Member.may_manage(self, member_id: Str) -> Bool { @is_keeper or @id == member_id }
 
+// Why a member may not do something. A list asks for one on each row, so that the page offers only
+// what the server would allow, and a change fails with its `error`.
+pub type Refusal = forbidden(Literal) | not_found(Literal) | invalid(Literal)
+
+fn Refusal.error(self) -> calls.CallError {
+  match self {
+    :forbidden(words) => calls.forbidden(words)
+    :not_found(words) => calls.not_found(words)
+    :invalid(words) => calls.invalid(words)
+  }
+}
+
 // ## Cups
 
 // A member's cups in the open period, oldest first. Nobody else is shown when a cup was recorded.
@@ -61,39 +73,40 @@ pub fn State.recorded_purchase(self, _member: Member, id: Str) -> Purchase {
   @purchases.get(id) else fail calls.not_found("That purchase has been removed.")
 }
 
-// Returns why a member may not correct or remove a purchase, or none if they may. The list asks
-// this too, so the page offers only what the server would allow.
-pub fn State.purchase_refusal(self, member: Member, purchase: Purchase) -> Literal? {
+// Returns why a member may not correct or remove a purchase, or none if they may.
+pub fn State.purchase_refusal(self, member: Member, purchase: Purchase) -> Refusal? {
   if @may_correct(member, purchase.period) { return none }
   if purchase.period != @open_period() {
-    return "That purchase has been counted. Only a keeper can change it, and only until the next count."
+    return :forbidden(
+      "That purchase has been counted. Only a keeper can change it, and only until the next count."
+    )
   }
 
   if member.may_manage(purchase.buyer_id) { return none }
-  "Only its buyer or a keeper can change a purchase."
+  :forbidden("Only its buyer or a keeper can change a purchase.")
 }
 
 pub fn State.purchase_to_change(self, member: Member, id: Str) -> Purchase {
   purchase = @recorded_purchase(member, id)
-  if @purchase_refusal(member, purchase) is some(reason) { fail calls.forbidden(reason) }
+  if @purchase_refusal(member, purchase) is some(refusal) { fail refusal.error() }
   purchase
 }
 
 // Returns why a member may not move a purchase to the period before, or none if they may. Only the
 // open period's can move, since the period before any other is final.
-pub fn State.move_refusal(self, member: Member, purchase: Purchase) -> Literal? {
-  if not member.is_keeper { return "Only a keeper can move a purchase." }
+pub fn State.move_refusal(self, member: Member, purchase: Purchase) -> Refusal? {
+  if not member.is_keeper { return :forbidden("Only a keeper can move a purchase.") }
   if purchase.period == 1 {
-    return "That purchase is in the first period, and there's no period before that."
+    return :forbidden("That purchase is in the first period, and there's no period before that.")
   }
 
   if @may_correct(member, purchase.period - 1) { return none }
-  "That purchase has been counted, and the period before it is final."
+  :forbidden("That purchase has been counted, and the period before it is final.")
 }
 
 pub fn State.purchase_to_move(self, member: Member, id: Str) -> Purchase {
   purchase = @recorded_purchase(member, id)
-  if @move_refusal(member, purchase) is some(reason) { fail calls.forbidden(reason) }
+  if @move_refusal(member, purchase) is some(refusal) { fail refusal.error() }
   purchase
 }
 
@@ -107,20 +120,20 @@ pub fn Member.check_may_record_payment_to(self, payee_id: Str) {
   }
 }
 
-// Returns why a member may not remove a repayment, or none if they may. A statement asks this too,
-// so the page offers only what the server would allow.
-pub fn State.repayment_refusal(self, member: Member, id: Str) -> calls.CallError? {
-  not_yours = "That repayment has been removed, or isn't yours to remove."
-  repayment = @repayments.get(id) else return calls.not_found(not_yours)
-  if not member.may_manage(repayment.payee_id) { return calls.not_found(not_yours) }
+// Returns why a member may not remove a repayment, or none if they may.
+pub fn State.repayment_refusal(self, member: Member, id: Str) -> Refusal? {
+  not_yours = Refusal.not_found("That repayment has been removed, or isn't yours to remove.")
+  repayment = @repayments.get(id) else return not_yours
+  if not member.may_manage(repayment.payee_id) { return not_yours }
   if repayment.period != @open_period() {
-    return calls.invalid(
+    return :invalid(
       "There has been a count since that repayment, so it's final. Record one the other way instead."
     )
   }
 
+  // An earlier release saved no recorder, and let whoever was paid remove it, so they still may.
   if member.may_manage(repayment.recorder_id else repayment.payee_id) { return none }
-  calls.forbidden("Someone else recorded that repayment, so only a keeper can remove it.")
+  :forbidden("Someone else recorded that repayment, so only a keeper can remove it.")
 }
 
 // ## Periods
@@ -256,40 +269,4 @@ pub fn State.open_cups_of(self, member: Member, member_id: Str) -> Int {
 
 pub fn State.shopping_list(self, _member: Member) -> List<(Text, Description)> {
   @needs.all().to_list()
-}
-
-// Every member may know who is furthest behind, but not by how much.
-pub fn State.next_shopper_id(self, _member: Member, active_ids: [Text]) -> Text? {
-  // If anyone drinks or owes, one of them is asked who is at least as far behind.
-  claim every id in active_ids {
-    if @is_drinker(id) or @balance_in_cents(id) < 0 {
-      result is some(asked) and @balance_in_cents(asked) <= @balance_in_cents(id)
-    }
-  }
-
-  claim if result is some(asked) {
-    active_ids.has(asked) and (@is_drinker(asked) or @balance_in_cents(asked) < 0)
-  }
-
-  (balances, charged_ids) = (ledger.balances(@entries()), @charged_ids())
-  candidates = active_ids.map(id => turns.Candidate {
-    id,
-    balance: balances.get(id) else 0,
-    has_drunk: charged_ids.has(id) or @has_open_cups(id),
-  })
-
-  turns.furthest_behind(candidates)?.id
-}
-
-// Everyone whom a count has charged.
-fn State.charged_ids(self) -> Set<Text> {
-  claim every id: Text { result.has(id) == @was_charged(id) }
-
-  Set.of(@periods.all().to_list().flat_map(((_, it)) => it.shares.map(share => share.member_id)))
-}
-
-fn State.has_open_cups(self, member_id: Str) -> Bool {
-  claim result == @drank_in(member_id, @periods.size() + 1)
-
-  not @cups.all_with_key(it => it.drinker, (@open_period(), member_id)).to_list().is_empty()
 }

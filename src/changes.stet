@@ -136,7 +136,7 @@ pub fn State.add_repayment(
 }
 
 pub fn State.remove_repayment(edit self, tx: saved_state.Tx, id: Str) {
-  if @repayment_refusal(actor(tx), id) is some(refusal) { fail refusal }
+  if @repayment_refusal(actor(tx), id) is some(refusal) { fail refusal.error() }
   @repayments.remove(id)
 }
 

@@ -5,6 +5,7 @@ part accounting
 part changes
 part cupboard
 part entries
+part next_shopper
 part proofs/accounting
 part rules
 part totals
@@ -92,8 +93,9 @@ const max_repayments = 2_500
 // The most items that a period may have. The refusals in rules.stet spell it out.
 const max_items = 100
 
-// A table without `pub` is private, so a query can only get its rows from access.stet. A table of
-// `Private` rows wouldn't do, since anyone can count an owner's rows, and that count is the secret.
+// A table without `pub` is private, so a query can only get its rows from this module, whose
+// access.stet says who may see them. A table of `Private` rows wouldn't do, since anyone can count
+// an owner's rows, and that count is the secret.
 pub type State {
   // By user id. Two may be the same, so show them to others through directory.stet.
   pub names: store.Table<Text, UserName> = store.Table(),
