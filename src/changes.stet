@@ -187,14 +187,15 @@ pub fn State.correct_count(edit self, tx: saved_state.Tx, number: Int, count: Co
 }
 
 // If a purchase has just changed in a counted period, or arrived there, this values that period's
-// count afresh. Only the row that it was in can have shrunk.
-fn State.revalue(edit self, tx: saved_state.Tx, was: Purchase) {
-  if was.period == @open_period() { return }
-  row = if was.packs is none { count_wording.everything_else } else { was.description }
-  cupboard = @cupboard_of(was.period).counted_as(@counted_period(was.period).cupboard())
+// count afresh. Only the row that a purchase was in can have shrunk, so pass one that's corrected or
+// removed as it was before, and one that's moved as it is now.
+fn State.revalue(edit self, tx: saved_state.Tx, purchase: Purchase) {
+  if purchase.period == @open_period() { return }
+  row = if purchase.packs is none { count_wording.everything_else } else { purchase.description }
+  cupboard = @cupboard_of(purchase.period).counted_as(@counted_period(purchase.period).cupboard())
     else fail calls.invalid(count_wording.too_much_in(row))
 
-  @recalculate(tx, was.period, cupboard)
+  @recalculate(tx, purchase.period, cupboard)
 }
 
 // Works out a counted period's charges again, for the same cups.

@@ -33,6 +33,7 @@ pub type UserName = Text
   where not it.is_blank() and it.char_count() <= 100, "Enter a name of up to 100 characters."
 
 // A cup, a purchase or a repayment has the number of the period that was open when it was saved.
+// Only a purchase's can change, when a keeper moves it to the period before.
 pub data Cup { drinker_id: Text, period: Int, at: Moment }
 
 pub data CupIndexes { period: store.Index<Int>, drinker: store.Index<(Int, Text)> }

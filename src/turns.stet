@@ -8,15 +8,17 @@ fn Candidate.can_be_asked(self) -> Bool { @has_drunk or @balance < 0 }
 
 pub fn furthest_behind(candidates: [Candidate]) -> Candidate? {
   claim (result is none) == candidates.all(it => not it.has_drunk and it.balance >= 0)
+
+  // Nobody is sent shopping for coffee that only others drink.
   claim if result is some(chosen) {
-    candidates.has(chosen)
-      and every other in candidates { not other.has_drunk or chosen.balance <= other.balance }
+    candidates.has(chosen) and (chosen.has_drunk or chosen.balance < 0)
   }
 
-  // Nobody is sent shopping while someone else owes more, or for coffee that only others drink.
+  // Of those who drink or owe, nobody is further behind.
   claim if result is some(chosen) {
-    (chosen.has_drunk or chosen.balance < 0)
-      and every other in candidates { other.balance >= 0 or chosen.balance <= other.balance }
+    every other in candidates {
+      if other.has_drunk or other.balance < 0 { chosen.balance <= other.balance }
+    }
   }
 
   // Everyone is told who it is, so a tie turns on nothing but the order of the list.
