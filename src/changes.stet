@@ -187,8 +187,8 @@ pub fn State.correct_count(edit self, tx: saved_state.Tx, number: Int, count: Co
 }
 
 // If a purchase has just changed in a counted period, or arrived there, this values that period's
-// count afresh. Only the row that a purchase was in can have shrunk, so pass one that's corrected or
-// removed as it was before, and one that's moved as it is now.
+// count afresh. Only the row that a purchase was in can have shrunk, so pass one that's corrected
+// or removed as it was before, and one that's moved as it is now.
 fn State.revalue(edit self, tx: saved_state.Tx, purchase: Purchase) {
   if purchase.period == @open_period() { return }
   row = if purchase.packs is none { count_wording.everything_else } else { purchase.description }

@@ -24,15 +24,17 @@ pub State is saved_state.Stored {
       tx.keeps_rule("a purchase is its buyer's", purchases_are_own(before, after, tx))
     proved require kept_own_purchases
 
-    kept_repayments =
-      tx.keeps_rule("a repayment is its payee's to record", repayments_are_own(before, after, tx))
+    kept_repayments = tx.keeps_rule(
+      "a repayment is its payee's to record",
+      may_record_repayments(before, after, tx),
+    )
     proved require kept_repayments
 
-    kept_recorders = tx.keeps_rule(
+    kept_removals = tx.keeps_rule(
       "only a keeper removes a repayment that someone else recorded",
-      repayments_are_signed(before, after, tx),
+      may_remove_repayments(before, after, tx),
     )
-    proved require kept_recorders
+    proved require kept_removals
 
     kept_counts = tx.keeps_rule("only a keeper counts", counts_are_by_keeper(before, after, tx))
     proved require kept_counts
@@ -46,6 +48,12 @@ pub State is saved_state.Stored {
     kept_cups =
       tx.keeps_rule("a cup lands in the open period, and stays there", cups_are_open(before, after))
     proved require kept_cups
+
+    kept_places = tx.keeps_rule(
+      "a purchase lands in the open period, and only moves to the one before",
+      purchases_stay_unless_moved(before, after, tx),
+    )
+    proved require kept_places
 
     is_final = periods_are_final(before, after)
       and purchases_are_final(before, after, tx)
@@ -131,22 +139,22 @@ fn purchases_are_own(before: State, after: State, tx: saved_state.Tx) -> Bool {
   })
 }
 
-fn repayments_are_own(before: State, after: State, tx: saved_state.Tx) -> Bool {
-  if is_by_keeper(tx) { return true }
-  after.repayments.all_old_rows(before.repayments, it => it.payee_id == tx.user_id)
-    and after.repayments.all_new_values(
-      before.repayments,
-      it => it.payee_id,
-      id => id == tx.user_id,
-    )
+// Whoever was paid records a repayment, or a keeper does. It says who that was, and is never
+// edited, so nobody can make it their own.
+fn may_record_repayments(before: State, after: State, tx: saved_state.Tx) -> Bool {
+  after.repayments.all_changes(before.repayments, (_, old_row, new_row) => {
+    repayment = new_row else return true
+    old_row is none
+      and repayment.recorder_id == tx.user_id
+      and (repayment.payee_id == tx.user_id or is_by_keeper(tx))
+  })
 }
 
-// A new repayment says who recorded it, and is never edited, so nobody can make it their own.
-fn repayments_are_signed(before: State, after: State, tx: saved_state.Tx) -> Bool {
-  after.repayments.all_changes(before.repayments, (_, old_row, new_row) => {
-    was = old_row else return new_row?.recorder_id == tx.user_id
-    new_row is none
-      and (is_by_keeper(tx) or was.recorder_id is none or was.recorder_id == tx.user_id)
+// A keeper may remove any repayment. Anyone else may only remove one that was paid to them, and
+// only if they recorded it, or an earlier release saved it without a recorder.
+fn may_remove_repayments(before: State, after: State, tx: saved_state.Tx) -> Bool {
+  is_by_keeper(tx) or after.repayments.all_old_rows(before.repayments, it => {
+    it.payee_id == tx.user_id and (it.recorder_id is none or it.recorder_id == tx.user_id)
   })
 }
 
@@ -175,6 +183,20 @@ fn cups_are_open(before: State, after: State) -> Bool {
     and after.cups.all_new_values(before.cups, cup => cup.period, number => number == open)
 }
 
+// A purchase is recorded in the open period. It can only leave for the one before, moved by a
+// keeper and otherwise as it was.
+fn purchases_stay_unless_moved(before: State, after: State, tx: saved_state.Tx) -> Bool {
+  open = after.open_period()
+  after.purchases.all_changes(before.purchases, (_, old_row, new_row) => {
+    purchase = new_row else return true
+    was = old_row else return purchase.period == open
+    purchase.period == was.period
+      or (is_by_keeper(tx)
+        and was.period == open
+        and purchase == Purchase { ..was, period: open - 1 })
+  })
+}
+
 // The latest period may be corrected, but it can't be reopened.
 fn periods_are_final(before: State, after: State) -> Bool {
   latest = after.open_period() - 1
@@ -184,20 +206,10 @@ fn periods_are_final(before: State, after: State) -> Bool {
   )
 }
 
-// A purchase is recorded in the open period. It can only leave for the one before, moved by a
-// keeper and otherwise as it was.
+// A purchase can change while its period is open, and then by a keeper until the next count.
 fn purchases_are_final(before: State, after: State, tx: saved_state.Tx) -> Bool {
   open = after.open_period()
-  are_in_place = after.purchases.all_changes(before.purchases, (_, old_row, new_row) => {
-    purchase = new_row else return true
-    was = old_row else return purchase.period == open
-    purchase.period == was.period
-      or (is_by_keeper(tx)
-        and was.period == open
-        and purchase == Purchase { ..was, period: open - 1 })
-  })
-
-  are_in_place and after.purchases.all_old_rows(before.purchases, purchase => {
+  after.purchases.all_old_rows(before.purchases, purchase => {
     purchase.period == open or (purchase.period == open - 1 and is_by_keeper(tx))
   })
 }

@@ -117,6 +117,12 @@ test "only a keeper removes a repayment that someone else recorded" {
   expect not is_allowed_from(before, "bo", db => db.repayments.remove("3"))
 }
 
+test "someone who is no longer a keeper can't remove what they recorded for others" {
+  var before = sample_state()
+  before.repayments.put("3", repayment_recorded_by("cy"))
+  expect not is_allowed_from(before, "cy", db => db.repayments.remove("3"))
+}
+
 test "a repayment says who recorded it, and that never changes" {
   expect not is_allowed("kim", db => db.repayments.put("4", repayment_recorded_by("ann")))
   expect not is_allowed("kim", db => db.repayments.put(each("3", "4"), repayment_recorded_by(none)))
