@@ -1,5 +1,5 @@
 // Scenes get their users from `joined` and `signed_in`, and from people.tests.
-import test_tabs { BrowserTab, open_tab }
+import test_tabs { open_tab }
 import server/scenarios {
   Checkpoint, Reply, TestClient, anonymous, as_user, becomes_true, checkpoint, last_as_reply,
 }

@@ -1,6 +1,6 @@
 // A period may have up to 100 items.
 import test_tabs { css }
-import server/scenarios { TestClient }
+import server/scenarios
 import ../share/stock { Quantity }
 import ./counts { books_seen_by, count_packs, recount_packs }
 import ./listed_purchases { Details }

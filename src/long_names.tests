@@ -1,5 +1,4 @@
 // A long name has to wrap. These tests measure the page, so they run in Chromium.
-import calls { Edit }
 import test_tabs { BrowserTab, css, role }
 import server/scenarios { TestClient }
 import ./account { change_name, joined, signed_in }

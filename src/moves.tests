@@ -1,6 +1,5 @@
 // Moving a late purchase to the period before. The figures were worked out by hand.
-import calls { CallError }
-import test_tabs { BrowserTab, becomes_true, css, role }
+import test_tabs { becomes_true, css, role }
 import server/scenarios { TestClient, wait }
 import ./balances { balance_of }
 import ./counts { books_seen_by, count, count_packs }

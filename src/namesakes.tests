@@ -1,5 +1,4 @@
 // People may share a name, and are then told apart by their addresses.
-import calls { Edit }
 import test_tabs { css }
 import unicode
 import extra/data_table { Query }

@@ -1,5 +1,5 @@
 // Getting from one screen to another.
-import test_tabs { BrowserTab, css }
+import test_tabs { css }
 import server/scenarios
 import ./main { play }
 import ./office { after_three_counts }

@@ -1,7 +1,6 @@
 // What happens to a count in packs when a purchase changes, before or after it's saved.
-import calls { Edit }
 import test_tabs { css }
-import server/scenarios { TestClient, wait }
+import server/scenarios { wait }
 import ./balances
 import ./counts { books_seen_by, count, count_packs, in_packs, recount_packs, seen_by }
 import ./cups { drink }

@@ -1,8 +1,8 @@
 // Counting the cupboard in packs. The figures were worked out by hand.
-import test_tabs { BrowserTab, css }
-import server/scenarios { TestClient, wait }
-import ../share/money { Money, Value }
-import ../share/stock { Count, Quantity, Row }
+import test_tabs { css }
+import server/scenarios { wait }
+import ../share/money { Value }
+import ../share/stock { Count, Quantity }
 import ./counts { books_seen_by, count_packs }
 import ./cups { drink }
 import ./history { charges_in }

@@ -1,5 +1,5 @@
 import calls { CallError, ExportCall }
-import test_tabs { BrowserTab, css }
+import test_tabs { css }
 import server/scenarios { TestClient, wait }
 import ./counts
 import ./history

@@ -1,10 +1,9 @@
 // What happens when people act at once, or when the network or the server fails under them. Every
 // race goes here, so that `stet test --for 1m src/races.tests` tries them all in more orders.
-import calls { Edit, Seen }
 import tasks
 import test_tabs { css }
 import server/scenarios { Call, Reply, TestClient, kill, start, wait }
-import ../share/money { Money, Value }
+import ../share/money { Value }
 import ./account { joined }
 import ./balances { balance_of }
 import ./counts { books_seen_by, count, count_packs, counting, in_packs, recounting, worth }

@@ -1,12 +1,11 @@
 // What someone is asked before a purchase is removed, and what happens if it's counted meanwhile.
-import calls { Seen }
 import test_tabs { BrowserTab, css }
 import server/scenarios { TestClient, wait }
 import ../share/money { Money }
 import ./balances { balance_of }
 import ./counts { count }
 import ./cups { drink }
-import ./listed_purchases { Details, ListedPurchase }
+import ./listed_purchases { Details }
 import ./main { play }
 import ./people { keeper, member }
 import ./purchases { buy, correct_purchase, move_purchase, newest_purchase }

@@ -19,7 +19,7 @@ import server/store
 import ../share/costs { Books, Costs }
 import ../share/count_wording
 import ../share/money { Money, Payment, Value }
-import ../share/stock { Count, Cupboard, Item, Lot, Misfit, NamedCupboard, Packs, Quantity }
+import ../share/stock { Count, Cupboard, Item, Lot, NamedCupboard, Packs, Quantity }
 import ./ledger { Entry }
 import ./period { Period, Signature }
 import ./proofs/sums

@@ -1,14 +1,14 @@
 // Correcting, moving and removing a purchase. A screen that lists purchases makes one
 // `purchase_changes`, gives it to each row's buttons, and draws its prompts once.
-import calls { Seen, deciding_on }
+import calls { deciding_on }
 import icons { Icon }
 import widgets/toasts
 import ../../src/listed_purchases { Destination, Details, ListedPurchase }
+import ../../src/purchases
 import ./move_question { confirm_move }
 import ./purchase_forms { CorrectionDialog }
 import ./recount_offer { RecountOffer }
 import ./removal_dialog { Removal, RemovalDialog }
-import ../../src/purchases
 
 // `listed` is the purchases that the screen is showing.
 pub helper purchase_changes(listed: List<ListedPurchase>) {

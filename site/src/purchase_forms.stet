@@ -5,10 +5,10 @@ import text_search
 import widgets/combobox
 import widgets/toasts
 import ../../src/listed_purchases { Description, Details, ListedPurchase }
+import ../../src/purchases
 import ./amounts { MoneyField }
 import ./form_dialog { FormButtons, FormDialog }
 import ./layout { Field }
-import ../../src/purchases
 
 pub view NewPurchaseButton(...button) {
   var is_open = false

@@ -2,8 +2,8 @@
 import calls { Seen }
 import widgets/dialog
 import ../../src/listed_purchases { Details, ListedPurchase }
-import ./amounts { money_text }
 import ../../src/purchases
+import ./amounts { money_text }
 
 // A purchase as it was when Remove was pressed, whatever the page hears later.
 pub data Removal { purchase: ListedPurchase, seen: Seen<Details> }
