@@ -17,8 +17,7 @@
 /* A name or an address can be one long word. It mustn't be cut short, since two may differ only at the end. */
 h1, dialog h2, p, .wrap, .list small, [role=option], .field-error, .form-error { overflow-wrap: anywhere; white-space: normal }
 
-/* A dialog inherits from where it's written, which may be a table's cell. */
-.form-dialog { width: 28rem; text-align: start; white-space: normal }
+.form-dialog { width: 28rem }
 .form-dialog [role=combobox] { width: 100% }
 .form-dialog [role=option] { max-width: 24rem }
 
